@@ -1,0 +1,97 @@
+// One tax or benefit, with the household's details already filled in.
+//
+// A rule is worked out from `parts`: the earnings, and then what each earlier rule came to, with
+// taxes below zero. It names a part by its position in that list.
+import ./money { Cents, Rate, Rounding, is_rounded, million }
+
+pub const earnings_part = 0
+
+pub type Kind = tax | benefit
+
+// Each cent of counted income between `from` and `to` changes the amount by `rate`. A taper's rate
+// is negative.
+pub data Band { from: Cents, to: Cents? = none, rate: Rate }
+
+pub data Rule {
+  name: Text,
+  kind: Kind,
+  unmet_condition: Text? = none,  // one that this household fails, whatever it earns
+  needs: Size? = none,            // the rule only applies while this part isn't zero
+  counted: List<Size> = [earnings_part],
+  starts_at: Cents? = none,
+  stops_above: Cents? = none,
+  base: Cents = 0,
+  bands: List<Band> = [],
+  rounding: Rounding = Rounding {},
+}
+
+// Why a rule doesn't apply.
+pub type Bar = household | needed_part | too_little | too_much
+
+pub fn Rule.counted_income(self, parts: [Int]) -> Int { @counted.sum(at => parts[at]) }
+
+pub fn Rule.bar(self, parts: [Int]) -> Bar? {
+  income = @counted_income(parts)
+  if @unmet_condition is not none { return :household }
+  if @needs is some(at) and parts[at] == 0 { return :needed_part }
+  if @starts_at is some(least) and income < least { return :too_little }
+  if @stops_above is some(most) and income > most { return :too_much }
+  none
+}
+
+fn Band.share(self, income: Int) -> Int {
+  claim result == stated_share(self, income)
+
+  max(min(income, @to else income) - @from, 0) * @rate
+}
+
+// The amount before rounding, in millionths of a cent.
+fn Rule.exact_amount(self, income: Int) -> Int {
+  claim result == stated_amount(self, income)
+
+  var exact = @base * million
+  for at, band in @bands {
+    invariant exact == @base * million + @bands[..at].sum(done => stated_share(done, income))
+
+    exact += band.share(income)
+  }
+
+  max(exact, 0)
+}
+
+// What the rule adds to the household's income.
+pub fn Rule.part(self, parts: [Int]) -> Int {
+  claim is_stated_part(self, parts, result)
+
+  // A taper never turns a benefit into a debt, and a tax never pays out.
+  claim if @kind is :benefit { result >= 0 } else { result <= 0 }
+
+  if @bar(parts) is not none { return 0 }
+  amount = @rounding.apply(@exact_amount(@counted_income(parts)))
+  match @kind {
+    :benefit => amount
+    :tax => -amount
+  }
+}
+
+// What a rule means, in the words of README.md.
+pub spec fn is_stated_part(rule: Rule, parts: [Int], part: Int) -> Bool {
+  income = rule.counted.sum(at => parts.get(at) else 0)
+  applies = rule.unmet_condition is none
+    and (if rule.needs is some(at) { (parts.get(at) else 0) != 0 } else { true })
+    and (rule.starts_at else income) <= income <= (rule.stops_above else income)
+  amount = if rule.kind is :tax { -part } else { part }
+  if not applies { return amount == 0 }
+
+  unit = rule.rounding.step * million
+  is_rounded(amount * million, stated_amount(rule, income), unit, rule.rounding.direction)
+}
+
+spec fn stated_amount(rule: Rule, income: Int) -> Int {
+  max(rule.base * million + rule.bands.sum(band => stated_share(band, income)), 0)
+}
+
+spec fn stated_share(band: Band, income: Int) -> Int {
+  top = if band.to is some(to) and income > to { to } else { income }
+  if top > band.from { (top - band.from) * band.rate } else { 0 }
+}
