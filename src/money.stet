@@ -8,6 +8,7 @@ pub const max_cents = 100_000_000_000
 pub const million = 1_000_000
 
 pub type Cents = Int where 0 <= it <= max_cents
+pub type Unrounded = Int where 0 <= it <= max_cents * million  // in millionths of a cent
 pub type Rate = Int where -10 * million <= it <= 10 * million
 pub type Step = Int where 1 <= it <= max_cents
 

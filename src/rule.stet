@@ -2,7 +2,7 @@
 //
 // A rule is worked out from `parts`: the earnings, and then what each earlier rule came to, with
 // taxes below zero. It names a part by its position in that list.
-import ./money { Cents, Rate, Rounding, is_rounded, million }
+import ./money { Cents, Rate, Rounding, Unrounded, is_rounded, million }
 
 pub const earnings_part = 0
 
@@ -20,7 +20,7 @@ pub data Rule {
   counted: List<Size> = [earnings_part],
   starts_at: Cents? = none,
   stops_above: Cents? = none,
-  base: Cents = 0,
+  base: Unrounded = 0,
   bands: List<Band> = [],
   rounding: Rounding = Rounding {},
 }
@@ -49,9 +49,9 @@ fn Band.share(self, income: Int) -> Int {
 fn Rule.exact_amount(self, income: Int) -> Int {
   claim result == stated_amount(self, income)
 
-  var exact = @base * million
+  var exact = @base
   for at, band in @bands {
-    invariant exact == @base * million + @bands[..at].sum(done => stated_share(done, income))
+    invariant exact == @base + @bands[..at].sum(done => stated_share(done, income))
 
     exact += band.share(income)
   }
@@ -88,7 +88,7 @@ pub spec fn is_stated_part(rule: Rule, parts: [Int], part: Int) -> Bool {
 }
 
 spec fn stated_amount(rule: Rule, income: Int) -> Int {
-  max(rule.base * million + rule.bands.sum(band => stated_share(band, income)), 0)
+  max(rule.base + rule.bands.sum(band => stated_share(band, income)), 0)
 }
 
 spec fn stated_share(band: Band, income: Int) -> Int {

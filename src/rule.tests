@@ -1,4 +1,4 @@
-const grant = Rule { name: "Grant", kind: :benefit, base: 100_00 }
+const grant = Rule { name: "Grant", kind: :benefit, base: 100_00 * million }
 
 test "a threshold includes its own cent" {
   limited = Rule { ..grant, starts_at: 50_00, stops_above: 600_00 }

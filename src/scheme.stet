@@ -24,7 +24,7 @@ pub fn Scheme.add(edit self, take next: Rule) {
 
   most_income = next.counted.filter(at => not @is_tax(at)).sum(at => @ceilings[at])
   steepest = max(next.bands.map(band => band.rate).max() else 0, 0)
-  ceiling = next.base + (most_income * steepest).ceil_div(million) + next.rounding.step
+  ceiling = (next.base + most_income * steepest).ceil_div(million) + next.rounding.step
   if @ceilings.sum() + ceiling > max_cents { fail TooLarge {} }
   @ceilings.push(ceiling)
   @rules.push(next)

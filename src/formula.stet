@@ -1,0 +1,93 @@
+// Amounts and conditions that depend on a household's facts, such as `45 + 38 * children`.
+import ./household { Household, is_fact_name }
+import ./lines { Problem }
+import ./money { Cents, Unrounded, million, read_cents, read_rate }
+
+// The number 1, in the units of an Unrounded.
+const one = 100 * million
+
+// The longer signs come first, so that `<=` isn't read as `<`.
+table Comparison | sign: Str | if_less: Bool | if_equal: Bool | if_more: Bool {
+  at_most        | "<="      | true          | true           | false
+  at_least       | ">="      | false         | true           | true
+  less           | "<"       | true          | false          | false
+  more           | ">"       | false         | false          | true
+  equal          | "="       | false         | true           | false
+}
+
+// Works out a sum of products, or the smaller of two in `A up to B`. A sum below zero is zero.
+pub fn evaluate(formula: Str, home: Household) -> Unrounded {
+  (uncapped, cap) = formula.cut_text(" up to ")
+  value = sum(uncapped, home)
+  if cap is some(most) { min(value, sum(most, home)) } else { value }
+}
+
+// A threshold has no stated rounding, so it has to come to whole cents by itself.
+pub fn threshold(formula: Str, home: Household) -> Cents {
+  value = evaluate(formula, home)
+  if value % million != 0 {
+    fail Problem { message: "`{formula}` has a fraction of a cent, which a threshold can't" }
+  }
+
+  value / million
+}
+
+// A condition compares two formulas. A formula by itself holds if it's above zero.
+pub fn holds(condition: Str, home: Household) -> Bool {
+  for comparison in Comparison.all {
+    (before, some(after)) = condition.cut_text(comparison.sign) else continue
+    (left, right) = (evaluate(before, home), evaluate(after, home))
+    if left == right { return comparison.if_equal }
+    return if left < right { comparison.if_less } else { comparison.if_more }
+  }
+
+  evaluate(condition, home) > 0
+}
+
+fn sum(formula: Str, home: Household) -> Unrounded {
+  var total = i128(0)
+  for group in formula.split('+') {
+    for at, term in group.split('-').list() {
+      value = product(term, home)
+      if at == 0 { total += value } else { total -= value }
+    }
+  }
+
+  Unrounded.of(max(total, 0)) else fail too_large(formula)
+}
+
+fn product(term: Str, home: Household) -> Unrounded {
+  var value: Unrounded = one
+  factors = term.replace(" of ", "*")
+  for word in factors.split('*') {
+    scaled = i128(value) * factor(word.trim(), home)
+    if scaled % one != 0 {
+      fail Problem { message: "`{term.trim()}` has too many decimal places" }
+    }
+
+    value = Unrounded.of(scaled / one) else fail too_large(term)
+  }
+
+  value
+}
+
+fn factor(word: Str, home: Household) -> Int {
+  if read_cents(word) is some(cents) { return cents * million }
+  if read_rate(word) is some(rate) { return rate * 100 }
+  if home.facts.get(word) is some(hundredths) { return hundredths * million }
+  fail Problem { message: why_unknown(word) }
+}
+
+fn why_unknown(word: Str) -> Text {
+  match word {
+    "" => "a number is missing"
+    "earnings" => "a formula can't use `earnings`: use a rate, `starts at` or `stops above`"
+    "name" | "hourly_pay" => "a formula can't use `{word}`"
+    _ if is_fact_name(word) => "the household's file doesn't give `{word}`"
+    else => "`{word}` isn't an amount such as 1250.50, a percentage or one of the household's facts"
+  }
+}
+
+fn too_large(formula: Str) -> Problem {
+  Problem { message: "`{formula.trim()}` comes to more than a billion" }
+}
