@@ -9,7 +9,13 @@ test "a benefit that counts as income lowers a later one" {
   scheme.add(Rule { name: "Tax", kind: :tax, bands: [Band { from: 0, rate: 100_000 }] })
   scheme.add(Rule { name: "Grant", kind: :benefit, base: 80_00 * million, stops_above: 200_00 })
   taper = Band { from: 0, rate: -250_000 }
-  scheme.add(Rule { name: "Rent", kind: :benefit, base: 90_00 * million, counted: [0, 1, 2], bands: [taper] })
+  scheme.add(Rule {
+    name: "Rent",
+    kind: :benefit,
+    base: 90_00 * million,
+    counted: [0, 1, 2],
+    bands: [taper],
+  })
 
   expect scheme.income_at(200_00).parts == [200_00, -20_00, 80_00, 25_00]
   expect scheme.income_at(200_00).total == 285_00

@@ -1,0 +1,177 @@
+// Reads a file of tax and benefit rules, for one household. README.md describes the format.
+import ./formula
+import ./household { Household }
+import ./lines { Line, Mistake, Problem, at_line, meaningful_lines }
+import ./money { Cents, Direction, Rounding, Step, million, read_cents, read_rate }
+import ./rule { Band, Kind, Rule, earnings_part }
+import ./scheme { Scheme }
+
+// The lines that can follow a rule's heading. `only_in` is the kind of rule that a line is for.
+table Clause  | words: Str    | repeats: Bool | only_in: Kind? {
+  pays        | "pays"        | false         | :benefit
+  withdraws   | "withdraws"   | true          | :benefit
+  adds        | "adds"        | true          | :benefit
+  charges     | "charges"     | false         | :tax
+  takes       | "takes"       | true          | :tax
+  counts      | "counts"      | false         | none
+  deducts     | "deducts"     | false         | none
+  starts_at   | "starts at"   | false         | none
+  stops_above | "stops above" | false         | none
+  only_if     | "only if"     | true          | none
+  only_with   | "only with"   | false         | none
+  rounds      | "rounds"      | false         | none
+}
+
+type Draft { rule: Rule, deducted: List<Size> = [], seen: List<Clause> = [] }
+
+pub fn parse(file: Str, home: Household) -> Scheme {
+  var result = Scheme.new(), section = List<Line>()
+  for line in meaningful_lines(file) {
+    if heading(line) is not none and not section.is_empty() {
+      add_rule(edit result, section, home)
+      section.clear()
+    }
+
+    section.push(line)
+  }
+
+  if section.is_empty() {
+    fail Mistake { line: 1, message: "there are no rules in this file" }
+  }
+
+  add_rule(edit result, section, home)
+  result
+}
+
+// The rule that a line such as `benefit Child benefit` begins.
+fn heading(line: Line) -> Rule? {
+  (word, name) = line.text.cut(' ')
+  Rule { kind: try Kind.from_name(word), name: try name }
+}
+
+fn add_rule(edit earlier: Scheme, section: [Line], home: Household) {
+  first = section[0]
+  blank = heading(first) else fail Mistake {
+    line: first.number,
+    message: "expected a rule to begin, with `tax NAME` or `benefit NAME`",
+  }
+
+  at_line(first, () => check_name(blank.name, earlier))
+  var draft = Draft { rule: blank }
+  for line in section[1..] {
+    at_line(line, () => draft.read_line(line.text, earlier, home))
+  }
+
+  at_line(first, () => {
+    // allow(slow-guard): it runs once for each rule in the file.
+    earlier.add(draft.finish()) catch scheme.TooLarge(_) {
+      fail Problem { message: "with this rule, the parts could come to more than a billion" }
+    }
+  })
+}
+
+fn check_name(name: Str, earlier: Scheme) {
+  if name.has(',') { fail Problem { message: "a rule's name can't have a comma" } }
+  if find_part(name, earlier) is not none { fail Problem { message: "the name `{name}` is taken" } }
+}
+
+fn find_part(name: Str, earlier: Scheme) -> Size? {
+  if name.equals_no_case_ascii("earnings") { return earnings_part }
+  (try earlier.rules.find_where(other => other.name.equals_no_case_ascii(name))) + 1
+}
+
+fn named_part(name: Str, earlier: Scheme) -> Size {
+  find_part(name, earlier) else fail Problem { message: "no rule above this one is named `{name}`" }
+}
+
+fn Draft.read_line(edit self, text: Str, earlier: Scheme, home: Household) {
+  clause = Clause.all.first_where(known => text.starts_with("{known.words} ")) else {
+    choices = Clause.all.filter(known => @allows(known)).map(known => known.words).join(", ")
+    fail Problem { message: "expected one of these, and then its details: {choices}" }
+  }
+
+  if not @allows(clause) {
+    fail Problem { message: "a {@rule.kind} can't have `{clause.words}`" }
+  }
+
+  if @seen.has(clause) and not clause.repeats {
+    fail Problem { message: "this rule already has `{clause.words}`" }
+  }
+
+  @seen.push(clause)
+  rest = text[clause.words.size + 1..]
+  match clause {
+    :pays | :charges => @rule.base = formula.evaluate(rest, home)
+    :withdraws => @add_band(rest, -1, home)
+    :adds | :takes => @add_band(rest, 1, home)
+    :counts => @rule.counted = read_parts(rest, earlier, are_taxes: false)
+    :deducts => @deducted = read_parts(rest, earlier, are_taxes: true)
+    :starts_at => @rule.starts_at = formula.threshold(rest, home)
+    :stops_above => @rule.stops_above = formula.threshold(rest, home)
+    :only_if => if not formula.holds(rest, home) { @rule.unmet_condition = rest }
+    :only_with => @rule.needs = named_part(rest, earlier)
+    :rounds => @rule.rounding = read_rounding(rest)
+  }
+}
+
+fn Draft.allows(self, clause: Clause) -> Bool { (clause.only_in else @rule.kind) == @rule.kind }
+
+// Reads `30% above 150`. That band ends the one before it.
+fn Draft.add_band(edit self, text: Str, sign: Int, home: Household) {
+  (percentage, start) = text.cut_text(" above ")
+  rate = read_rate(percentage) else fail Problem {
+    message: "expected a rate from 0% to 1000% and where it starts, as in `30% above 150`",
+  }
+
+  from: Cents = if start is some(amount) { formula.threshold(amount, home) } else { 0 }
+  if edit @rule.bands.last() is some(before) {
+    if from < before.from {
+      fail Problem { message: "this rate starts below the one before it" }
+    }
+
+    before.to = from
+  }
+
+  @rule.bands.push(Band { from, rate: sign * rate })
+}
+
+fn read_parts(names: Str, earlier: Scheme, are_taxes: Bool) -> List<Size> {
+  var parts = List<Size>()
+  for spaced in names.split(',') {
+    name = spaced.trim()
+    part = named_part(name, earlier)
+    if parts.has(part) { fail Problem { message: "`{name}` is listed twice" } }
+    if earlier.is_tax(part) != are_taxes {
+      advice = if are_taxes { "isn't a tax, so it goes in `counts`" } else { "goes in `deducts`" }
+      fail Problem { message: "`{name}` {advice}" }
+    }
+
+    parts.push(part)
+  }
+
+  parts
+}
+
+fn read_rounding(text: Str) -> Rounding {
+  (words, amount) = text.cut_text(" to ")
+  if Direction.all.first_where(known => known.words == words) is some(direction)
+      and read_cents(amount else "") is some(cents)
+      and Step.of(cents) is some(step) {
+    return Rounding { direction, step }
+  }
+
+  fail Problem { message: "expected down, up, half up or half even, as in `rounds down to 0.01`" }
+}
+
+fn Draft.finish(self) -> Rule {
+  has_rates = not @rule.bands.is_empty()
+  if not @seen.any(clause => clause is :pays | :charges | :adds | :takes) {
+    fail Problem { message: "`{@rule.name}` doesn't say what it pays or takes" }
+  }
+
+  if (has_rates or @rule.base % million != 0) and not @seen.has(:rounds) {
+    fail Problem { message: "`{@rule.name}` has to state its rounding: `rounds down to 0.01`, say" }
+  }
+
+  Rule { ..@rule, counted: @rule.counted + @deducted }
+}

@@ -1,0 +1,65 @@
+import ./samples { okafors, riverton, scheme_of }
+
+fn mistake_in(file: Str) -> Text {
+  _ = parse(file, okafors()) catch found { return "{found.line}: {found.message}" }
+  "no mistake"
+}
+
+test "the example comes to what was worked out by hand" {
+  // Food aid counts $480, and loses 10% of $280. Rent aid counts $435, and loses 10% of $135.
+  expect riverton().income_at(400_00).parts
+    == [400_00, -14_40, -30_60, 80_00, 14_00, 114_00, 97_00, 168_50]
+
+  // Food aid is $125 - $38 - 45% of $20. Rent aid counts $515.70.
+  expect riverton().income_at(600_00).parts == [600_00, -38_40, -45_90, 0, 0, 114_00, 78_00, 160_43]
+}
+
+test "a credit can build up, level off and taper" {
+  credit = scheme_of(
+    "benefit Credit\nadds 40%\nadds 0% above 100\nwithdraws 20% above 200\nrounds up to 1"
+  )
+  expect [1, 100_00, 200_00, 304_99, 400_00].map(wage => credit.income_at(wage).parts[1])
+    == [1_00, 40_00, 40_00, 20_00, 0]
+}
+
+test "every condition has to hold" {
+  fee = "tax Fee\ncharges 5\nonly if children > 2\nonly if rent"
+  expect scheme_of(fee).income_at(0).total == 0
+  expect scheme_of(fee.replace("> 2", "= 2")).income_at(0).total == -5_00
+}
+
+test "a mistake in a heading is reported" {
+  expect mistake_in("# nothing") == "1: there are no rules in this file"
+  expect mistake_in(each("pays 5", "tax")).starts_with("1: expected a rule to begin")
+  expect mistake_in("tax A\ncharges 1\ntax a") == "3: the name `a` is taken"
+  expect mistake_in("tax Earnings") == "1: the name `Earnings` is taken"
+  expect mistake_in("tax A, B") == "1: a rule's name can't have a comma"
+}
+
+test "a rule has to be complete" {
+  expect mistake_in("benefit A\nwithdraws 5%") == "1: `A` doesn't say what it pays or takes"
+  expect mistake_in(each("tax A\ntakes 5%", "tax A\ncharges 50% of 0.01")).contains("its rounding")
+  expect mistake_in("benefit A\npays 1000000000").contains("more than a billion")
+}
+
+test "a mistake in a clause is reported with its line" {
+  above = "tax T\ncharges 1\nbenefit B\npays 1\n"
+  expect mistake_in(above + "gives 5").starts_with("5: expected one of these")
+  expect mistake_in(above + "takes 5%") == "5: a benefit can't have `takes`"
+  expect mistake_in(above + "pays 2") == "5: this rule already has `pays`"
+  expect mistake_in(above + "withdraws 5 above 9").starts_with("5: expected a rate")
+  expect mistake_in(above + "adds 5% above 9\nadds 5% above 8").starts_with("6: this rate starts")
+  expect mistake_in(above + "counts B") == "5: no rule above this one is named `B`"
+  expect mistake_in(above + "counts T") == "5: `T` goes in `deducts`"
+  expect mistake_in(above + "deducts earnings").starts_with("5: `earnings` isn't a tax")
+  expect mistake_in(above + "deducts T, T") == "5: `T` is listed twice"
+  expect mistake_in(above + "only if pets") == "5: the household's file doesn't give `pets`"
+  expect mistake_in(above + each("rounds down", "rounds up to 0", "rounds off to 1"))
+    .starts_with("5: expected down, up")
+}
+
+test "no clause makes the reader or the sums panic" (clauses: List<(Clause, Text)>) {
+  body = clauses.map(((clause, rest)) => "{clause.words} {rest}").join("\n")
+  parsed = parse("benefit A\n{body}", okafors()) catch _ { return }
+  _ = parsed.income_at(scheme.max_wage)
+}

@@ -1,0 +1,17 @@
+// Schemes for the other tests.
+import ./household
+import ./rules_file
+import ./scheme { Scheme }
+
+pub const riverton_rules: Str = embed "../examples/riverton.rules"
+pub const okafor_details: Str = embed "../examples/okafor.household"
+
+pub fn okafors() -> household.Household {
+  household.parse(okafor_details) catch _ { panic("the example household is valid") }
+}
+
+pub fn scheme_of(rules: Str) -> Scheme {
+  rules_file.parse(rules, okafors()) catch mistake { panic("the rules are wrong: {mistake}") }
+}
+
+pub fn riverton() -> Scheme { scheme_of(riverton_rules) }
