@@ -39,6 +39,12 @@ pub fn Rule.bar(self, parts: [Int]) -> Bar? {
   none
 }
 
+// The position of the band that the last cent of counted income falls in.
+pub fn Rule.band_at(self, parts: [Int]) -> Size? {
+  income = @counted_income(parts)
+  @bands.find_last_where(band => band.from < income)
+}
+
 fn Band.share(self, income: Int) -> Int {
   claim result == stated_share(self, income)
 

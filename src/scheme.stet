@@ -52,6 +52,8 @@ pub fn Scheme.income_at(self, wage: Wage) -> Income {
   Income { parts, total }
 }
 
+pub fn Scheme.total_at(self, wage: Wage) -> Int { @income_at(wage).total }
+
 // The rule that gives a part, which is none for the earnings.
 pub fn Scheme.rule_of(self, part: Size) -> read Rule? { @rules.get(part - 1) }
 
