@@ -1,0 +1,97 @@
+// Finds the stretches of earnings over which the total falls.
+import ./curve { Curve }
+import ./scheme { Scheme, Wage }
+
+// These are in order of importance.
+pub type Kind =
+  | dip    // a loss no larger than the rules' rounding
+  | slope  // a gradual loss, where the rules take more than all of each extra dollar
+  | cliff  // a loss over one cent, where a rule starts or stops
+
+// The total is at its earlier level at `from`, and at its lowest at `to`.
+pub data Drop { from: Wage, to: Wage, kind: Kind }
+
+pub fn Drop.loss(self, curve: Curve) -> Int { curve.totals[@from] - curve.totals[@to] }
+
+// Whether the last cent of `wage` leaves the household with less.
+pub spec fn falls_at(totals: [Int], wage: Int) -> Bool {
+  1 <= wage < totals.size and totals[wage] < totals[wage - 1]
+}
+
+// Whether the household is worse off all through this drop than at its start.
+pub spec fn is_real(totals: [Int], drop: Drop) -> Bool {
+  drop.from < drop.to < totals.size
+    and every wage in drop.from + 1..drop.to + 1 { totals[wage] < totals[drop.from] }
+}
+
+// Returns the drops in order of earnings.
+pub fn find(curve: Curve) -> List<Drop> {
+  claim every wage in 0..curve.totals.size {
+    if falls_at(curve.totals, wage) {
+      any drop in result { drop.from < wage <= drop.to }
+    }
+  }
+
+  claim every drop in result { is_real(curve.totals, drop) }
+
+  noise = rounding_noise(curve.scheme)
+  var found = List<Drop>(), from: Wage = 0
+  while from < curve.last_wage() {
+    invariant every wage in 0..from + 1 {
+      if falls_at(curve.totals, wage) {
+        any drop in found { drop.from < wage <= drop.to }
+      }
+    }
+
+    invariant every drop in found { is_real(curve.totals, drop) }
+
+    if curve.totals[from + 1] < curve.totals[from] {
+      drop = drop_from(curve, from, noise)
+      found.push(drop)
+      from = drop.to
+    } else {
+      from += 1
+    }
+  }
+
+  found
+}
+
+// Rounding makes a slope ragged, so it's followed through any rise of up to `noise`. Otherwise it
+// would be reported as thousands of drops of a cent. It ends before a cliff, which stands alone.
+fn drop_from(curve: Curve, from: Wage, noise: Int) -> Drop {
+  proved require falls_at(curve.totals, from + 1)
+  claim result.from == from and is_real(curve.totals, result)
+
+  if is_cliff(curve, from + 1) { return Drop { from, to: from + 1, kind: :cliff } }
+  totals = curve.totals
+  var lowest: Wage = from + 1
+  for wage in from + 2..totals.size {
+    invariant from < lowest < wage
+    invariant every passed in from + 1..wage { totals[passed] < totals[from] }
+
+    has_risen = totals[wage] >= totals[from] or totals[wage] > totals[lowest] + noise
+    if has_risen or is_cliff(curve, wage) { break }
+    if totals[wage] < totals[lowest] { lowest = wage }
+  }
+
+  Drop { from, to: lowest, kind: if totals[from] - totals[lowest] > noise { :slope } else { :dip } }
+}
+
+fn is_cliff(curve: Curve, wage: Wage) -> Bool {
+  if curve.totals[wage] >= curve.totals[wage - 1] { return false }
+  (before, after) = (curve.scheme.income_at(wage - 1), curve.scheme.income_at(wage))
+  for at, rule in curve.scheme.rules {
+    has_switched = rule.bar(before.parts) != rule.bar(after.parts)
+    if has_switched and before.parts[at + 1] != after.parts[at + 1] { return true }
+  }
+
+  false
+}
+
+// About the most that rounding can move the total by: a step for each rule that has a rate.
+fn rounding_noise(rules: Scheme) -> Int {
+  rules.rules.sum(rule => {
+    if rule.bands.is_empty() or rule.unmet_condition is not none { 0 } else { rule.rounding.step }
+  })
+}

@@ -1,0 +1,42 @@
+import ./samples { riverton, scheme_of }
+
+fn drops_in(rules: Str) -> List<Drop> { find(Curve.new(scheme_of(rules), 50_00)) }
+
+const steep_taper = "benefit A\npays 15\nwithdraws 150% above 10\nrounds down to 0.01"
+
+test "a taper that leaves something, or nothing, isn't a drop" {
+  expect drops_in(steep_taper.replace("150%", each("99%", "100%"))).is_empty()
+}
+
+test "a limit makes a cliff, however small" {
+  expect drops_in("benefit A\npays 0.02\nstops above 10")
+    == [Drop { from: 10_00, to: 10_01, kind: :cliff }]
+  expect drops_in("tax A\ncharges 3\nstarts at 10")
+    == [Drop { from: 9_99, to: 10_00, kind: :cliff }]
+  expect drops_in("benefit A\npays 0.01\nstops above 10").is_empty()  // The extra cent covers it.
+}
+
+test "cliffs a cent apart are two drops" {
+  found = drops_in("benefit A\npays 5\nstops above 10\nbenefit B\npays 5\nstops above 10.01")
+  expect found.map(drop => drop.to) == [10_01, 10_02]
+}
+
+test "a steep taper is one slope" {
+  expect drops_in(steep_taper) == [Drop { from: 10_00, to: 19_99, kind: :slope }]
+}
+
+test "a cliff splits a slope" {
+  found = drops_in("{steep_taper}\nbenefit B\npays 5\nstops above 15")
+  expect found.map(drop => drop.kind) == [:slope, :cliff, :slope]
+}
+
+test "rounding to a dollar makes a dip at each step" {
+  found = drops_in("benefit A\npays 3\nwithdraws 50% above 10\nrounds down to 1")
+  expect found == [10_00, 12_00, 14_00].map(from => Drop { from, to: from + 1, kind: :dip })
+}
+
+test "the example has two cliffs and a slope" {
+  found = find(Curve.new(riverton(), 2000_00)).filter(drop => drop.kind != :dip)
+  expect found.map(drop => (drop.kind, drop.from / 100))
+    == [(:cliff, 420), (:slope, 605), (:cliff, 900)]
+}
