@@ -1,0 +1,106 @@
+// Says which rules are behind a change in the total, and why.
+import ./drops { Drop }
+import ./money { dollars, percent }
+import ./rule { Bar, Rule, earnings_part }
+import ./scheme { Scheme, Wage }
+
+pub data Change { part: Size, cents: Int }
+
+// The parts that differ between two wages, with the largest loss first.
+pub fn changes(rules: Scheme, from: Wage, to: Wage) -> List<Change> {
+  claim result.sum(change => change.cents) == rules.total_at(to) - rules.total_at(from)
+
+  (before, after) = (rules.income_at(from).parts, rules.income_at(to).parts)
+  var found = List<Change>()
+  for part in 0..before.size {
+    invariant found.sum(change => change.cents) == after[..part].sum() - before[..part].sum()
+
+    if after[part] != before[part] {
+      found.push(Change { part, cents: after[part] - before[part] })
+    }
+  }
+
+  found.sort_by(change => change.cents)
+  found
+}
+
+// The part to blame. At a cliff that's the rule whose threshold was crossed, even if more is lost
+// from a rule that depends on it. Otherwise it's the one that loses most.
+pub fn main_cause(rules: Scheme, drop: Drop) -> Size {
+  (before, after) = (rules.income_at(drop.from).parts, rules.income_at(drop.to).parts)
+  found = changes(rules, drop.from, drop.to)
+  crossed = found.first_where(change => {
+    changed = rules.rule_of(change.part) else return false
+    (changed.bar(after) else changed.bar(before)) is some(:too_little | :too_much)
+  })
+
+  if drop.kind is :cliff and crossed is some(change) { change.part } else { found[0].part }
+}
+
+// Why a part changes over a drop, in words that follow its name.
+pub fn reason(rules: Scheme, drop: Drop, part: Size) -> Text {
+  changed = rules.rule_of(part) else return "are higher"
+  (before, after) = (rules.income_at(drop.from).parts, rules.income_at(drop.to).parts)
+  if changed.bar(after) is some(bar) { return why_it_stops(rules, changed, bar) }
+  if changed.bar(before) is some(bar) { return why_it_starts(rules, changed, bar) }
+
+  moved = changed.counted.filter(other => {
+    other != earnings_part and not rules.is_tax(other) and before[other] != after[other]
+  })
+
+  if drop.kind is :cliff and not moved.is_empty() {
+    return "counts {names(rules, moved)} as income"
+  }
+
+  (low, high) = (rate_at(changed, before), rate_at(changed, after))
+  rates = [low, high].filter(rate => rate != 0)
+  words = describe_rates(changed, rates)
+  if drop.kind is :dip { return "{words}, rounded {changed.rounding.describe()}" }
+  if moved.is_empty() { words } else { "{words}, counting {names(rules, moved)}" }
+}
+
+fn why_it_stops(rules: Scheme, changed: Rule, bar: Bar) -> Text {
+  match bar {
+    :too_much => "stops above {threshold(changed, changed.stops_above)}"
+    :too_little => "stops below {threshold(changed, changed.starts_at)}"
+    :needed_part => "stops with {needed_name(rules, changed)}"
+    :household => panic("a rule that isn't for this household never changes")
+  }
+}
+
+fn why_it_starts(rules: Scheme, changed: Rule, bar: Bar) -> Text {
+  match bar {
+    :too_much => "is back within {threshold(changed, changed.stops_above)}"
+    :too_little => "starts at {threshold(changed, changed.starts_at)}"
+    :needed_part => "starts with {needed_name(rules, changed)}"
+    :household => panic("a rule that isn't for this household never changes")
+  }
+}
+
+fn threshold(changed: Rule, cents: Int?) -> Text {
+  amount = dollars(cents else panic("a rule is only barred by a threshold that it has"))
+  if changed.counted == [earnings_part] { amount } else { "{amount} of counted income" }
+}
+
+fn needed_name(rules: Scheme, changed: Rule) -> Text {
+  rules.name_of(changed.needs else panic("a rule is only barred by a part that it needs"))
+}
+
+fn names(rules: Scheme, parts: [Size]) -> Text { parts.map(part => rules.name_of(part)).join(", ") }
+
+fn rate_at(changed: Rule, parts: [Int]) -> Int {
+  if changed.band_at(parts) is some(band) { changed.bands[band].rate } else { 0 }
+}
+
+fn describe_rates(changed: Rule, rates: [Int]) -> Text {
+  first = rates.first() else return "changes with its counted income"
+  last = rates[rates.size - 1]
+  start = "{verb(changed, first)} {percent(first.abs())}"
+  if first == last { return start }
+  if first.sign() == last.sign() { return "{start}, then {percent(last.abs())}" }
+  "{start}, then {verb(changed, last)} {percent(last.abs())}"
+}
+
+fn verb(changed: Rule, rate: Int) -> Str {
+  if changed.kind is :tax { "takes" } else if rate < 0 { "tapers at" } else { "builds at" }
+}
