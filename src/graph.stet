@@ -1,0 +1,110 @@
+// A curve with its drops, and where they're marked.
+import ./curve { Curve }
+import ./drops { Drop, Kind, falls_at, is_real }
+import ./scheme { Wage }
+import ./window { Columns, Window }
+
+pub type Graph { pub readonly curve: Curve, pub readonly drops: List<Drop> }
+  claim every wage in 0..@curve.totals.size {
+    if falls_at(@curve.totals, wage) {
+      any drop in @drops { drop.from < wage <= drop.to }
+    }
+  }
+  claim every drop in @drops { is_real(@curve.totals, drop) }
+
+pub fn Graph.new(take totals: Curve) -> Graph {
+  found = drops.find(totals)
+  Graph { curve: totals, drops: found }
+}
+
+// For each column, the most important kind of drop that's in it. The marks come from the list of
+// drops and not from what the columns show, since a drop can be far narrower than a column.
+pub fn Graph.marks(self, shown: Window, columns: Columns) -> List<Kind?> {
+  claim result.size == columns
+  claim every wage in shown.first..shown.last + 1 {
+    if falls_at(@curve.totals, wage) { result[shown.column_of(wage, columns)] is not none }
+  }
+
+  claim every column in 0..columns {
+    if result[column] is some(kind) {
+      any drop in @drops {
+        drop.kind == kind and is_in_column(drop, shown, column, columns)
+      }
+    }
+  }
+
+  var marked: List<Kind?> = List.filled(columns, none)
+  for at, drop in @drops {
+    invariant marked.size == columns
+    invariant every done in 0..at {
+      every column in 0..columns {
+        if is_in_column(@drops[done], shown, column, columns) { marked[column] is not none }
+      }
+    }
+
+    invariant every column in 0..columns {
+      if marked[column] is some(kind) {
+        any other in @drops {
+          other.kind == kind and is_in_column(other, shown, column, columns)
+        }
+      }
+    }
+
+    mark(edit marked, drop, shown, columns)
+  }
+
+  prove every wage in shown.first..shown.last + 1 {
+    every drop in @drops {
+      if drop.from < wage <= drop.to {
+        is_in_column(drop, shown, shown.column_of(wage, columns), columns)
+      }
+    }
+  }
+
+  marked
+}
+
+fn mark(edit marked: List<Kind?>, drop: Drop, shown: Window, columns: Columns) {
+  proved require marked.size == columns and drop.from < drop.to
+  claim marked.size == columns
+  claim every column in 0..columns {
+    if is_in_column(drop, shown, column, columns) {
+      marked[column] == graver((old marked)[column], drop.kind)
+    } else {
+      marked[column] == (old marked)[column]
+    }
+  }
+
+  if drop.to < shown.first or drop.from >= shown.last { return }
+  first = shown.column_of(max(drop.from + 1, shown.first), columns)
+  last = shown.column_of(min(drop.to, shown.last), columns)
+  for column in first..last + 1 {
+    invariant marked.size == columns
+    invariant every other in 0..columns {
+      marked[other]
+        == if first <= other < column {
+          graver((old marked)[other], drop.kind)
+        } else {
+          (old marked)[other]
+        }
+    }
+
+    marked[column] = graver(marked[column], drop.kind)
+  }
+}
+
+fn graver(before: Kind?, kind: Kind) -> Kind {
+  if before is some(other) and Int(other) > Int(kind) { other } else { kind }
+}
+
+// Whether a column overlaps the cents over which a drop falls.
+spec fn is_in_column(drop: Drop, shown: Window, column: Int, columns: Int) -> Bool {
+  size = shown.last - shown.first + 1
+  (drop.from + 1 - shown.first) * columns < (column + 1) * size
+    and column * size <= (min(drop.to, shown.last) - shown.first) * columns
+}
+
+// The positions in `drops` of those that fall at any wage from `low` to `high`, as (first, end).
+pub fn Graph.drops_between(self, low: Wage, high: Wage) -> (Size, Size) {
+  (@drops.partition_point(drop => drop.to < low), @drops.partition_point(drop => drop.from < high))
+}

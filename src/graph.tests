@@ -1,0 +1,29 @@
+import ./samples { scheme_of }
+
+fn graph_of(rules: Str) -> Graph { Graph.new(Curve.new(scheme_of(rules), 100_00)) }
+
+fn strip(whole: Graph, first: Wage, last: Wage, columns: Columns) -> Text {
+  whole.marks(Window { first, last }, columns).map(mark => (mark?.name else ".")[..1]).join("")
+}
+
+test "a drop that's recovered within a column is still marked" {
+  narrow = graph_of("benefit A\npays 0.02\nstops above 55")
+  expect strip(narrow, 0, 99_99, 10) == ".....c...."
+  expect strip(narrow, 54_99, 55_03, 10) == "....c....."
+}
+
+test "a drop is marked at either edge of the window, and not beyond" {
+  cliff = graph_of("benefit A\npays 5\nstops above 55")
+  expect strip(cliff, 55_01, 55_04, 4) == "c..." and strip(cliff, 54_98, 55_01, 4) == "...c"
+  expect strip(cliff, 55_02, 55_05, 4) == "...." and strip(cliff, 54_97, 55_00, 4) == "...."
+}
+
+test "a slope is marked all along, and a cliff outranks it" {
+  mixed = graph_of(
+    "benefit A\npays 60\nwithdraws 150% above 20\nrounds down to 0.01\n"
+      + "benefit B\npays 5\nstops above 45"
+  )
+  expect strip(mixed, 0, 99_99, 10) == "..sscs...."
+  expect strip(mixed, 30_00, 30_09, 5) == "sssss"
+  expect mixed.drops_between(45_01, 45_01) == (1, 2) and mixed.drops_between(0, 20_00) == (0, 0)
+}
