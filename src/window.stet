@@ -48,3 +48,20 @@ pub fn Window.showing(self, wage: Wage, last_wage: Wage) -> Window {
 
   if @has(wage) { self } else { around(wage, @size(), last_wage) }
 }
+
+// The lowest and highest wages that share a column with this one.
+pub fn Window.wages_beside(self, wage: Wage, columns: Columns) -> (Wage, Wage) {
+  require @has(wage)
+
+  column = @column_of(wage, columns)
+  (if column == 0 { @first } else { @wage_in(column - 1, columns) + 1 }, @wage_in(column, columns))
+}
+
+// The largest of 1, 2, 5, 10, 20, 50 … that isn't above `most`, or else 1.
+pub fn round_step(most: Int) -> Int {
+  claim result >= 1
+
+  var power = 1
+  while power <= most / 10 { power *= 10 }
+  if most >= 5 * power { 5 * power } else if most >= 2 * power { 2 * power } else { power }
+}

@@ -15,3 +15,6 @@ test "a column shows the last of its own wages" {
     expect sample >= wage and shown.column_of(sample, columns) == column
   }
 }
+
+expect [0, 1, 4, 19, 50, 999].map(most => round_step(most)) == [1, 1, 2, 10, 50, 500]
+expect Window { first: 0, last: 99 }.wages_beside(25, 10) == (20, 29)

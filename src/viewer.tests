@@ -1,0 +1,65 @@
+import ./samples { okafors, riverton, scheme_of }
+
+fn example() -> Viewer { Viewer.new(okafors(), riverton()) }
+
+fn small(rules: Str) -> Viewer {
+  Viewer.of(Household {}, Graph.new(Curve.new(scheme_of(rules), 50_00)))
+}
+
+test "it opens on the household's earnings, with the next cliff selected" {
+  opened = example()
+  expect opened.cursor == 400_00 and opened.selected?.from == 420_00
+  expect opened.shown == Window { first: 0, last: 1200_00 }
+}
+
+test "cliffs and slopes are visited in order, both ways" {
+  var current = example(), visited = List<Int>()
+  while current.visit_drop(:higher, with_dips: false) { visited.push(current.cursor / 100) }
+  while current.visit_drop(:lower, with_dips: false) { visited.push(current.cursor / 100) }
+  expect visited == [420, 773, 900, 773, 420]
+}
+
+test "every dip can be visited, and framed with its recovery" {
+  var current = small("benefit A\npays 9\nwithdraws 50%\nrounds down to 1"), visited = List<Drop>()
+  while current.visit_drop(:higher, with_dips: true) {
+    current.zoom_to_drop()
+    drop = current.selected else panic("a visit selects a drop")
+    expect current.shown.has(drop.from) and current.shown.has(current.recovery() else -1)
+    visited.push(drop)
+  }
+
+  expect visited == current.graph.drops and visited.size == 9
+}
+
+test "the cursor moves by round amounts, and selects the cliff that it meets" {
+  var current = example()
+  current.go_to(875_12, 72)
+  current.step(:higher, 72)
+  expect current.cursor == 880_00 and current.selected?.from == 420_00
+  for _ in 0..3 { current.step(:higher, 72) }
+  expect current.cursor == 910_00 and current.selected?.from == 900_00
+}
+
+test "a cliff stays selected on the way to its recovery" {
+  var current = example()
+  current.zoom_to_drop()
+  current.zoom_in()
+  while current.cursor < 500_00 { current.step(:higher, 72) }
+  expect current.selected?.from == 420_00
+}
+
+test "the closest zoom moves a cent at a time, and the widest shows everything" {
+  var current = example()
+  for _ in 0..30 { current.zoom_in() }
+  current.step(:lower, 72)
+  expect current.cursor == 399_99 and current.is_close_up
+  for _ in 0..30 { current.zoom_out() }
+  expect current.shown == Window { first: 0, last: 2000_00 } and not current.is_close_up
+}
+
+test "with no drops, there's nothing to visit" {
+  var current = small("tax A\ncharges 1")
+  current.zoom_to_drop()
+  expect not current.visit_drop(each(Heading.all), with_dips: true) and not current.visit_recovery()
+  expect current.shown == current.overview
+}
