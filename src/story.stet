@@ -1,0 +1,64 @@
+// The sentences that tell the visitor what the graph means.
+import ./causes
+import ./drops { Drop }
+import ./household { Household }
+import ./money { dollars, signed_dollars }
+import ./viewer { Viewer }
+
+// What's lost, and where.
+pub fn headline(state: Viewer, drop: Drop) -> Text {
+  loss = dollars(drop.loss(state.graph.curve))
+  place = if drop.to == drop.from + 1 {
+    "at {dollars(drop.to)}"
+  } else {
+    "from {dollars(drop.from)} to {dollars(drop.to)}"
+  }
+
+  match drop.kind {
+    :cliff => "Cliff: {loss} lost {place}"
+    :slope => "Slope: {loss} lost {place}"
+    :dip => "Dip: {loss} lost {place}"
+  }
+}
+
+pub fn cause(state: Viewer, drop: Drop) -> Text {
+  rules = state.graph.curve.scheme
+  part = causes.main_cause(rules, drop)
+  "{rules.name_of(part)} {causes.reason(rules, drop, part)}"
+}
+
+// How much more pay than at the drop's start restores the total.
+pub fn recovery(state: Viewer, drop: Drop) -> Text {
+  totals = state.graph.curve
+  earlier = dollars(totals.totals[drop.from])
+  wage = totals.recovery(drop.from)
+    else return "No wage up to {dollars(totals.last_wage())} restores {earlier}."
+
+  extra = wage - drop.from
+  "Back to {earlier} at {dollars(wage)}: {dollars(extra)} more pay than at {dollars(drop.from)}"
+    + "{hours(state.home, extra)}."
+}
+
+// Whether the cursor's earnings are worth having, next to the baseline.
+pub fn comparison(state: Viewer) -> Text {
+  totals = state.graph.curve.totals
+  (pay, gain) = (state.cursor - state.baseline, totals[state.cursor] - totals[state.baseline])
+  if pay == 0 {
+    return "Earning {dollars(state.cursor)} now. Move the cursor to compare."
+  }
+
+  verdict = match gain.sign() {
+    1 => "{dollars(gain)} better off"
+    0 => "no better off"
+    else => "{dollars(-gain)} WORSE off"
+  }
+
+  "From {dollars(state.baseline)}, {signed_dollars(pay)} of pay{hours(state.home, pay.abs())}: {verdict}"
+}
+
+// This rounds up, so that the hours are always enough to earn the pay.
+fn hours(home: Household, pay: Int) -> Text {
+  rate = home.hourly_pay else return ""
+  tenths = (pay * 10).ceil_div(rate)
+  " ({tenths / 10}.{tenths % 10} h)"
+}

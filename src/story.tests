@@ -1,0 +1,32 @@
+import ./curve { Curve }
+import ./graph { Graph }
+import ./samples { scheme_of }
+
+fn at_cliff(home: Household) -> Viewer {
+  rules = scheme_of("benefit Grant\npays 5\nstops above 10")
+  Viewer.of(home, Graph.new(Curve.new(rules, 20_00)))
+}
+
+test "a drop is told with its cause and its recovery" {
+  state = at_cliff(Household { hourly_pay: 16_00 })
+  drop = state.selected else panic("there's a cliff")
+  expect headline(state, drop) == "Cliff: $4.99 lost at $10.01"
+  expect cause(state, drop) == "Grant stops above $10.00"
+  expect recovery(state, drop) == "Back to $15.00 at $15.00: $5.00 more pay than at $10.00 (0.4 h)."
+}
+
+test "the cursor is compared with the household's earnings" {
+  var state = at_cliff(Household { earnings: 9_00 })
+  told = [8_00, 9_00, 13_99, 14_00, 20_00].map(wage => {
+    state.go_to(wage, 72)
+    comparison(state)
+  })
+
+  expect told == [
+    "From $9.00, -$1.00 of pay: $1.00 WORSE off",
+    "Earning $9.00 now. Move the cursor to compare.",
+    "From $9.00, +$4.99 of pay: $0.01 WORSE off",
+    "From $9.00, +$5.00 of pay: no better off",
+    "From $9.00, +$11.00 of pay: $6.00 better off",
+  ]
+}
