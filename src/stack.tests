@@ -1,0 +1,30 @@
+import ./samples { riverton }
+
+const scale = Scale { bottom: 0, step: 80 }
+const two_layers = [Layer { top: 100, ink: pay_ink }, Layer { top: 210, ink: benefit_inks[0] }]
+
+fn glyphs(best: Int, look: Look) -> Text {
+  [0, 1, 2, 3, 4].map(row => cell(two_layers, best, scale, row, look)?.glyph else " ").join("")
+}
+
+test "layers meet, and the stack ends, at the nearest eighth of a cell" {
+  expect glyphs(210, :colors) == "█▂▅  "
+  expect cell(two_layers, 210, scale, 1, :colors)?.style
+    == Style { color: pay_ink.color, background: benefit_inks[0].color }
+}
+
+test "a loss is shaded up to the best total so far" {
+  expect glyphs(300, :colors) == "█▂▅▆ " and glyphs(300, :patterns) == "█##░ "
+  expect cell(two_layers, 300, scale, 2, :colors)?.style.background == loss_ink.color
+}
+
+test "the layers start at pay after tax, and end at the total" {
+  expect layers(riverton(), riverton().income_at(400_00)).map(layer => layer.top)
+    == [355_00, 435_00, 449_00, 563_00, 660_00, 828_50]
+}
+
+test "a scale takes in its range" (low: i32, height: u32, extra_rows: u8) {
+  (high, rows) = (Int(low) + Int(height), Int(extra_rows) + 2)
+  fitted = Scale.covering(low, high, rows)
+  expect fitted.floor_of(0) <= low and fitted.floor_of(rows) >= high
+}
