@@ -61,7 +61,8 @@ fn run_on_screen(edit app: App) -> ui.Ending {
 fn main() -> u8 {
   options = cli.read<Options>("cliffs") catch e { return cli.report(e) }
   loaded = load(options) catch e { return io.report(1, "cliffs: {e.message}") }
-  var app = App { viewer: loaded }
+  has_many_colors = terminal.palette(:output) is :ansi256 | :true_color
+  var app = App { viewer: loaded, look: if has_many_colors { :colors } else { :patterns } }
   ending = run_on_screen(edit app) catch e {
     return io.report(1, "cliffs: can't use the terminal: {e}")
   }

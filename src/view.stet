@@ -1,17 +1,21 @@
 // What the screen shows, and what each key does.
 import extra/term_ui as ui
 import extra/tui { Style }
+import ./chart
+import ./stack { Look }
 import ./story
 import ./viewer { Heading, Viewer }
 
 pub data App {
   viewer: Viewer,
+  look: Look = :patterns,
   notice: Text = "",  // why the last key did nothing
 }
 
 // This runs again after every key, so the state only changes inside a handler.
 pub fn show(edit app: App) {
   ui.label("Benefit cliffs: {app.viewer.home.name}", style: Style { bold: true })
+  ui.canvas((edit frame) => chart.draw(edit frame, app.viewer, app.look))
   ui.label(story.comparison(app.viewer))
   if app.viewer.selected is some(drop) {
     ui.label(story.headline(app.viewer, drop))

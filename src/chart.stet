@@ -1,0 +1,141 @@
+// Draws the graph. From the top, it has a row of marks, the stacks, the earnings axis, that axis's
+// labels, and a strip that marks the drops of the whole range however far the view is zoomed in.
+import extra/tui { Frame, Style }
+import ./drops { Kind }
+import ./money { short_dollars }
+import ./scheme { Wage }
+import ./stack { Cell, Look, Scale }
+import ./viewer { Viewer }
+import ./window { Columns, Window, round_step }
+
+// The columns on the left, for the income axis.
+pub const gutter = 10
+
+const rows_below = 3
+const faint = Style { dim: true }
+
+pub const recovery_mark = Cell { glyph: "◆", style: Style { color: :green, bold: true } }
+pub const baseline_mark = Cell { glyph: "●", style: Style { color: :cyan, bold: true } }
+pub const cursor_mark = Cell { glyph: "▲", style: Style { bold: true } }
+
+pub table mark_of(kind: Kind) -> Cell {
+  :cliff => Cell { glyph: "▼", style: Style { color: :red, bold: true } }
+  :slope => Cell { glyph: "▽", style: Style { color: :yellow, bold: true } }
+  :dip   => Cell { glyph: "·" }
+}
+
+// The part of the frame that has the stacks. Its top row is row 1.
+data Plot { shown: Window, columns: Columns, rows: Int }
+
+fn Plot.x_of(self, wage: Wage) -> Int? {
+  if @shown.has(wage) { gutter + @shown.column_of(wage, @columns) } else { none }
+}
+
+pub fn draw(edit frame: Frame, state: Viewer, look: Look) {
+  // The layout may offer any size, even none, while the terminal is being resized.
+  columns = Columns.of(frame.columns - gutter) else return
+  plot = Plot { shown: state.shown, columns, rows: frame.rows - 1 - rows_below }
+  if plot.rows < 2 { return }
+
+  scale = income_scale(state, plot.rows)
+  draw_marks(edit frame, state, plot)
+  draw_income_axis(edit frame, plot, scale)
+  draw_stacks(edit frame, state, plot, scale, look)
+  draw_earnings_axis(edit frame, state, plot)
+  draw_whole_range(edit frame, state, plot)
+}
+
+fn income_scale(state: Viewer, rows: Int) -> Scale {
+  totals = state.graph.curve.totals[state.shown.first..state.shown.last + 1]
+  low = totals.min() else panic("a window is never empty")
+  high = totals.max() else panic("a window is never empty")
+  bottom = if state.is_close_up { low - (high - low) / 2 - 1 } else { min(low, 0) }
+  Scale.covering(if low >= 0 { max(bottom, 0) } else { bottom }, high, rows)
+}
+
+fn draw_marks(edit frame: Frame, state: Viewer, plot: Plot) {
+  frame.put(0, 0, "drops".pad_start(gutter - 1), faint)
+  selected = selected_columns(state, plot)
+  for column, kind in state.graph.marks(plot.shown, plot.columns) {
+    mark = mark_of(kind else continue)
+    is_selected = selected is some((first, last)) and first <= gutter + column <= last
+    frame.put(gutter + column, 0, mark.glyph, Style { ..mark.style, reverse: is_selected })
+  }
+}
+
+// The first and last columns of the selected drop, if any of it is in sight.
+fn selected_columns(state: Viewer, plot: Plot) -> (Int, Int)? {
+  drop = try state.selected
+  first = try plot.x_of(max(drop.from + 1, plot.shown.first))
+  (first, try plot.x_of(min(drop.to, plot.shown.last)))
+}
+
+// A label is underlined because it gives the income at the bottom edge of its row.
+fn draw_income_axis(edit frame: Frame, plot: Plot, scale: Scale) {
+  for row in 0..plot.rows {
+    frame.put(gutter - 1, plot.rows - row, "│", faint)
+    if row % 2 != 0 { continue }
+    label = tui.truncate(short_dollars(scale.floor_of(row)), gutter - 1)
+    frame.put(gutter - 1 - label.char_count(), plot.rows - row, label, Style { underline: true })
+  }
+}
+
+fn draw_stacks(edit frame: Frame, state: Viewer, plot: Plot, scale: Scale, look: Look) {
+  curve = state.graph.curve
+  var best = curve.totals[0], passed = 0
+  for column in 0..plot.columns {
+    wage = plot.shown.wage_in(column, plot.columns)
+    best = max(best, curve.totals[passed..wage + 1].max() else panic("the columns are in order"))
+    passed = wage
+
+    x = gutter + column
+    layers = stack.layers(curve.scheme, curve.scheme.income_at(wage))
+    for row in 0..plot.rows {
+      if stack.cell(layers, best, scale, row, look) is some(cell) {
+        put(edit frame, x, plot.rows - row, cell)
+      } else if plot.x_of(state.cursor) == x {
+        frame.put(x, plot.rows - row, "│", Style {})
+      }
+    }
+  }
+}
+
+fn draw_earnings_axis(edit frame: Frame, state: Viewer, plot: Plot) {
+  y = plot.rows + 1
+  frame.put(gutter - 1, y, "└" + "─".repeat(plot.columns), faint)
+  frame.put(0, y + 1, "earnings".pad_start(gutter - 1), faint)
+
+  // The labels are round amounts, as close together as the longest one allows.
+  room = short_dollars(plot.shown.last.round_up(100)).size + 5
+  spacing = round_step(plot.shown.size() * room * 2 / plot.columns)
+  var free = gutter
+  for wage in plot.shown.first.round_up(spacing)..=plot.shown.last by spacing {
+    x = plot.x_of(wage) else panic("it's in the window")
+    label = short_dollars(wage)
+    if x < free or x + label.size > frame.columns { continue }
+    frame.put(x, y, "┬", faint)
+    frame.put(x, y + 1, label, Style {})
+    free = x + label.size + 1
+  }
+
+  if plot.x_of(state.baseline) is some(x) { put(edit frame, x, y, baseline_mark) }
+  if plot.x_of(state.cursor) is some(x) { put(edit frame, x, y, cursor_mark) }
+  if state.recovery() is some(wage) and plot.x_of(wage) is some(x) {
+    put(edit frame, x, y, recovery_mark)
+  }
+}
+
+fn draw_whole_range(edit frame: Frame, state: Viewer, plot: Plot) {
+  y = plot.rows + rows_below
+  whole = Window { first: 0, last: state.last_wage() }
+  frame.put(0, y, "0-{short_dollars(whole.last).trim_prefix("$")}".pad_start(gutter - 1), faint)
+  first = whole.column_of(plot.shown.first, plot.columns)
+  last = whole.column_of(plot.shown.last, plot.columns)
+  for column, kind in state.graph.marks(whole, plot.columns) {
+    mark = if kind is some(worst) { mark_of(worst) } else { Cell { glyph: " " } }
+    is_shown = first <= column <= last
+    frame.put(gutter + column, y, mark.glyph, Style { ..mark.style, reverse: is_shown })
+  }
+}
+
+fn put(edit frame: Frame, x: Int, y: Int, cell: Cell) { frame.put(x, y, cell.glyph, cell.style) }
