@@ -39,6 +39,17 @@ pub fn recovery(state: Viewer, drop: Drop) -> Text {
     + "{hours(state.home, extra)}."
 }
 
+// What to say while no drop is selected, which means that there's no cliff or slope.
+pub fn without_selection(state: Viewer) -> Text {
+  (range, count) = (dollars(state.last_wage()), state.graph.drops.size)
+  if count == 0 {
+    return "No drops: up to {range} a week, earning more never leaves less."
+  }
+
+  dips = count.with_noun("small dip", "small dips")
+  "No cliffs or slopes up to {range} a week, only {dips}. N and P go to each."
+}
+
 // Whether the cursor's earnings are worth having, next to the baseline.
 pub fn comparison(state: Viewer) -> Text {
   totals = state.graph.curve.totals

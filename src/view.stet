@@ -1,10 +1,19 @@
 // What the screen shows, and what each key does.
 import extra/term_ui as ui
-import extra/tui { Style }
+import extra/tui { Run, Style }
 import ./chart
-import ./stack { Look }
+import ./drops { Kind }
+import ./stack { Cell, Look }
 import ./story
+import ./tables
 import ./viewer { Heading, Viewer }
+import ./window { Columns }
+
+const min_columns = 60
+const min_rows = 18
+
+// The title, the comparison, the drop's headline and its recovery, and the keys.
+const single_rows = 5
 
 pub data App {
   viewer: Viewer,
@@ -14,20 +23,116 @@ pub data App {
 
 // This runs again after every key, so the state only changes inside a handler.
 pub fn show(edit app: App) {
-  ui.label("Benefit cliffs: {app.viewer.home.name}", style: Style { bold: true })
-  ui.canvas((edit frame) => chart.draw(edit frame, app.viewer, app.look))
-  ui.label(story.comparison(app.viewer))
-  if app.viewer.selected is some(drop) {
-    ui.label(story.headline(app.viewer, drop))
-    ui.label(story.cause(app.viewer, drop))
-    ui.text(story.recovery(app.viewer, drop))
-  }
+  ui.with_size((columns, rows) => {
+    if columns < min_columns or rows < min_rows {
+      ui.text(
+        "The graph needs a window of {min_columns} columns by {min_rows} rows. Press q to quit."
+      )
+    } else {
+      full_screen(edit app, columns, rows)
+    }
+  })
 
-  ui.label(app.notice)
-  if ui.is_pressed(:char('n')) { app.visit_drop(:higher, with_dips: false) }
-  if ui.is_pressed(:char('p')) { app.visit_drop(:lower, with_dips: false) }
   if ui.is_pressed(:char('q')) { ui.quit() }
 }
+
+fn full_screen(edit app: App, columns: Size, rows: Size) {
+  parts_width = (columns / 4).clamp(27, 44)
+  chart_width = columns - parts_width - 2
+  change_rows = (rows / 4 - 1).clamp(2, 8)
+  chart_height = rows - single_rows - change_rows
+
+  title(app)
+  ui.row(height: :fixed(chart_height), gap: 2, () => {
+    ui.canvas(
+      width: :fixed(chart_width),
+      (edit frame) => chart.draw(edit frame, app.viewer, app.look),
+    )
+    ui.column(width: :fixed(parts_width), () => tables.parts(app.viewer, app.look, chart_height))
+  })
+
+  ui.styled_text(
+    [run(chart.baseline_mark), Run { text: " {story.comparison(app.viewer)}" }],
+    wraps: false,
+  )
+  ui.column(height: :fixed(change_rows + 2), () => selected_drop(app, change_rows))
+  status_line(app)
+  handle_keys(edit app, chart_width - chart.gutter)
+}
+
+fn run(cell: Cell) -> Run { Run { text: cell.glyph, style: cell.style } }
+
+fn title(app: App) {
+  var legend = List<Run>()
+  for kind in Kind.all.reversed() {
+    legend.extend([run(chart.mark_of(kind)), Run { text: " {kind}  " }])
+  }
+
+  legend.extend([run(stack.loss_ink.solid(app.look)), Run { text: " worse off" }])
+  ui.row(gap: 2, () => {
+    ui.label(app.viewer.home.name, style: Style { bold: true }, width: :fill)
+    ui.styled_text(legend, wraps: false, width: :fit)
+  })
+}
+
+fn selected_drop(app: App, change_rows: Size) {
+  state = app.viewer
+  drop = state.selected else return ui.text(story.without_selection(state))
+  headline = Run {
+    text: " {story.headline(state, drop)}. {story.cause(state, drop)}.",
+    style: Style { bold: true },
+  }
+
+  ui.styled_text([run(chart.mark_of(drop.kind)), headline], wraps: false)
+  ui.styled_text(
+    [run(chart.recovery_mark), Run { text: " {story.recovery(state, drop)}" }],
+    wraps: false,
+  )
+  tables.changes(state, drop, app.look, change_rows)
+}
+
+fn status_line(app: App) {
+  if not app.notice.is_empty() {
+    return ui.label(app.notice, style: Style { color: :yellow, bold: true })
+  }
+
+  ui.label(
+    "←→ move  +- zoom  n p drops  Enter zoom to drop  0 overview  ? more  q quit",
+    style: Style { dim: true },
+  )
+}
+
+fn handle_keys(edit app: App, columns: Columns) {
+  ui.intercept_keys(_ => {
+    app.notice.clear()
+    false
+  })
+
+  if ui.is_pressed(:left) { app.viewer.step(:lower, columns) }
+  if ui.is_pressed(:right) { app.viewer.step(:higher, columns) }
+  if ui.is_pressed(:page_up) { app.viewer.leap(:lower, columns) }
+  if ui.is_pressed(:page_down) { app.viewer.leap(:higher, columns) }
+  if ui.is_pressed(:home) { app.viewer.go_to(0, columns) }
+  if ui.is_pressed(:end) { app.viewer.go_to(app.viewer.last_wage(), columns) }
+
+  if is_any_pressed([:char('+'), :char('='), :up]) { app.viewer.zoom_in() }
+  if is_any_pressed([:char('-'), :down]) { app.viewer.zoom_out() }
+  if ui.is_pressed(:enter) { app.viewer.zoom_to_drop() }
+  if is_any_pressed([:char('0'), :escape]) { app.viewer.show_overview() }
+  if ui.is_pressed(:char('v')) { app.viewer.toggle_close_up() }
+
+  if ui.is_pressed(:char('n')) { app.visit_drop(:higher, with_dips: false) }
+  if ui.is_pressed(:char('p')) { app.visit_drop(:lower, with_dips: false) }
+  if ui.is_pressed(:char('N')) { app.visit_drop(:higher, with_dips: true) }
+  if ui.is_pressed(:char('P')) { app.visit_drop(:lower, with_dips: true) }
+  if ui.is_pressed(:char('r')) and not app.viewer.visit_recovery() {
+    app.notice = "There's no recovery point to go to."
+  }
+
+  if ui.is_pressed(:char('c')) { app.viewer.compare_from_cursor() }
+}
+
+fn is_any_pressed(keys: [tui.Key]) -> Bool { keys.count(key => ui.is_pressed(key)) > 0 }
 
 fn App.visit_drop(edit self, heading: Heading, with_dips: Bool) {
   if @viewer.visit_drop(heading, with_dips) { return }

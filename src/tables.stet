@@ -1,0 +1,102 @@
+// The two lists of figures: the parts of the income at the cursor, and the changes over a drop.
+import extra/term_ui as ui
+import extra/tui { Style }
+import ./causes
+import ./drops { Drop }
+import ./money { dollars, signed_dollars }
+import ./scheme { Scheme }
+import ./stack { Look }
+import ./viewer { Viewer }
+
+// `part` is none for a row that stands for several.
+data Row { part: Size?, text: Text, cents: Int }
+
+// At most `room` rows with the same sum. Those that don't fit are gathered into the last one.
+fn fit(take rows: List<Row>, room: Size) -> List<Row> {
+  require room >= 1
+  claim result.size <= room
+  claim result.sum(row => row.cents) == (old rows).sum(row => row.cents)
+
+  if rows.size <= room { return rows }
+  rest = rows.split_off(room - 1)
+  rows.push(Row { part: none, text: "{rest.size} others", cents: rest.sum(row => row.cents) })
+  rows
+}
+
+fn part_rows(rules: Scheme, parts: [Int], room: Size) -> List<Row> {
+  require room >= 1
+  claim result.sum(row => row.cents) == parts.sum()
+
+  var rows = List<Row>()
+  for part, cents in parts {
+    invariant rows.sum(row => row.cents) == parts[..part].sum()
+
+    // Where room is short, a part that's zero is the first to go.
+    if cents != 0 or parts.size <= room {
+      rows.push(Row { part, text: rules.name_of(part), cents })
+    }
+  }
+
+  fit(rows, room)
+}
+
+fn change_rows(rules: Scheme, drop: Drop, room: Size) -> List<Row> {
+  require room >= 1
+  claim result.sum(row => row.cents) == rules.total_at(drop.to) - rules.total_at(drop.from)
+
+  rows = causes.changes(rules, drop.from, drop.to).map(change => Row {
+    part: change.part,
+    text: "{rules.name_of(change.part)} {causes.reason(rules, drop, change.part)}",
+    cents: change.cents,
+  })
+
+  fit(rows, room)
+}
+
+// The parts and their total, in `height` rows. This is also the key to the graph's colors.
+pub fn parts(state: Viewer, look: Look, height: Size) {
+  require height >= 4
+
+  rules = state.graph.curve.scheme
+  income = rules.income_at(state.cursor)
+  ui.label("▲ A week at {dollars(state.cursor)}", style: Style { bold: true })
+  for row in part_rows(rules, income.parts, height - 3) {
+    ui.row(gap: 1, () => {
+      swatch(rules, row, look)
+      ui.label(row.text, style: Style { dim: row.cents == 0 }, width: :fill)
+      amount(dollars(row.cents), Style { dim: row.cents == 0 })
+    })
+  }
+
+  ui.separator()
+  ui.row(gap: 1, () => {
+    ui.label("  Take-home", style: Style { bold: true }, width: :fill)
+    amount(dollars(income.total), Style { bold: true })
+  })
+}
+
+// What each part gains or loses over a drop, in at most `height` rows.
+pub fn changes(state: Viewer, drop: Drop, look: Look, height: Size) {
+  require height >= 1
+
+  rules = state.graph.curve.scheme
+  rows = change_rows(rules, drop, height)
+  width = rows.map(row => signed_dollars(row.cents).size).max() else panic("a drop changes a part")
+  for row in rows {
+    ui.row(gap: 1, padding: (2, 0), () => {
+      color: tui.Color = if row.cents < 0 { :red } else { :green }
+      amount(signed_dollars(row.cents).pad_start(width), Style { color })
+      swatch(rules, row, look)
+      ui.label(row.text, width: :fill)
+    })
+  }
+}
+
+// An amount gets all the room that it needs, and a name is cut short instead.
+fn amount(text: Str, style: Style) { ui.label(text, style: style, width: :fixed(text.size)) }
+
+fn swatch(rules: Scheme, row: Row, look: Look) {
+  ink = if row.part is some(part) { stack.ink_of(rules, part) } else { none }
+  cell = if ink is some(found) { found.solid(look) } else { stack.Cell { glyph: " " } }
+  ui.label(cell.glyph, style: cell.style, width: :fixed(1))
+}
