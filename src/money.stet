@@ -13,6 +13,7 @@ pub type Rate = Int where -10 * million <= it <= 10 * million
 pub type Step = Int where 1 <= it <= max_cents
 
 type Dollars = Decimal(2)
+type FineDollars = Decimal(8)
 type Percent = Decimal(4)
 
 pub table Direction | words: Str {
@@ -78,7 +79,13 @@ pub fn dollars(cents: Int) -> Text {
   "{sign}${Dollars.units(cents.abs()).text().with_commas()}"
 }
 
-// The same without ".00", for an axis.
+// The same for millionths of a cent, with as many places as it takes.
+pub fn unrounded_dollars(exact: Int) -> Text {
+  if exact % million == 0 { return dollars(exact / million) }
+  "${FineDollars.units(exact).text().without_trailing_zeros().with_commas()}"
+}
+
+// An amount without ".00", for an axis.
 pub fn short_dollars(cents: Int) -> Text { dollars(cents).trim_suffix(".00") }
 
 pub fn signed_dollars(cents: Int) -> Text {

@@ -52,7 +52,7 @@ fn Band.share(self, income: Int) -> Int {
 }
 
 // The amount before rounding, in millionths of a cent.
-fn Rule.exact_amount(self, income: Int) -> Int {
+pub fn Rule.exact_amount(self, income: Int) -> Int {
   claim result == stated_amount(self, income)
 
   var exact = @base

@@ -2,6 +2,7 @@
 import extra/term_ui as ui
 import extra/tui { Run, Style }
 import ./chart
+import ./dialogs
 import ./drops { Kind }
 import ./stack { Cell, Look }
 import ./story
@@ -15,9 +16,12 @@ const min_rows = 18
 // The title, the comparison, the drop's headline and its recovery, and the keys.
 const single_rows = 5
 
+pub type Dialog = help | working | wage(dialogs.Entry)
+
 pub data App {
   viewer: Viewer,
   look: Look = :patterns,
+  dialog: Dialog? = none,
   notice: Text = "",  // why the last key did nothing
 }
 
@@ -58,6 +62,18 @@ fn full_screen(edit app: App, columns: Size, rows: Size) {
   ui.column(height: :fixed(change_rows + 2), () => selected_drop(app, change_rows))
   status_line(app)
   handle_keys(edit app, chart_width - chart.gutter)
+  open_dialog(edit app, chart_width - chart.gutter)
+}
+
+fn open_dialog(edit app: App, columns: Columns) {
+  edit dialog = app.dialog else return
+  is_done = match edit dialog {
+    :help => dialogs.help()
+    :working => dialogs.full_working(app.viewer)
+    :wage(entry) => dialogs.go_to_wage(edit entry, edit app.viewer, columns)
+  }
+
+  if is_done { app.dialog = none }
 }
 
 fn run(cell: Cell) -> Run { Run { text: cell.glyph, style: cell.style } }
@@ -97,7 +113,7 @@ fn status_line(app: App) {
   }
 
   ui.label(
-    "←→ move  +- zoom  n p drops  Enter zoom to drop  0 overview  ? more  q quit",
+    "q quit  ? help  ←→ move  +- zoom  n p drops  Enter zoom to drop  0 overview",
     style: Style { dim: true },
   )
 }
@@ -130,6 +146,9 @@ fn handle_keys(edit app: App, columns: Columns) {
   }
 
   if ui.is_pressed(:char('c')) { app.viewer.compare_from_cursor() }
+  if ui.is_pressed(:char('g')) { app.dialog = :wage(dialogs.Entry {}) }
+  if ui.is_pressed(:char('w')) { app.dialog = :working }
+  if ui.is_pressed(:char('?')) { app.dialog = :help }
 }
 
 fn is_any_pressed(keys: [tui.Key]) -> Bool { keys.count(key => ui.is_pressed(key)) > 0 }

@@ -58,3 +58,18 @@ test "a window that's too small says so" {
   expect screen_of(example(), "", each((59, 24), (80, 17))).contains("The graph needs a window")
   expect screen_of(example(), "", (60, 18)).contains("Take-home")
 }
+
+test "g goes to an exact wage, and refuses one that's off the graph" {
+  expect screen_after("g464\r").contains("From $400.00, +$64.00 of pay (4.0 h): $38.13 WORSE off")
+  refused = screen_after("g{each("2000.01", "1.234", "q", "")}\r")
+  expect refused.contains("Go to weekly earnings") and refused.contains("A week at $400.00")
+}
+
+test "w shows the working, and ? the keys" {
+  expect screen_after("nw").contains("$102.999, rounded down to $0.01.")
+  expect screen_after("?").contains("Go to an exact wage.")
+}
+
+test "keys don't reach the graph through a dialog" {
+  expect screen_after(each("wn+w", "?n+?", "wq", "gn+\x1b")) == screen_after("")
+}
