@@ -26,6 +26,14 @@ test "q quits, and Ctrl-C isn't a success" with scenarios {
   })
 }
 
+test "the terminal is put back after SIGTERM" with scenarios {
+  scenarios.run(main, autostart: false, () => {
+    app = start_example()
+    app.signal(:term)
+    expect becomes_true(1s, () => not screen(app).contains("Cliff"))
+  })
+}
+
 // Runs it with no terminal, and returns what it complains of.
 fn complaint(arguments: Str) -> Text {
   result = run_command(arguments)
