@@ -128,7 +128,7 @@ fn draw_earnings_axis(edit frame: Frame, state: Viewer, plot: Plot) {
 fn draw_whole_range(edit frame: Frame, state: Viewer, plot: Plot) {
   y = plot.rows + rows_below
   whole = Window { first: 0, last: state.last_wage() }
-  frame.put(0, y, "0-{short_dollars(whole.last).trim_prefix("$")}".pad_start(gutter - 1), faint)
+  frame.put(0, y, "all drops", faint)
   first = whole.column_of(plot.shown.first, plot.columns)
   last = whole.column_of(plot.shown.last, plot.columns)
   for column, kind in state.graph.marks(whole, plot.columns) {

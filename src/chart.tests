@@ -26,7 +26,7 @@ test "a cliff is drawn with its mark, its loss and its recovery" {
     "       $0│#███████████████████",
     "         └▲─────────┬───◆─────",
     " earnings $0        $50",
-    "  0-99.99       ▼",
+    "all drops       ▼",
   ]
 }
 
@@ -36,7 +36,7 @@ test "a drop that's out of sight is still marked in the whole range" {
   for _ in 0..4 { state.zoom_in() }
   picture = drawn(state)
   rows = picture.lines()
-  expect not rows[0].contains("▼") and rows[9] == "  0-99.99       ▼"
+  expect not rows[0].contains("▼") and rows[9] == "all drops       ▼"
 }
 
 test "it can be drawn at any size, and with totals below zero" {

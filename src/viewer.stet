@@ -44,12 +44,16 @@ pub fn Viewer.of(take home: Household, take whole: Graph) -> Viewer {
   }
 }
 
-// From nothing to a little past the last wage that's left worse off by a cliff or a slope.
+// From nothing to a little past the last wage that's left worse off by a cliff or a slope. Of a
+// loss that's never recovered it shows just the start, or everything else would be squeezed.
 fn opening_window(totals: Curve, serious: [Drop], earnings: Wage) -> Window {
   last = serious.last() else return Window { first: 0, last: totals.last_wage() }
   peak = serious.max_by(drop => totals.totals[drop.from]) else last
-  ends = [earnings, last.to, totals.recovery(peak.from) else 0, totals.recovery(last.from) else 0]
-  end = ends.max() else earnings
+  var end: Int = max(earnings, 1)
+  for drop in [peak, last] {
+    end = max(end, totals.recovery(drop.from) else (2 * drop.from))
+  }
+
   Window { first: 0, last: min((end + end / 8).round_up(100_00), totals.last_wage()) }
 }
 

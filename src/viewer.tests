@@ -63,3 +63,10 @@ test "with no drops, there's nothing to visit" {
   expect not current.visit_drop(each(Heading.all), with_dips: true) and not current.visit_recovery()
   expect current.shown == current.overview
 }
+
+test "it opens on just the start of a loss that's never recovered" {
+  set_time_limit(120s)
+  opened = small("tax A\ntakes 110% above 20\nrounds down to 0.01")
+  expect opened.last_wage() == scheme.max_wage and opened.recovery() is none
+  expect opened.shown == Window { first: 0, last: 100_00 }
+}

@@ -11,15 +11,16 @@ import extra/tui
 // Plays the program's output on `screen`, which is a terminal emulator, until that shows `text`.
 fn wait_for(terminal: net.Conn, edit screen: tui.Pane, text: Str) {
   while not screen.frame(0).text().contains(text) {
-    output = tasks.limit_waits(10s, () => terminal.next()) catch _ { none }
+    output = tasks.limit_waits(60s, () => terminal.next()) catch _ { none }
     _ = screen.push(output else panic("it didn't show {text}, but {screen.frame(0).text()}"))
   }
 }
 
 const details: Str = embed "../examples/okafor.household"
-const rules: Str = embed "../examples/riverton.rules"
+const riverton: Str = embed "../examples/riverton.rules"
 
-fn main() {
+// Starts the program on these rules. For each step, it types the keys and waits for the text.
+fn play(rules: Str, steps: [(Str, Str)]) {
   io.save("home", details)
   io.save("rules", rules)
   program = settings.program("PROGRAM") else panic("PROGRAM isn't set")
@@ -34,12 +35,28 @@ fn main() {
   :started(child) = exec.start("{program} home rules", options) else panic("it didn't start")
   terminal = Exec.stream(child, :input) else panic("it has no terminal")
   var screen = tui.Pane.new(80, 24, 0)
-  wait_for(terminal, edit screen, "Cliff: $78.00 lost at $420.01")
-  terminal.add("nnn".bytes)
-  wait_for(terminal, edit screen, "Childcare aid stops above $900.00")
+  for (keys, text) in steps {
+    terminal.add(keys.bytes)
+    wait_for(terminal, edit screen, text)
+  }
+
   terminal.add("q".bytes)
 
   // Read to the end, since it can't end while the terminal's buffer is full.
-  while tasks.limit_waits(10s, () => terminal.next()) is not none {}
+  while tasks.limit_waits(60s, () => terminal.next()) is not none {}
   if not exec.wait_for_end(child) is :exited(0) { panic("it didn't end cleanly") }
+}
+
+fn main() {
+  play(riverton, [
+    ("", "Cliff: $78.00 lost at $420.01"),
+    ("nnn", "Childcare aid stops above $900.00"),
+  ])
+
+  // The largest range: this loss is never recovered, so all ten million cents are worked out.
+  play("{riverton}\ntax Levy\ntakes 100% above 1500\nrounds up to 0.01", [
+    ("", "Cliff: $78.00 lost at $420.01"),
+    ("nnnn", "No wage up to $100,000.00 restores"),
+    ("g100000\r", "A week at $100,000.00"),
+  ])
 }
