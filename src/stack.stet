@@ -80,7 +80,7 @@ pub fn layers(rules: Scheme, income: Income) -> List<Layer> {
 // The cell in one row of a stack, or none above it. `best` is the highest total so far.
 //
 // A cell can show two colors, split at any eighth of its height. The stack's top gets that split
-// wherever it falls, so a thin layer may be hidden but the total's height is always right.
+// wherever it falls, so a thin layer may be hidden but the total's height is right.
 pub fn cell(stack: [Layer], best: Int, scale: Scale, row: Int, look: Look) -> Cell? {
   var inks = List<Ink>(), lost = 0
   for eighth in 0..8 {
@@ -99,18 +99,24 @@ pub fn cell(stack: [Layer], best: Int, scale: Scale, row: Int, look: Look) -> Ce
   }
 
   main = commonest else return if lost > 0 { split(lost, loss_ink.color, :usual) } else { none }
-  if inks.size < 8 {
-    return split(
-      inks.size,
-      main.color,
-      if 2 * lost >= 8 - inks.size { loss_ink.color } else { :usual },
-    )
+  if inks.size == 8 { return full_cell(inks, main) }
+  is_rest_lost = lost > 0 and inks.size + lost >= 7
+  split(inks.size, main.color, if is_rest_lost { loss_ink.color } else { :usual })
+}
+
+// A layer in the middle of a cell has to borrow from a neighbor, so it's only shown if it's thick.
+fn full_cell(inks: [Ink], main: Ink) -> Cell {
+  (bottom, top) = (inks[0], inks[7])
+  (below, above) = (inks.count(ink => ink == bottom), inks.count(ink => ink == top))
+  if bottom == top { return split(8, bottom.color, top.color) }
+  if inks.count(ink => ink == main) < 4 or main == bottom or main == top {
+    return split((below + 8 - above) / 2, bottom.color, top.color)
   }
 
-  if main == inks[0] {
-    split(inks.count(ink => ink == main), main.color, inks[7].color)
+  if below > above {
+    split(below, bottom.color, main.color)
   } else {
-    split(inks.find(main) else panic("it's one of them"), inks[0].color, main.color)
+    split(8 - above, main.color, top.color)
   }
 }
 

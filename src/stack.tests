@@ -28,3 +28,15 @@ test "a scale takes in its range" (low: i32, height: u32, extra_rows: u8) {
   fitted = Scale.covering(low, high, rows)
   expect fitted.floor_of(0) <= low and fitted.floor_of(rows) >= high
 }
+
+test "a layer in the middle of a cell is shown only if it's thick" {
+  [pay, middle, top] = [pay_ink, benefit_inks[0], benefit_inks[1]]
+  expect full_cell([pay, pay, middle, middle, middle, top, top, top], middle)
+    == split(3, pay.color, top.color)
+  expect full_cell([pay, pay, middle, middle, middle, middle, middle, top], middle)
+    == split(2, pay.color, middle.color)
+}
+
+test "the shading doesn't stick out above the best total" {
+  expect cell(two_layers, 220, scale, 2, :colors)?.style.background == :usual
+}
