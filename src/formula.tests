@@ -1,5 +1,5 @@
 fn home() -> Household {
-  household.parse("children = 2\nrent = 260.55\ndisabled = no")
+  household.parse("earnings = 0\nchildren = 2\nrent = 260.55\ndisabled = no")
 }
 
 fn problem_with(formula: Str) -> Text {

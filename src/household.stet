@@ -1,5 +1,5 @@
 // A household's details, from a file of lines such as `children = 2`.
-import ./lines { Problem, at_line, meaningful_lines }
+import ./lines { Mistake, Problem, at_line, meaningful_lines }
 import ./money { Cents, dollars, read_cents }
 import ./scheme { Wage, max_wage }
 
@@ -24,6 +24,14 @@ pub fn parse(file: Str) -> Household {
       seen.add(key)
       household.set(key, right.trim())
     })
+  }
+
+  // Any other name is a fact, so a misspelled `earnings` would otherwise go unnoticed.
+  if not seen.has("earnings") {
+    fail Mistake {
+      line: 1,
+      message: "this file has to give the weekly pay, as in `earnings = 400`",
+    }
   }
 
   household

@@ -12,7 +12,11 @@ test "a household has a name, pay and facts" {
   expect home.facts.size == 2
 }
 
-test "everything is optional" { expect parse("# nobody yet") == Household {} }
+test "only the earnings have to be given" {
+  expect parse("earnings = 0") == Household {}
+  expect mistake_in(each("", "earning = 400"))
+    .starts_with("1: this file has to give the weekly pay")
+}
 
 test "a mistake is reported with its line" {
   expect mistake_in("\nchildren 2").starts_with("2: expected a name and a value")

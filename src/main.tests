@@ -43,7 +43,7 @@ fn complaint(arguments: Str) -> Text {
 
 test "it says which file is wrong, and where" with scenarios {
   scenarios.run(main, autostart: false, () => {
-    write_file("home", "children = 2")
+    write_file("home", "earnings = 0\nchildren = 2")
     write_file("rules", "benefit Grant\n  pays 5 * chidren")
     expect complaint("home rules")
       == "cliffs: rules:2: the household's file doesn't give `chidren`\n"
@@ -55,7 +55,7 @@ test "it says which file is wrong, and where" with scenarios {
 
 test "it says so if there's no terminal" with scenarios {
   scenarios.run(main, autostart: false, () => {
-    write_file("home", "")
+    write_file("home", "earnings = 0")
     write_file("rules", "tax Fee\ncharges 1")
     expect complaint("home rules").contains("can't use the terminal")
   })
