@@ -14,3 +14,18 @@
 5. The recovery point is the first higher wage that gives me my earlier total back.
 6. The changes that are given as the reasons for a drop add up to what I lose.
 7. A mistake in a file is reported, and never guessed at.
+
+## Other rules that a user would notice
+- The range is at least $2,000, twice the household's earnings, and a quarter past the last wage at which a rule starts, stops or changes its rate. That wage is looked for a dollar at a time. The range then goes on until every loss is recovered, or to $100,000.
+- It opens zoomed to the cliffs and slopes, with the first one above the household's earnings selected, or else the last below.
+- A slope runs from the last wage before the fall to its lowest total, through any small rises that rounding makes. A cliff in the middle splits it in two.
+- A drop is a dip if no rule starts or stops there, and it loses no more than one rounding step of each rule that has a rate.
+- Where drops share a column, a cliff's mark comes before a slope's, and a slope's before a dip's. A column shows the income at its highest wage.
+- The extra pay that recovers a loss is counted from the last wage before the drop. Hours are rounded up to a tenth.
+- A recovery counts even if a later drop takes it away again.
+- Moving the cursor onto a mark selects that drop. A dip is only selected that way if it's alone in its column, and the cursor isn't between the selected cliff or slope and its recovery.
+- A rate can be at most 1000%, with four decimal places. Rules whose parts could add up to more than a billion dollars a week are refused.
+- A threshold has to come to whole cents, and a rule's rates have to be in rising order of where they start.
+- Rules' names are matched without regard to ASCII case, and facts' names exactly. A fact that a rule uses has to be in the household's file, even if it's 0.
+- A mistake in a file is reported with its line, and the program exits with 1. It reads the two files once, and writes nothing.
+- The window has to be at least 60 columns by 18 rows. With fewer than 256 colors, the layers are drawn in patterns.
