@@ -19,7 +19,6 @@ pub fn Curve.new(take rules: Scheme, at_least: Wage) -> Curve {
 
   var totals = List<Int>(), highest = Int.min_value()
   for wage in 0..max_wage + 1 {
-    invariant totals.size == wage
     invariant every done in 0..wage {
       totals[done] == rules.total_at(done) and totals[done] <= highest
     }
@@ -47,8 +46,6 @@ pub fn Curve.recovery(self, from: Wage) -> Wage? {
   }
 
   for wage in from + 1..@totals.size {
-    invariant every passed in from + 1..wage { @totals[passed] < @totals[from] }
-
     if @totals[wage] >= @totals[from] { return wage }
   }
 

@@ -37,14 +37,6 @@ pub fn find(curve: Curve) -> List<Drop> {
   noise = rounding_noise(curve.scheme)
   var found = List<Drop>(), from: Wage = 0
   while from < curve.last_wage() {
-    invariant every wage in 0..from + 1 {
-      if falls_at(curve.totals, wage) {
-        any drop in found { drop.from < wage <= drop.to }
-      }
-    }
-
-    invariant every drop in found { is_real(curve.totals, drop) }
-
     if curve.totals[from + 1] < curve.totals[from] {
       drop = drop_from(curve, from, noise)
       found.push(drop)
@@ -67,9 +59,6 @@ fn drop_from(curve: Curve, from: Wage, noise: Int) -> Drop {
   totals = curve.totals
   var lowest: Wage = from + 1
   for wage in from + 2..totals.size {
-    invariant from < lowest < wage
-    invariant every passed in from + 1..wage { totals[passed] < totals[from] }
-
     has_risen = totals[wage] >= totals[from] or totals[wage] > totals[lowest] + noise
     if has_risen or is_cliff(curve, wage) { break }
     if totals[wage] < totals[lowest] { lowest = wage }

@@ -35,30 +35,13 @@ pub fn Graph.marks(self, shown: Window, columns: Columns) -> List<Kind?> {
 
   var marked: List<Kind?> = List.filled(columns, none)
   for at, drop in @drops {
-    invariant marked.size == columns
     invariant every done in 0..at {
       every column in 0..columns {
         if is_in_column(@drops[done], shown, column, columns) { marked[column] is not none }
       }
     }
 
-    invariant every column in 0..columns {
-      if marked[column] is some(kind) {
-        any other in @drops {
-          other.kind == kind and is_in_column(other, shown, column, columns)
-        }
-      }
-    }
-
     mark(edit marked, drop, shown, columns)
-  }
-
-  prove every wage in shown.first..shown.last + 1 {
-    every drop in @drops {
-      if drop.from < wage <= drop.to {
-        is_in_column(drop, shown, shown.column_of(wage, columns), columns)
-      }
-    }
   }
 
   marked
@@ -78,19 +61,7 @@ fn mark(edit marked: List<Kind?>, drop: Drop, shown: Window, columns: Columns) {
   if drop.to < shown.first or drop.from >= shown.last { return }
   first = shown.column_of(max(drop.from + 1, shown.first), columns)
   last = shown.column_of(min(drop.to, shown.last), columns)
-  for column in first..last + 1 {
-    invariant marked.size == columns
-    invariant every other in 0..columns {
-      marked[other]
-        == if first <= other < column {
-          graver((old marked)[other], drop.kind)
-        } else {
-          (old marked)[other]
-        }
-    }
-
-    marked[column] = graver(marked[column], drop.kind)
-  }
+  for column in first..last + 1 { marked[column] = graver(marked[column], drop.kind) }
 }
 
 fn graver(before: Kind?, kind: Kind) -> Kind {

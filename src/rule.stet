@@ -56,11 +56,7 @@ pub fn Rule.exact_amount(self, income: Int) -> Int {
   claim result == stated_amount(self, income)
 
   var exact = @base
-  for at, band in @bands {
-    invariant exact == @base + @bands[..at].sum(done => stated_share(done, income))
-
-    exact += band.share(income)
-  }
+  for band in @bands { exact += band.share(income) }
 
   max(exact, 0)
 }

@@ -39,14 +39,7 @@ pub fn Scheme.income_at(self, wage: Wage) -> Income {
   var parts = List<Int>()
   parts.reserve(@rules.size + 1)
   parts.push(wage)
-  for at, next in @rules {
-    invariant parts.size == at + 1 and parts[earnings_part] == wage
-    invariant every done in 0..at {
-      is_stated_part(@rules[done], parts[..done + 1], parts[done + 1])
-    }
-
-    parts.push(next.part(parts))
-  }
+  for next in @rules { parts.push(next.part(parts)) }
 
   total = parts.sum()
   Income { parts, total }

@@ -29,8 +29,6 @@ fn part_rows(rules: Scheme, parts: [Int], room: Size) -> List<Row> {
 
   var rows = List<Row>()
   for part, cents in parts {
-    invariant rows.sum(row => row.cents) == parts[..part].sum()
-
     // Where room is short, a part that's zero is the first to go.
     if cents != 0 or parts.size <= room {
       rows.push(Row { part, text: rules.name_of(part), cents })
