@@ -52,8 +52,7 @@ pub fn reason(rules: Scheme, drop: Drop, part: Size) -> Text {
     return "counts {names(rules, moved)} as income"
   }
 
-  (low, high) = (rate_at(changed, before), rate_at(changed, after))
-  rates = [low, high].filter(rate => rate != 0)
+  rates = changed.rates_between(changed.counted_income(before), changed.counted_income(after))
   words = describe_rates(changed, rates)
   if drop.kind is :dip { return "{words}, rounded {changed.rounding.describe()}" }
   if moved.is_empty() { words } else { "{words}, counting {names(rules, moved)}" }
@@ -87,10 +86,6 @@ fn needed_name(rules: Scheme, changed: Rule) -> Text {
 }
 
 fn names(rules: Scheme, parts: [Size]) -> Text { parts.map(part => rules.name_of(part)).join(", ") }
-
-fn rate_at(changed: Rule, parts: [Int]) -> Int {
-  if changed.band_at(parts) is some(band) { changed.bands[band].rate } else { 0 }
-}
 
 fn describe_rates(changed: Rule, rates: [Int]) -> Text {
   first = rates.first() else return "changes with its counted income"

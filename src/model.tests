@@ -1,8 +1,10 @@
 // Checks the whole program against a slow, plain model. Generated rules are written out as a file,
 // and what the screen then shows is compared with what README.md says that those rules mean.
 import extra/term_ui as ui
+import ./causes
 import ./chart
 import ./curve { Curve }
+import ./drops
 import ./graph { Graph }
 import ./household { Household }
 import ./money { Direction, dollars }
@@ -15,13 +17,14 @@ type Amount = Int where 0 <= it <= 300
 type Percent = Int where 0 <= it <= 150
 type Step = Int where 1 <= it <= 25
 
+// `builds_up` is whether a benefit's rate adds to it.
+data Bend { above: Amount, percent: Percent, builds_up: Bool }
+type Bends = List<Bend> where 1 <= it.size <= 4
+
 data Sketch {
   is_tax: Bool,
   base: Amount,
-  first_rate: Percent,
-  builds_up: Bool,  // whether a benefit's first rate adds to it
-  bend: Amount,
-  second_rate: Percent,
+  bends: Bends,  // in any order
   starts_at: Amount?,
   stops_above: Amount?,
   counts_earlier: Bool,
@@ -39,15 +42,19 @@ const rates_end = 400
 fn file_of(sketches: [Sketch]) -> Text {
   var lines = List<Text>()
   for at, sketch in sketches {
-    (kind, flat, first, second) = if sketch.is_tax {
+    (kind, flat, up, down) = if sketch.is_tax {
       ("tax", "charges", "takes", "takes")
     } else {
-      ("benefit", "pays", if sketch.builds_up { "adds" } else { "withdraws" }, "withdraws")
+      ("benefit", "pays", "adds", "withdraws")
     }
 
-    lines.push("{kind} R{at}\n{flat} {dollars(sketch.base)}\n{first} {sketch.first_rate}%")
-    lines.push("{second} {sketch.second_rate}% above {dollars(sketch.bend)}")
-    lines.push("{second} 0% above {dollars(rates_end)}")
+    lines.push("{kind} R{at}\n{flat} {dollars(sketch.base)}")
+    for bend in sketch.bends.sorted_by(bend => bend.above) {
+      verb = if bend.builds_up { up } else { down }
+      lines.push("{verb} {bend.percent}% above {dollars(bend.above)}")
+    }
+
+    lines.push("{down} 0% above {dollars(rates_end)}")
     lines.push("rounds {sketch.direction.words} to {dollars(sketch.step)}")
     if sketch.starts_at is some(cents) { lines.push("starts at {dollars(cents)}") }
     if sketch.stops_above is some(cents) { lines.push("stops above {dollars(cents)}") }
@@ -66,17 +73,30 @@ fn file_of(sketches: [Sketch]) -> Text {
   lines.join("\n")
 }
 
-// This takes the income a cent at a time, and works in hundredths of a cent.
+// The percentage of one cent of counted income that's added to the amount.
+fn model_rate(sketch: Sketch, cent: Int) -> Int {
+  var rate = 0, since = 0
+  for bend in sketch.bends {
+    if not since <= bend.above < cent <= rates_end { continue }
+    rate = if sketch.is_tax or bend.builds_up { bend.percent } else { -bend.percent }
+    since = bend.above
+  }
+
+  rate
+}
+
+// The amount before rounding, in hundredths of a cent, at each counted income up to `rates_end`.
+fn model_exact_amounts(sketch: Sketch) -> List<Int> {
+  var exact = sketch.base * 100
+  List.filled_by(rates_end + 1, cent => {
+    exact += model_rate(sketch, cent)
+    max(exact, 0)
+  })
+}
+
 fn model_amount(sketch: Sketch, income: Int) -> Int {
   if income < (sketch.starts_at else income) or income > (sketch.stops_above else income) {
     return 0
-  }
-
-  var exact = sketch.base * 100
-  for cent in 1..=min(income, rates_end) {
-    is_first = cent <= sketch.bend
-    rate = if is_first { sketch.first_rate } else { sketch.second_rate }
-    exact += if sketch.is_tax or (is_first and sketch.builds_up) { rate } else { -rate }
   }
 
   mode: Round = match sketch.direction {
@@ -86,7 +106,8 @@ fn model_amount(sketch: Sketch, income: Int) -> Int {
     :half_even => :half_even
   }
 
-  (max(exact, 0).mul_div(1, sketch.step * 100, mode) else panic("it's small")) * sketch.step
+  exact = model_exact_amounts(sketch)[income.clamp(0, rates_end)]
+  (exact.mul_div(1, sketch.step * 100, mode) else panic("it's small")) * sketch.step
 }
 
 fn model_total(sketches: [Sketch], wage: Int) -> Int {
@@ -103,6 +124,31 @@ fn model_total(sketches: [Sketch], wage: Int) -> Int {
   }
 
   total
+}
+
+// How a rule's rates are told, where its counted income goes from `start` to `end`.
+fn model_rates(sketch: Sketch, start: Int, end: Int) -> Text {
+  exact = model_exact_amounts(sketch)
+  var words = List<Text>(), previous = 0, income = start
+  while income != end {
+    next = income + (end - income).sign()
+    cent = max(income, next)
+    income = next
+    rate = model_rate(sketch, cent)
+    if rate == 0 or rate == previous or (exact[cent - 1] == 0 and exact[cent] == 0) { continue }
+
+    verb = if sketch.is_tax { "takes" } else if rate > 0 { "builds at" } else { "tapers at" }
+    words.push(
+      if rate.sign() == previous.sign() { "{rate.abs()}%" } else { "{verb} {rate.abs()}%" }
+    )
+    previous = rate
+  }
+
+  words.join(", then ")
+}
+
+fn model_counted(sketches: [Sketch], at: Size, wage: Int) -> Int {
+  if sketches[at].counts_earlier { model_total(sketches[..at], wage) } else { wage }
 }
 
 fn render(edit session: ui.Session, edit app: App) -> Text {
@@ -163,5 +209,23 @@ test "whatever keys are pressed, the screen agrees with the model" (
     while model_total(sketches, recovery) < totals[drop.from] { recovery += 1 }
     expect screen.contains("{dollars(totals[drop.from] - totals[drop.to])} lost")
     expect screen.contains("Back to {dollars(totals[drop.from])} at {dollars(recovery)}:")
+  }
+}
+
+// The reasons that give no rates, since something starts or stops.
+const switches: List<Text> = ["starts ", "stops ", "is back ", "counts "]
+
+test "every drop is explained with the model's rates" (sketches: Sketches) {
+  rules = scheme_of(file_of(sketches))
+  for drop in drops.find(Curve.new(rules, 5_00)) {
+    for change in causes.changes(rules, drop.from, drop.to) {
+      why = causes.reason(rules, drop, change.part)
+      if change.part == 0 or switches.any(words => why.starts_with(words)) { continue }
+
+      at = change.part - 1
+      (start, end) = (model_counted(sketches, at, drop.from), model_counted(sketches, at, drop.to))
+      told = why.cut_text(", rounded ").0.cut_text(", counting ").0
+      expect told == model_rates(sketches[at], start, end)
+    }
   }
 }

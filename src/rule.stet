@@ -61,6 +61,32 @@ pub fn Rule.exact_amount(self, income: Int) -> Int {
   max(exact, 0)
 }
 
+// The rates that change the amount as the counted income goes from `start` to `end`, in the order
+// that it meets them. The income can fall, if it depends on other rules.
+pub fn Rule.rates_between(self, start: Int, end: Int) -> List<Int> {
+  require are_in_order(@bands)
+
+  // Each rate that's given takes or adds money between the two, and none that does is left out.
+  claim every rate in result {
+    any band in @bands { band.rate == rate and moves_money(self, band, start, end) }
+  }
+
+  claim every band in @bands {
+    if moves_money(self, band, start, end) { result.has(band.rate) }
+  }
+
+  [start, end]
+    .filter_map(income => @bands.last_where(band => band.from < income)?.rate)
+    .filter(rate => rate != 0)
+}
+
+// Whether each band ends before any later one starts.
+fn are_in_order(bands: [Band]) -> Bool {
+  every later in 0..bands.size {
+    every at in 0..later { bands[at].to is some(to) and to <= bands[later].from }
+  }
+}
+
 // What the rule adds to the household's income.
 pub fn Rule.part(self, parts: [Int]) -> Int {
   claim is_stated_part(self, parts, result)
@@ -96,4 +122,15 @@ spec fn stated_amount(rule: Rule, income: Int) -> Int {
 spec fn stated_share(band: Band, income: Int) -> Int {
   top = if band.to is some(to) and income > to { to } else { income }
   if top > band.from { (top - band.from) * band.rate } else { 0 }
+}
+
+// Whether some cent between two counted incomes is in this band, and changes the rule's amount.
+spec fn moves_money(rule: Rule, band: Band, start: Int, end: Int) -> Bool {
+  any cent in min(start, end) + 1..max(start, end) + 1 {
+    band.from < cent <= (band.to else cent) and changes_on(rule, cent)
+  }
+}
+
+spec fn changes_on(rule: Rule, cent: Int) -> Bool {
+  stated_amount(rule, cent) != stated_amount(rule, cent - 1)
 }
