@@ -1,6 +1,7 @@
 # Notes
 
 ## Open questions about the spec
+- **What if a rule's counted income turns back during a drop?** Its rates are taken from the cents between what it counts at the drop's start and what it counts at the end. A rate that's only met beyond those gives back all that it took, so it's no part of the listed change, and isn't named. Otherwise a wobble from another rule's rounding could name a rate that ended where the drop began.
 - **Is a cent lost to rounding a drop?** Taken as yes: the spec says every drop. Such a *dip* gets a fainter mark than a cliff, and keys of its own.
 - **How far do "all levels of weekly earnings" go?** Taken as every cent from $0 until the rules stop changing and every loss is recovered, and at most $100,000 a week.
 - **What does a rule's rounding apply to?** Taken as its final weekly amount, once. Other rules count the rounded amount.
@@ -14,12 +15,16 @@
 5. The recovery point is the first higher wage that gives me my earlier total back.
 6. The changes that are given as the reasons for a drop add up to what I lose.
 7. A mistake in a file is reported, and never guessed at.
+8. Every rate that I'm told about for a drop really applies within it.
+9. When I'm told a rule's rates, none that takes or adds money within the drop is left out.
 
 ## Other rules that a user would notice
 - The range is at least $2,000, twice the household's earnings, and a quarter past the last wage at which a rule starts, stops or changes its rate. That wage is looked for a dollar at a time. The range then goes on until every loss is recovered, or to $100,000.
 - It opens zoomed to the cliffs and slopes, with the first one above the household's earnings selected, or else the last below.
 - A slope runs from the last wage before the fall to its lowest total, through any small rises that rounding makes. A cliff in the middle splits it in two.
 - A drop is a dip if no rule starts or stops there, and it loses no more than one rounding step of each rule that has a rate.
+- A drop's explanation names each rate that applies to at least one cent of the counted income between the drop's start and its end, and no other. That goes for the headline, the list of changes and the full working.
+- The rates come in the order that the drop meets them, so backwards if the counted income falls. 0% isn't named, nor is a rate all through whose part of the drop the benefit, before rounding, stays at nothing. The same rate isn't said twice running, and the verb changes between building and tapering.
 - Where drops share a column, a cliff's mark comes before a slope's, and a slope's before a dip's. A column shows the income at its highest wage.
 - The extra pay that recovers a loss is counted from the last wage before the drop. Hours are rounded up to a tenth.
 - A recovery counts even if a later drop takes it away again.

@@ -95,10 +95,15 @@ For any rules once they've been read, and in any calculation that doesn't overfl
 - The recovery point is the first higher wage that restores the earlier total. If none is given,
   there's none up to $100,000 a week.
 - The changes that are listed for a drop add up to its loss.
+- Between any two amounts of a rule's counted income, each rate that's picked takes or adds money on
+  at least one cent, before rounding, and none that does is left out. That each of the rule's rates
+  ends where the next starts is checked on every call.
 
 ## What's only tested
 
 Reading the files, refusing rules that could overflow, choosing how far the range goes, telling
 cliffs from slopes and dips, picking and wording the main cause, the keys, and putting the marks and
-figures on the screen. One test writes out generated rules, presses generated keys, and compares the
-screen with a separate, plain model.
+figures on the screen. So is the step from a drop to its rates: passing on the counted incomes at its
+start and end, and putting the rates in order and into words. Two tests write out generated rules and
+compare with a separate, plain model: one the screen after generated keys, and one the rates that
+are given for every drop.

@@ -53,6 +53,10 @@ pub fn reason(rules: Scheme, drop: Drop, part: Size) -> Text {
   }
 
   rates = changed.rates_between(changed.counted_income(before), changed.counted_income(after))
+  if rates.is_empty() {
+    panic("only a rate changes a rule that doesn't start or stop")
+  }
+
   words = describe_rates(changed, rates)
   if drop.kind is :dip { return "{words}, rounded {changed.rounding.describe()}" }
   if moved.is_empty() { words } else { "{words}, counting {names(rules, moved)}" }
@@ -88,12 +92,15 @@ fn needed_name(rules: Scheme, changed: Rule) -> Text {
 fn names(rules: Scheme, parts: [Size]) -> Text { parts.map(part => rules.name_of(part)).join(", ") }
 
 fn describe_rates(changed: Rule, rates: [Int]) -> Text {
-  first = rates.first() else return "changes with its counted income"
-  last = rates[rates.size - 1]
-  start = "{verb(changed, first)} {percent(first.abs())}"
-  if first == last { return start }
-  if first.sign() == last.sign() { return "{start}, then {percent(last.abs())}" }
-  "{start}, then {verb(changed, last)} {percent(last.abs())}"
+  var words = List<Text>(), previous = 0
+  for rate in rates {
+    if rate == previous { continue }
+    size = percent(rate.abs())
+    words.push(if rate.sign() == previous.sign() { size } else { "{verb(changed, rate)} {size}" })
+    previous = rate
+  }
+
+  words.join(", then ")
 }
 
 fn verb(changed: Rule, rate: Int) -> Str {

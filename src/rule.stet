@@ -75,15 +75,37 @@ pub fn Rule.rates_between(self, start: Int, end: Int) -> List<Int> {
     if moves_money(self, band, start, end) { result.has(band.rate) }
   }
 
-  [start, end]
-    .filter_map(income => @bands.last_where(band => band.from < income)?.rate)
-    .filter(rate => rate != 0)
+  (low, high) = (min(start, end), max(start, end))
+  var rates = List<Int>(), so_far: Int = @base
+  for at, band in @bands {
+    invariant so_far == @base + @bands[..at].sum(done => stated_share(done, high))
+    invariant every done in @bands[..at] {
+      if moves_money(self, done, start, end) { rates.has(done.rate) }
+    }
+
+    (first, last) = (max(low, band.from), min(high, band.to else high))
+    prove every income in first..last + 1 {
+      stated_amount(self, income) == max(so_far + stated_share(band, income), 0)
+    } by {
+      splits_at_band(@bands, at, income, high)
+    }
+
+    // The amount only moves one way within a band, so it's enough to compare the two ends.
+    if first < last and max(so_far + band.share(first), 0) != max(so_far + band.share(last), 0) {
+      rates.push(band.rate)
+    }
+
+    so_far += band.share(high)
+  }
+
+  if end < start { rates.reverse() }
+  rates
 }
 
-// Whether each band ends before any later one starts.
+// Whether each band ends where the next one starts, and not below its own start.
 fn are_in_order(bands: [Band]) -> Bool {
-  every later in 0..bands.size {
-    every at in 0..later { bands[at].to is some(to) and to <= bands[later].from }
+  every at in 1..bands.size {
+    bands[at - 1].to == bands[at].from and bands[at - 1].from <= bands[at].from
   }
 }
 
@@ -133,4 +155,32 @@ spec fn moves_money(rule: Rule, band: Band, start: Int, end: Int) -> Bool {
 
 spec fn changes_on(rule: Rule, cent: Int) -> Bool {
   stated_amount(rule, cent) != stated_amount(rule, cent - 1)
+}
+
+// For an income in one band, the earlier bands give their full shares and the later ones nothing.
+proof fn splits_at_band(bands: [Band], at: Int, income: Int, higher: Int) {
+  require are_in_order(bands), 0 <= at < bands.size
+  require bands[at].from <= income <= min(higher, bands[at].to else higher)
+  claim bands.sum(band => stated_share(band, income))
+    == bands[..at].sum(band => stated_share(band, higher)) + stated_share(bands[at], income)
+
+  prove every earlier in 0..at {
+    stated_share(bands[earlier], income) == stated_share(bands[earlier], higher)
+  } by {
+    starts_rise(bands, earlier + 1, at)
+  }
+
+  prove every later in at + 1..bands.size { stated_share(bands[later], income) == 0 } by {
+    starts_rise(bands, at + 1, later)
+  }
+
+  sum_same(bands[..at], band => stated_share(band, income), band => stated_share(band, higher))
+  prove bands[at + 1..].sum(band => stated_share(band, income)) == 0
+}
+
+proof fn starts_rise(bands: [Band], earlier: Int, later: Int) {
+  require are_in_order(bands), 0 <= earlier <= later < bands.size
+  claim bands[earlier].from <= bands[later].from
+
+  if earlier < later { starts_rise(bands, earlier, later - 1) }
 }
