@@ -2,10 +2,6 @@
 
 ## Open questions about the spec
 - **What if a rule's counted income turns back during a drop?** Its rates are taken from the cents between what it counts at the drop's start and what it counts at the end. A rate that's only met beyond those gives back all that it took, so it's no part of the listed change, and isn't named. Otherwise a wobble from another rule's rounding could name a rate that ended where the drop began.
-- **Is a cent lost to rounding a drop?** Taken as yes: the spec says every drop. Such a *dip* gets a fainter mark than a cliff, and keys of its own.
-- **How far do "all levels of weekly earnings" go?** Taken as every cent from $0 until the rules stop changing and every loss is recovered, and at most $100,000 a week.
-- **What does a rule's rounding apply to?** Taken as its final weekly amount, once. Other rules count the rounded amount.
-- **Can two rules count each other as income?** Taken as no, since that may have no single answer. A rule can only name rules above it in the file.
 
 ## Rules that must always hold
 1. The parts of my income add up to my total, to the cent.
@@ -19,6 +15,10 @@
 9. When I'm told a rule's rates, none that takes or adds money within the drop is left out.
 
 ## Other rules that a user would notice
+- A cent lost to rounding is a drop. Such a *dip* gets a fainter mark than a cliff, and keys of its own.
+- A rule's rounding applies once, to its final weekly amount. Other rules count the rounded amount.
+- A rule only counts rules above it in the file, so two can't count each other.
+- The range comes from the rules: every cent from $0 until they stop changing and every loss is recovered. It ends by $100,000 a week.
 - The range is at least $2,000, twice the household's earnings, and a quarter past the last wage at which a rule starts, stops or changes its rate. That wage is looked for a dollar at a time. The range then goes on until every loss is recovered, or to $100,000.
 - It opens zoomed to the cliffs and slopes, with the first one above the household's earnings selected, or else the last below.
 - A slope runs from the last wage before the fall to its lowest total, through any small rises that rounding makes. A cliff in the middle splits it in two.
