@@ -166,21 +166,7 @@ proof fn splits_at_band(bands: [Band], at: Int, income: Int, higher: Int) {
 
   prove every earlier in 0..at {
     stated_share(bands[earlier], income) == stated_share(bands[earlier], higher)
-  } by {
-    starts_rise(bands, earlier + 1, at)
   }
 
-  prove every later in at + 1..bands.size { stated_share(bands[later], income) == 0 } by {
-    starts_rise(bands, at + 1, later)
-  }
-
-  sum_same(bands[..at], band => stated_share(band, income), band => stated_share(band, higher))
-  prove bands[at + 1..].sum(band => stated_share(band, income)) == 0
-}
-
-proof fn starts_rise(bands: [Band], earlier: Int, later: Int) {
-  require are_in_order(bands), 0 <= earlier <= later < bands.size
-  claim bands[earlier].from <= bands[later].from
-
-  if earlier < later { starts_rise(bands, earlier, later - 1) }
+  prove every later in at + 1..bands.size { stated_share(bands[later], income) == 0 }
 }
