@@ -24,7 +24,18 @@ pub spec fn is_real(totals: [Int], drop: Drop) -> Bool {
     and every wage in drop.from + 1..drop.to + 1 { totals[wage] < totals[drop.from] }
 }
 
-// Returns the drops in order of earnings.
+// Whether this drop's end is the first wage in it that has its lowest total.
+pub spec fn ends_lowest(totals: [Int], drop: Drop) -> Bool {
+  drop.to < totals.size and every wage in drop.from..drop.to { totals[wage] > totals[drop.to] }
+}
+
+// Whether the drops are in order of earnings, and no cent is in two of them.
+pub spec fn are_in_order(found: [Drop]) -> Bool {
+  every later in 0..found.size {
+    every earlier in 0..later { found[earlier].to <= found[later].from }
+  }
+}
+
 pub fn find(curve: Curve) -> List<Drop> {
   claim every wage in 0..curve.totals.size {
     if falls_at(curve.totals, wage) {
@@ -32,7 +43,11 @@ pub fn find(curve: Curve) -> List<Drop> {
     }
   }
 
-  claim every drop in result { is_real(curve.totals, drop) }
+  claim every drop in result {
+    is_real(curve.totals, drop) and ends_lowest(curve.totals, drop)
+  }
+
+  claim are_in_order(result)
 
   noise = rounding_noise(curve.scheme)
   var found = List<Drop>(), from: Wage = 0
@@ -53,7 +68,7 @@ pub fn find(curve: Curve) -> List<Drop> {
 // would be reported as thousands of drops of a cent. It ends before a cliff, which stands alone.
 fn drop_from(curve: Curve, from: Wage, noise: Int) -> Drop {
   proved require falls_at(curve.totals, from + 1)
-  claim result.from == from and is_real(curve.totals, result)
+  claim result.from == from and is_real(curve.totals, result) and ends_lowest(curve.totals, result)
 
   if is_cliff(curve, from + 1) { return Drop { from, to: from + 1, kind: :cliff } }
   totals = curve.totals

@@ -1,6 +1,6 @@
 // A curve with its drops, and where they're marked.
 import ./curve { Curve }
-import ./drops { Drop, Kind, falls_at, is_real }
+import ./drops { Drop, Kind, are_in_order, ends_lowest, falls_at, is_real }
 import ./scheme { Wage }
 import ./window { Columns, Window }
 
@@ -10,7 +10,10 @@ pub type Graph { pub readonly curve: Curve, pub readonly drops: List<Drop> }
       any drop in @drops { drop.from < wage <= drop.to }
     }
   }
-  claim every drop in @drops { is_real(@curve.totals, drop) }
+  claim every drop in @drops {
+    is_real(@curve.totals, drop) and ends_lowest(@curve.totals, drop)
+  }
+  claim are_in_order(@drops)
 
 pub fn Graph.new(take totals: Curve) -> Graph {
   found = drops.find(totals)
@@ -77,5 +80,11 @@ spec fn is_in_column(drop: Drop, shown: Window, column: Int, columns: Int) -> Bo
 
 // The positions in `drops` of those that fall at any wage from `low` to `high`, as (first, end).
 pub fn Graph.drops_between(self, low: Wage, high: Wage) -> (Size, Size) {
+  require low <= high
+  claim result.0 <= result.1 <= @drops.size
+  claim every at, drop in @drops {
+    (result.0 <= at < result.1) == (drop.from < high and low <= drop.to)
+  }
+
   (@drops.partition_point(drop => drop.to < low), @drops.partition_point(drop => drop.from < high))
 }
