@@ -1,5 +1,6 @@
 // Finds the stretches of earnings over which the total falls.
 import ./curve { Curve }
+import ./rule { Rule, applies }
 import ./scheme { Scheme, Wage }
 
 // These are in order of importance.
@@ -49,6 +50,24 @@ pub fn find(curve: Curve) -> List<Drop> {
 
   claim are_in_order(result)
 
+  // A cliff is one cent, and is never hidden inside a slope or a dip.
+  claim every drop in result {
+    (drop.kind != :cliff or drop.to == drop.from + 1) and every wage in drop.from + 1..drop.to + 1 {
+      is_cliff(curve, wage) == (drop.kind is :cliff)
+    }
+  }
+
+  // Of the rest, a dip is exactly one that loses no more than the rounding.
+  claim every drop in result {
+    loss = curve.totals[drop.from] - curve.totals[drop.to]
+    drop.kind is :cliff or (drop.kind is :dip) == (loss <= rounding_noise(curve.scheme))
+  }
+
+  // A drop isn't cut short: the total only goes on falling if one of the two is a cliff.
+  claim every drop in result {
+    if falls_at(curve.totals, drop.to + 1) { drop.kind is :cliff or is_cliff(curve, drop.to + 1) }
+  }
+
   noise = rounding_noise(curve.scheme)
   var found = List<Drop>(), from: Wage = 0
   while from < curve.last_wage() {
@@ -68,7 +87,15 @@ pub fn find(curve: Curve) -> List<Drop> {
 // would be reported as thousands of drops of a cent. It ends before a cliff, which stands alone.
 fn drop_from(curve: Curve, from: Wage, noise: Int) -> Drop {
   proved require falls_at(curve.totals, from + 1)
+  proved require noise >= 0
   claim result.from == from and is_real(curve.totals, result) and ends_lowest(curve.totals, result)
+  claim result.kind != :cliff or result.to == from + 1
+  claim every wage in from + 1..result.to + 1 { is_cliff(curve, wage) == (result.kind is :cliff) }
+  claim result.kind is :cliff
+    or (result.kind is :dip) == (curve.totals[from] - curve.totals[result.to] <= noise)
+  claim if falls_at(curve.totals, result.to + 1) {
+    result.kind is :cliff or is_cliff(curve, result.to + 1)
+  }
 
   if is_cliff(curve, from + 1) { return Drop { from, to: from + 1, kind: :cliff } }
   totals = curve.totals
@@ -83,6 +110,15 @@ fn drop_from(curve: Curve, from: Wage, noise: Int) -> Drop {
 }
 
 fn is_cliff(curve: Curve, wage: Wage) -> Bool {
+  require 1 <= wage < curve.totals.size
+  claim result
+    == (falls_at(curve.totals, wage)
+      and any_switch(
+        curve.scheme.rules,
+        curve.scheme.income_at(wage - 1).parts,
+        curve.scheme.income_at(wage).parts,
+      ))
+
   if curve.totals[wage] >= curve.totals[wage - 1] { return false }
   (before, after) = (curve.scheme.income_at(wage - 1), curve.scheme.income_at(wage))
   for at, rule in curve.scheme.rules {
@@ -91,6 +127,13 @@ fn is_cliff(curve: Curve, wage: Wage) -> Bool {
   }
 
   false
+}
+
+// Whether some rule starts or stops between two incomes, with an amount that isn't nothing.
+spec fn any_switch(rules: [Rule], before: [Int], after: [Int]) -> Bool {
+  any at, rule in rules {
+    applies(rule, before) != applies(rule, after) and before.get(at + 1) != after.get(at + 1)
+  }
 }
 
 // About the most that rounding can move the total by: a step for each rule that has a rate.

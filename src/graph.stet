@@ -16,6 +16,8 @@ pub type Graph { pub readonly curve: Curve, pub readonly drops: List<Drop> }
   claim are_in_order(@drops)
 
 pub fn Graph.new(take totals: Curve) -> Graph {
+  claim identical(result.curve, old totals) and result.drops == drops.find(old totals)
+
   found = drops.find(totals)
   Graph { curve: totals, drops: found }
 }
@@ -36,11 +38,20 @@ pub fn Graph.marks(self, shown: Window, columns: Columns) -> List<Kind?> {
     }
   }
 
+  // A drop is never hidden behind the mark of a lesser one.
+  claim every drop in @drops {
+    every column in 0..columns {
+      if is_in_column(drop, shown, column, columns) { is_at_least(result[column], drop.kind) }
+    }
+  }
+
   var marked: List<Kind?> = List.filled(columns, none)
   for at, drop in @drops {
     invariant every done in 0..at {
       every column in 0..columns {
-        if is_in_column(@drops[done], shown, column, columns) { marked[column] is not none }
+        if is_in_column(@drops[done], shown, column, columns) {
+          is_at_least(marked[column], @drops[done].kind)
+        }
       }
     }
 
@@ -69,6 +80,14 @@ fn mark(edit marked: List<Kind?>, drop: Drop, shown: Window, columns: Columns) {
 
 fn graver(before: Kind?, kind: Kind) -> Kind {
   if before is some(other) and Int(other) > Int(kind) { other } else { kind }
+}
+
+spec fn is_at_least(mark: Kind?, kind: Kind) -> Bool {
+  match kind {
+    :cliff => mark is some(:cliff)
+    :slope => mark is some(:cliff | :slope)
+    :dip => mark is not none
+  }
 }
 
 // Whether a column overlaps the cents over which a drop falls.

@@ -31,6 +31,17 @@ pub type Bar = household | needed_part | too_little | too_much
 pub fn Rule.counted_income(self, parts: [Int]) -> Int { @counted.sum(at => parts[at]) }
 
 pub fn Rule.bar(self, parts: [Int]) -> Bar? {
+  claim (result is none) == applies(self, parts)
+
+  // The reason that's given is true.
+  claim match result {
+    none => true
+    some(:household) => @unmet_condition is not none
+    some(:needed_part) => @needs is some(at) and (parts.get(at) else 0) == 0
+    some(:too_little) => @starts_at is some(least) and stated_income(self, parts) < least
+    some(:too_much) => @stops_above is some(most) and stated_income(self, parts) > most
+  }
+
   income = @counted_income(parts)
   if @unmet_condition is not none { return :household }
   if @needs is some(at) and parts[at] == 0 { return :needed_part }
@@ -126,15 +137,22 @@ pub fn Rule.part(self, parts: [Int]) -> Int {
 
 // What a rule means, in the words of README.md.
 pub spec fn is_stated_part(rule: Rule, parts: [Int], part: Int) -> Bool {
-  income = rule.counted.sum(at => parts.get(at) else 0)
-  applies = rule.unmet_condition is none
+  amount = if rule.kind is :tax { -part } else { part }
+  if not applies(rule, parts) { return amount == 0 }
+
+  exact = stated_amount(rule, stated_income(rule, parts))
+  is_rounded(amount * million, exact, rule.rounding.step * million, rule.rounding.direction)
+}
+
+pub spec fn applies(rule: Rule, parts: [Int]) -> Bool {
+  income = stated_income(rule, parts)
+  rule.unmet_condition is none
     and (if rule.needs is some(at) { (parts.get(at) else 0) != 0 } else { true })
     and (rule.starts_at else income) <= income <= (rule.stops_above else income)
-  amount = if rule.kind is :tax { -part } else { part }
-  if not applies { return amount == 0 }
+}
 
-  unit = rule.rounding.step * million
-  is_rounded(amount * million, stated_amount(rule, income), unit, rule.rounding.direction)
+spec fn stated_income(rule: Rule, parts: [Int]) -> Int {
+  rule.counted.sum(at => parts.get(at) else 0)
 }
 
 spec fn stated_amount(rule: Rule, income: Int) -> Int {

@@ -1,6 +1,6 @@
 // All the rules that one household lives under, and the income that they give at any wage.
 import ./money { max_cents, million }
-import ./rule { Rule, earnings_part, is_stated_part }
+import ./rule { Rule, applies, earnings_part, is_stated_part }
 
 // The highest weekly earnings that are ever looked at: $100,000.
 pub const max_wage = 100_000_00
@@ -14,6 +14,10 @@ pub type Income { pub readonly parts: List<Int>, pub readonly total: Int }
 // `ceilings` has a bound on the size of each part, at any wage. Keeping their sum within
 // `max_cents` is what stops the arithmetic from overflowing.
 pub type Scheme { pub readonly rules: List<Rule>, ceilings: List<Int> }
+  // A rule only depends on the earnings and the rules above it.
+  claim every at, rule in @rules {
+    (rule.needs else 0) <= at and every part in rule.counted { part <= at }
+  }
 
 pub data TooLarge {}
 
@@ -34,6 +38,10 @@ pub fn Scheme.income_at(self, wage: Wage) -> Income {
   claim result.parts.size == @rules.size + 1 and result.parts[earnings_part] == wage
   claim every at in 0..@rules.size {
     is_stated_part(@rules[at], result.parts[..at + 1], result.parts[at + 1])
+  }
+
+  claim every at in 0..@rules.size {
+    applies(@rules[at], result.parts) or result.parts[at + 1] == 0
   }
 
   var parts = List<Int>()
