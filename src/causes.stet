@@ -10,10 +10,31 @@ pub data Change { part: Size, cents: Int }
 pub fn changes(rules: Scheme, from: Wage, to: Wage) -> List<Change> {
   claim result.sum(change => change.cents) == rules.total_at(to) - rules.total_at(from)
 
+  // Each amount is on the part that it belongs to, and each part that changes is listed once.
+  claim every change in result {
+    change.part <= rules.rules.size
+      and change.cents != 0
+      and change.cents
+        == rules.income_at(to).parts[change.part] - rules.income_at(from).parts[change.part]
+  }
+
+  claim every part in 0..rules.rules.size + 1 {
+    has_changed = rules.income_at(to).parts[part] != rules.income_at(from).parts[part]
+    result.count(change => change.part == part) == if has_changed { 1 } else { 0 }
+  }
+
+  claim every later in 0..result.size {
+    every earlier in 0..later { result[earlier].cents <= result[later].cents }
+  }
+
   (before, after) = (rules.income_at(from).parts, rules.income_at(to).parts)
   var found = List<Change>()
   for part in 0..before.size {
     invariant found.sum(change => change.cents) == after[..part].sum() - before[..part].sum()
+    invariant every other in 0..before.size {
+      found.count(change => change.part == other)
+        == if other < part and after[other] != before[other] { 1 } else { 0 }
+    }
 
     if after[part] != before[part] {
       found.push(Change { part, cents: after[part] - before[part] })

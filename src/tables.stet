@@ -17,6 +17,15 @@ fn fit(take rows: List<Row>, room: Size) -> List<Row> {
   claim result.size <= room
   claim result.sum(row => row.cents) == (old rows).sum(row => row.cents)
 
+  // The rows that fit are left as they were.
+  claim if (old rows).size <= room {
+    result == old rows
+  } else {
+    result.size == room
+      and result[..room - 1] == (old rows)[..room - 1]
+      and result[room - 1].part is none
+  }
+
   if rows.size <= room { return rows }
   rest = rows.split_off(room - 1)
   rows.push(Row { part: none, text: "{rest.size} others", cents: rest.sum(row => row.cents) })
@@ -26,6 +35,11 @@ fn fit(take rows: List<Row>, room: Size) -> List<Row> {
 fn part_rows(rules: Scheme, parts: [Int], room: Size) -> List<Row> {
   require room >= 1
   claim result.sum(row => row.cents) == parts.sum()
+  claim every row in result {
+    if row.part is some(part) {
+      parts.get(part) == row.cents and row.text == rules.name_of(part)
+    }
+  }
 
   var rows = List<Row>()
   for part, cents in parts {
@@ -41,6 +55,11 @@ fn part_rows(rules: Scheme, parts: [Int], room: Size) -> List<Row> {
 fn change_rows(rules: Scheme, drop: Drop, room: Size) -> List<Row> {
   require room >= 1
   claim result.sum(row => row.cents) == rules.total_at(drop.to) - rules.total_at(drop.from)
+  claim every row in result {
+    if row.part is some(part) {
+      row.cents == rules.income_at(drop.to).parts[part] - rules.income_at(drop.from).parts[part]
+    }
+  }
 
   rows = causes.changes(rules, drop.from, drop.to).map(change => Row {
     part: change.part,
