@@ -1,80 +1,123 @@
-// Checks the whole program against a slow, plain model. Generated rules are written out as a file,
-// and what the screen then shows is compared with what README.md says that those rules mean.
-import extra/term_ui as ui
-import ./causes
-import ./chart
-import ./curve { Curve }
-import ./drops
-import ./graph { Graph }
-import ./household { Household }
-import ./money { Direction, dollars }
-import ./samples { scheme_of }
-import ./view { App }
-import ./viewer { Viewer }
+// A slow, plain model of the whole program, written from README.md and NOTES.md. Generated rules
+// are written out as a file for the program to read, and the model works from the sketches.
+//
+// It calls none of the program's code, so that one slip can't change both.
+import ./drops { Drop }
+import ./money { Direction }
 
 // Everything happens within a few dollars, so that thresholds often meet.
-type Amount = Int where 0 <= it <= 300
-type Percent = Int where 0 <= it <= 150
-type Step = Int where 1 <= it <= 25
+pub type Amount = Int where 0 <= it <= 300
+pub type Percent = Int where 0 <= it <= 150
+pub type Step = Int where 1 <= it <= 25
+pub type Children = Int where 1 <= it <= 9
 
 // `builds_up` is whether a benefit's rate adds to it.
-data Bend { above: Amount, percent: Percent, builds_up: Bool }
-type Bends = List<Bend> where 1 <= it.size <= 4
+pub data Bend { above: Amount, percent: Percent, builds_up: Bool }
+pub type Bends = List<Bend> where it.size <= 4
 
-data Sketch {
+// `only` has a flag for the earnings, and then one for each earlier rule.
+pub type Counting = earnings | everything | only([Bool; 4])
+
+pub data Sketch {
   is_tax: Bool,
   base: Amount,
   bends: Bends,  // in any order
   starts_at: Amount?,
   stops_above: Amount?,
-  counts_earlier: Bool,
-  needs_previous: Bool,
+  counting: Counting,
+  needs: u8?,  // picks one of the earlier rules
+  most_children: Children?,
   direction: Direction,
   step: Step,
 }
 
-type Sketches = List<Sketch> where 1 <= it.size <= 4
+pub type Sketches = List<Sketch> where 1 <= it.size <= 4
 
 // Rules that take more than everything would make the curve run to $100,000, so every generated
 // rate ends here.
 const rates_end = 400
 
-fn file_of(sketches: [Sketch]) -> Text {
+// As in the example household.
+const children = 2
+
+// A part is the earnings, at 0, or what a rule adds, so the rule for a part is at `part - 1`.
+pub type Model { sketches: List<Sketch>, exact_amounts: List<List<Int>> }
+
+pub fn Model.new(sketches: [Sketch]) -> Model {
+  Model { sketches, exact_amounts: sketches.map(sketch => exact_amounts(sketch)) }
+}
+
+pub fn money_text(cents: Int) -> Text {
+  size = cents.abs()
+  "{if cents < 0 { "-" } else { "" }}${(size / 100).with_commas()}.{(size % 100).zero_pad(2)}"
+}
+
+pub fn name_of(part: Int) -> Text {
+  if part == 0 { "Earnings" } else { "R{part}" }
+}
+
+fn names(parts: [Int]) -> Text { parts.map(part => name_of(part)).join(", ") }
+
+fn Model.is_tax(self, part: Int) -> Bool { part > 0 and @sketches[part - 1].is_tax }
+
+fn Model.needed_by(self, part: Int) -> Int? {
+  pick = try @sketches[part - 1].needs
+  if part == 1 { none } else { 1 + pick % (part - 1) }
+}
+
+// Whether the rule for `part` counts or deducts an earlier part. One that names no income counts
+// the earnings.
+fn Model.counts(self, part: Int, earlier: Int) -> Bool {
+  match @sketches[part - 1].counting {
+    :earnings => earlier == 0
+    :everything => true
+    :only(flags) => flags[earlier]
+      or (earlier == 0 and every other in 1..part { not flags[other] or @is_tax(other) })
+  }
+}
+
+fn Model.counted_by(self, part: Int) -> List<Int> {
+  List.filled_by(part, at => Int(at)).filter(earlier => @counts(part, earlier))
+}
+
+pub fn Model.file(self) -> Text {
   var lines = List<Text>()
-  for at, sketch in sketches {
+  for at, sketch in @sketches {
+    part = at + 1
     (kind, flat, up, down) = if sketch.is_tax {
       ("tax", "charges", "takes", "takes")
     } else {
       ("benefit", "pays", "adds", "withdraws")
     }
 
-    lines.push("{kind} R{at}\n{flat} {dollars(sketch.base)}")
+    lines.push("{kind} {name_of(part)}\n{flat} {money_text(sketch.base)}")
     for bend in sketch.bends.sorted_by(bend => bend.above) {
       verb = if bend.builds_up { up } else { down }
-      lines.push("{verb} {bend.percent}% above {dollars(bend.above)}")
+      lines.push("{verb} {bend.percent}% above {money_text(bend.above)}")
     }
 
-    lines.push("{down} 0% above {dollars(rates_end)}")
-    lines.push("rounds {sketch.direction.words} to {dollars(sketch.step)}")
-    if sketch.starts_at is some(cents) { lines.push("starts at {dollars(cents)}") }
-    if sketch.stops_above is some(cents) { lines.push("stops above {dollars(cents)}") }
-    if sketch.needs_previous and at > 0 { lines.push("only with R{at - 1}") }
-    if not sketch.counts_earlier { continue }
+    if not sketch.bends.is_empty() { lines.push("{down} 0% above {money_text(rates_end)}") }
+    lines.push("rounds {rounding_text(sketch)}")
+    if sketch.starts_at is some(cents) { lines.push("starts at {money_text(cents)}") }
+    if sketch.stops_above is some(cents) { lines.push("stops above {money_text(cents)}") }
+    if sketch.most_children is some(most) { lines.push("only if children <= {most}") }
+    if @needed_by(part) is some(needed) { lines.push("only with {name_of(needed)}") }
+    if sketch.counting is :earnings { continue }
 
-    var counted = "counts earnings", taxes = List<Text>()
-    for earlier in 0..at {
-      if sketches[earlier].is_tax { taxes.push("R{earlier}") } else { counted.add(", R{earlier}") }
-    }
-
-    lines.push(counted)
-    if not taxes.is_empty() { lines.push("deducts {taxes.join(", ")}") }
+    lines.push("counts {names(@counted_by(part).filter(other => not @is_tax(other)))}")
+    taxes = @counted_by(part).filter(other => @is_tax(other))
+    if not taxes.is_empty() { lines.push("deducts {names(taxes)}") }
   }
 
   lines.join("\n")
 }
 
+fn rounding_text(sketch: Sketch) -> Text {
+  "{sketch.direction.name.replace("_", " ")} to {money_text(sketch.step)}"
+}
+
 // The percentage of one cent of counted income that's added to the amount.
-fn model_rate(sketch: Sketch, cent: Int) -> Int {
+fn rate_on(sketch: Sketch, cent: Int) -> Int {
   var rate = 0, since = 0
   for bend in sketch.bends {
     if not since <= bend.above < cent <= rates_end { continue }
@@ -86,19 +129,40 @@ fn model_rate(sketch: Sketch, cent: Int) -> Int {
 }
 
 // The amount before rounding, in hundredths of a cent, at each counted income up to `rates_end`.
-fn model_exact_amounts(sketch: Sketch) -> List<Int> {
+fn exact_amounts(sketch: Sketch) -> List<Int> {
   var exact = sketch.base * 100
   List.filled_by(rates_end + 1, cent => {
-    exact += model_rate(sketch, cent)
+    exact += rate_on(sketch, cent)
     max(exact, 0)
   })
 }
 
-fn model_amount(sketch: Sketch, income: Int) -> Int {
-  if income < (sketch.starts_at else income) or income > (sketch.stops_above else income) {
-    return 0
+fn Model.exact_amount(self, part: Int, income: Int) -> Int {
+  @exact_amounts[part - 1][income.clamp(0, rates_end)]
+}
+
+fn Model.income(self, part: Int, parts: [Int]) -> Int {
+  var income = 0
+  for earlier in 0..part {
+    if @counts(part, earlier) { income += parts[earlier] }
   }
 
+  income
+}
+
+type Standing = applies | not_for_us | lacks_its_rule | below_start | above_limit
+
+fn Model.standing(self, part: Int, parts: [Int]) -> Standing {
+  (sketch, income) = (@sketches[part - 1], @income(part, parts))
+  if children > (sketch.most_children else children) { return :not_for_us }
+  if @needed_by(part) is some(needed) and parts[needed] == 0 { return :lacks_its_rule }
+  if income < (sketch.starts_at else income) { return :below_start }
+  if income > (sketch.stops_above else income) { :above_limit } else { :applies }
+}
+
+fn Model.amount(self, part: Int, parts: [Int]) -> Int {
+  if @standing(part, parts) != :applies { return 0 }
+  sketch = @sketches[part - 1]
   mode: Round = match sketch.direction {
     :down => :floor
     :up => :ceiling
@@ -106,36 +170,83 @@ fn model_amount(sketch: Sketch, income: Int) -> Int {
     :half_even => :half_even
   }
 
-  exact = model_exact_amounts(sketch)[income.clamp(0, rates_end)]
+  exact = @exact_amount(part, @income(part, parts))
   (exact.mul_div(1, sketch.step * 100, mode) else panic("it's small")) * sketch.step
 }
 
-fn model_total(sketches: [Sketch], wage: Int) -> Int {
-  var total = wage, previous = 1
-  for sketch in sketches {
-    income = if sketch.counts_earlier { total } else { wage }
-    previous = if sketch.needs_previous and previous == 0 {
-      0
-    } else {
-      model_amount(sketch, income)
-    }
-
-    total += if sketch.is_tax { -previous } else { previous }
+pub fn Model.parts(self, wage: Int) -> List<Int> {
+  var parts: List<Int> = [wage]
+  for part in 1..=@sketches.size {
+    amount = @amount(part, parts)
+    parts.push(if @is_tax(part) { -amount } else { amount })
   }
 
-  total
+  parts
 }
 
-// How a rule's rates are told, where its counted income goes from `start` to `end`.
-fn model_rates(sketch: Sketch, start: Int, end: Int) -> Text {
-  exact = model_exact_amounts(sketch)
-  var words = List<Text>(), previous = 0, income = start
+pub fn Model.total(self, wage: Int) -> Int { @parts(wage).sum() }
+
+// The total at each wage up to `at_least`, and then on until every loss is recovered.
+pub fn Model.totals(self, at_least: Int) -> List<Int> {
+  var totals = List.filled_by(at_least + 1, wage => @total(wage))
+  highest = totals.max() else panic("it has the total at $0")
+  while totals[totals.size - 1] < highest { totals.push(@total(totals.size)) }
+  totals
+}
+
+fn Model.is_cliff(self, wage: Int) -> Bool {
+  (before, after) = (@parts(wage - 1), @parts(wage))
+  after.sum() < before.sum() and any part in 1..before.size {
+    before[part] != after[part]
+      and (@standing(part, before) != :applies or @standing(part, after) != :applies)
+  }
+}
+
+pub fn Model.drops(self, totals: [Int]) -> List<Drop> {
+  rounding = @sketches
+    .filter(
+      sketch => not sketch.bends.is_empty() and children <= (sketch.most_children else children)
+    )
+    .sum(sketch => sketch.step)
+
+  var found = List<Drop>()
+  for wage in 1..totals.size {
+    from = wage - 1
+    if totals[wage] >= totals[from] or from < (found.last()?.to else 0) { continue }
+    if @is_cliff(wage) {
+      found.push(Drop { from, to: wage, kind: :cliff })
+      continue
+    }
+
+    // It lasts until a cliff, a recovery or a rise that's too large to be rounding.
+    var end = wage, lowest = totals[wage]
+    while totals[end] < min(totals[from], lowest + rounding + 1) and not @is_cliff(end) {
+      lowest = min(lowest, totals[end])
+      end += 1
+    }
+
+    to = from + (totals[from..end].find(lowest) else panic("it was met"))
+    found.push(Drop {
+      from,
+      to,
+      kind: if totals[from] - lowest > rounding { :slope } else { :dip },
+    })
+  }
+
+  found
+}
+
+// How a rule's rates are told between two wages.
+pub fn Model.rates(self, part: Int, from: Int, to: Int) -> Text {
+  (sketch, end) = (@sketches[part - 1], @income(part, @parts(to)))
+  var words = List<Text>(), previous = 0, income = @income(part, @parts(from))
   while income != end {
     next = income + (end - income).sign()
     cent = max(income, next)
     income = next
-    rate = model_rate(sketch, cent)
-    if rate == 0 or rate == previous or (exact[cent - 1] == 0 and exact[cent] == 0) { continue }
+    rate = rate_on(sketch, cent)
+    stays_at_nothing = @exact_amount(part, cent - 1) == 0 and @exact_amount(part, cent) == 0
+    if rate == 0 or rate == previous or stays_at_nothing { continue }
 
     verb = if sketch.is_tax { "takes" } else if rate > 0 { "builds at" } else { "tapers at" }
     words.push(
@@ -145,87 +256,4 @@ fn model_rates(sketch: Sketch, start: Int, end: Int) -> Text {
   }
 
   words.join(", then ")
-}
-
-fn model_counted(sketches: [Sketch], at: Size, wage: Int) -> Int {
-  if sketches[at].counts_earlier { model_total(sketches[..at], wage) } else { wage }
-}
-
-fn render(edit session: ui.Session, edit app: App) -> Text {
-  session.render((edit provider) => with ui.View = edit provider { view.show(edit app) }).text()
-}
-
-const keys: List<Text> = [
-  "n", "p", "N", "P", "\r", "r", "+", "+++", "-", "0", "v", "c", "ww", "g1.5\r",
-  "\x1b[C", "\x1b[D", "\x1b[5~", "\x1b[6~", "\x1b[H", "\x1b[F",
-]
-
-// At 80 by 24, the graph has this many columns, and the list of parts starts here.
-const graph_columns = 41
-const parts_column = 53
-
-fn expect_marks(row: Str, totals: [Int], first: Int, last: Int) {
-  cells = row.pad_end(200).char_list()
-  for wage in max(first, 1)..=last {
-    if totals[wage] >= totals[wage - 1] { continue }
-    expect cells[chart.gutter + (wage - first) * graph_columns / (last - first + 1)] is '▼' | '▽'
-      | '·'
-  }
-}
-
-// The figures in the list of parts, of which the last is the total.
-fn listed_amounts(rows: [Str]) -> List<Int> {
-  rows.filter_map(row => {
-    var panel = ""
-    for char in row.pad_end(200).char_list()[parts_column..] { panel.push_char(char) }
-    word = try panel.words().last()
-    word.replace("$", "").replace(".", "").to_int()
-  })
-}
-
-test "whatever keys are pressed, the screen agrees with the model" (
-  sketches: Sketches,
-  presses: [u8; 10],
-) {
-  graph = Graph.new(Curve.new(scheme_of(file_of(sketches)), 5_00))
-  totals = List.filled_by(graph.curve.totals.size, wage => model_total(sketches, wage))
-  expect graph.curve.totals == totals
-
-  var app = App { viewer: Viewer.of(Household {}, graph) }, session = ui.Session.new((80, 24))
-  for press in presses {
-    session.send_keys(keys[press % keys.size])
-    screen = render(edit session, edit app)
-    (rows, state) = (screen.lines(), app.viewer)
-    expect_marks(rows[1], totals, state.shown.first, state.shown.last)
-    expect_marks(rows[14], totals, 0, totals.size - 1)
-
-    amounts = listed_amounts(rows[2..15])
-    expect amounts.size == sketches.size + 2 and amounts[0] == state.cursor
-    expect amounts.last() == totals[state.cursor]
-    expect amounts[..amounts.size - 1].sum() == totals[state.cursor]
-
-    drop = state.selected else continue
-    var recovery = drop.from + 1
-    while model_total(sketches, recovery) < totals[drop.from] { recovery += 1 }
-    expect screen.contains("{dollars(totals[drop.from] - totals[drop.to])} lost")
-    expect screen.contains("Back to {dollars(totals[drop.from])} at {dollars(recovery)}:")
-  }
-}
-
-// The reasons that give no rates, since something starts or stops.
-const switches: List<Text> = ["starts ", "stops ", "is back ", "counts "]
-
-test "every drop is explained with the model's rates" (sketches: Sketches) {
-  rules = scheme_of(file_of(sketches))
-  for drop in drops.find(Curve.new(rules, 5_00)) {
-    for change in causes.changes(rules, drop.from, drop.to) {
-      why = causes.reason(rules, drop, change.part)
-      if change.part == 0 or switches.any(words => why.starts_with(words)) { continue }
-
-      at = change.part - 1
-      (start, end) = (model_counted(sketches, at, drop.from), model_counted(sketches, at, drop.to))
-      told = why.cut_text(", rounded ").0.cut_text(", counting ").0
-      expect told == model_rates(sketches[at], start, end)
-    }
-  }
 }
