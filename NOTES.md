@@ -24,6 +24,8 @@
 - A slope runs from the last wage before the fall to its lowest total, through any small rises that rounding makes. A cliff in the middle splits it in two.
 - A drop is a dip if no rule starts or stops there, and it loses no more than one rounding step of each rule that has a rate.
 - A drop's explanation names each rate that applies to at least one cent of the counted income between the drop's start and its end, and no other. That goes for the headline, the list of changes and the full working.
+- A rule that starts or stops during a drop is only said to if that moves money. Its rates are those of the stretch over which it applies, and the two are told in order, as in "tapers at 4%, then stops above $250.00". If it starts or stops more than once, one of those is told.
+- At a cliff, a rule that counts a benefit which changes there is said to count it, in place of its rates. On a slope it's said to count it as well, and in a dip its rounding is given.
 - The rates come in the order that the drop meets them, so backwards if the counted income falls. 0% isn't named, nor is a rate all through whose part of the drop the benefit, before rounding, stays at nothing. The same rate isn't said twice running, and the verb changes between building and tapering.
 - Where drops share a column, a cliff's mark comes before a slope's, and a slope's before a dip's. A column shows the income at its highest wage.
 - The extra pay that recovers a loss is counted from the last wage before the drop. Hours are rounded up to a tenth.

@@ -58,13 +58,70 @@ pub fn main_cause(rules: Scheme, drop: Drop) -> Size {
   if drop.kind is :cliff and crossed is some(change) { change.part } else { found[0].part }
 }
 
-// Why a part changes over a drop, in words that follow its name.
+// Why a part changes over a drop, in words that follow its name. Starting or stopping is only a
+// reason if it moves money, which it doesn't for a benefit that has already tapered away.
 pub fn reason(rules: Scheme, drop: Drop, part: Size) -> Text {
   changed = rules.rule_of(part) else return "are higher"
-  (before, after) = (rules.income_at(drop.from).parts, rules.income_at(drop.to).parts)
-  if changed.bar(after) is some(bar) { return why_it_stops(rules, changed, bar) }
-  if changed.bar(before) is some(bar) { return why_it_starts(rules, changed, bar) }
+  (first, last) = wages_in_force(rules, changed, drop)
+  (before, after) = (rules.income_at(first).parts, rules.income_at(last).parts)
 
+  var steps = List<Text>()
+  if first > drop.from and before[part] != 0 and bar_at(rules, changed, first - 1) is some(bar) {
+    steps.push(why_it_starts(rules, changed, bar))
+  }
+
+  if before[part] != after[part] {
+    steps.push(why_it_moves(rules, changed, drop, before, after))
+  }
+
+  if last < drop.to and after[part] != 0 and bar_at(rules, changed, last + 1) is some(bar) {
+    steps.push(why_it_stops(rules, changed, bar))
+  }
+
+  steps.join(", then ")
+}
+
+fn bar_at(rules: Scheme, changed: Rule, wage: Wage) -> Bar? {
+  changed.bar(rules.income_at(wage).parts)
+}
+
+// The drop's own two ends, or in place of one at which the rule doesn't apply, the wage at which it
+// starts or stops. This searches by halves, since a slope can be millions of cents long.
+fn wages_in_force(rules: Scheme, changed: Rule, drop: Drop) -> (Wage, Wage) {
+  require drop.from < drop.to
+  require bar_at(rules, changed, drop.from) is none or bar_at(rules, changed, drop.to) is none
+  claim drop.from <= result.0 <= result.1 <= drop.to
+  claim bar_at(rules, changed, result.0) is none and bar_at(rules, changed, result.1) is none
+  claim if bar_at(rules, changed, drop.from) is none {
+    result.0 == drop.from
+  } else {
+    bar_at(rules, changed, result.0 - 1) is not none
+  }
+
+  claim if bar_at(rules, changed, drop.to) is none {
+    result.1 == drop.to
+  } else {
+    bar_at(rules, changed, result.1 + 1) is not none
+  }
+
+  applies_first = bar_at(rules, changed, drop.from) is none
+  if applies_first and bar_at(rules, changed, drop.to) is none { return (drop.from, drop.to) }
+
+  var low = drop.from, high = drop.to
+  while high - low > 1 {
+    middle = (low + high) / 2
+    if (bar_at(rules, changed, middle) is none) == applies_first {
+      low = middle
+    } else {
+      high = middle
+    }
+  }
+
+  if applies_first { (drop.from, low) } else { (high, drop.to) }
+}
+
+// Why a rule's amount differs between two incomes, at both of which it applies.
+fn why_it_moves(rules: Scheme, changed: Rule, drop: Drop, before: [Int], after: [Int]) -> Text {
   moved = changed.counted.filter(other => {
     other != earnings_part and not rules.is_tax(other) and before[other] != after[other]
   })

@@ -105,3 +105,27 @@ test "a rate that gives back all that it took isn't named" {
   expect last_reason("{steep}; {hump}; tax T; counts C; {rates}; rounds down to 0.01")
     == "takes 10%, counting C"
 }
+
+test "a benefit that has tapered away isn't said to stop" {
+  barred = each("stops above 15", "only with A")
+  first = "benefit A; pays 40; withdraws 200%; rounds down to 0.01"
+  expect last_reason("{first}; benefit B; pays 1; withdraws 20%; {barred}; rounds down to 0.01")
+    == "tapers at 20%"
+}
+
+test "a tax that starts at nothing is told by its rate" {
+  expect last_reason("{steep}; tax T; takes 10% above 8; starts at 5; rounds down to 0.01")
+    == "takes 10%"
+}
+
+test "a rule that starts or stops during a slope is told with its rates, in order" {
+  // The cent that each of these loses at its threshold is made up by the cent of pay.
+  taper = "benefit A; pays 9; withdraws 150%; withdraws 0% above 2.49; withdraws 150% above 2.51"
+  flat = "{taper}; rounds down to 0.01"
+  expect last_reason(
+    "{flat}; tax T; charges 0.01; takes 9% above 4; starts at 2.5; rounds down to 0.01"
+  ) == "starts at $2.50, then takes 9%"
+  expect last_reason(
+    "{flat}; benefit B; pays 0.11; withdraws 4%; withdraws 7% above 2.5; stops above 2.5; rounds up to 0.01"
+  ) == "tapers at 4%, then stops above $2.50"
+}

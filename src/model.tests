@@ -237,7 +237,7 @@ pub fn Model.drops(self, totals: [Int]) -> List<Drop> {
 }
 
 // How a rule's rates are told between two wages.
-pub fn Model.rates(self, part: Int, from: Int, to: Int) -> Text {
+fn Model.rates(self, part: Int, from: Int, to: Int) -> Text {
   (sketch, end) = (@sketches[part - 1], @income(part, @parts(to)))
   var words = List<Text>(), previous = 0, income = @income(part, @parts(from))
   while income != end {
@@ -256,4 +256,75 @@ pub fn Model.rates(self, part: Int, from: Int, to: Int) -> Text {
   }
 
   words.join(", then ")
+}
+
+// Why a part changes over a drop. There's only more than one right answer if its rule starts or
+// stops more than once on the way.
+pub fn Model.reasons(self, drop: Drop, part: Int) -> List<Text> {
+  if part == 0 { return ["are higher"] }
+  (at_start, at_end) = (@applies(part, drop.from), @applies(part, drop.to))
+  if at_start and at_end { return [@movement(drop, part, drop.from, drop.to)] }
+
+  var found = List<Text>()
+  for wage in drop.from..drop.to {
+    if @applies(part, wage) != at_start or @applies(part, wage + 1) != at_end { continue }
+    has_jumped = @parts(wage)[part] != @parts(wage + 1)[part]
+    switch = if has_jumped { @switch(part, wage) } else { "" }
+    steps = if at_start {
+      [@movement(drop, part, drop.from, wage), switch]
+    } else {
+      [switch, @movement(drop, part, wage + 1, drop.to)]
+    }
+
+    found.push(steps.filter(step => step != "").join(", then "))
+  }
+
+  found
+}
+
+fn Model.applies(self, part: Int, wage: Int) -> Bool { @standing(part, @parts(wage)) is :applies }
+
+// How a rule starts or stops on the cent after `wage`.
+fn Model.switch(self, part: Int, wage: Int) -> Text {
+  sketch = @sketches[part - 1]
+  income = if @counted_by(part) == [0] { "" } else { " of counted income" }
+  start = "{money_text(sketch.starts_at else -1)}{income}"
+  limit = "{money_text(sketch.stops_above else -1)}{income}"
+  needed = name_of(@needed_by(part) else -1)
+  match (@standing(part, @parts(wage)), @standing(part, @parts(wage + 1))) {
+    (:applies, :above_limit) => "stops above {limit}"
+    (:applies, :below_start) => "stops below {start}"
+    (:applies, :lacks_its_rule) => "stops with {needed}"
+    (:above_limit, :applies) => "is back within {limit}"
+    (:below_start, :applies) => "starts at {start}"
+    (:lacks_its_rule, :applies) => "starts with {needed}"
+    else => panic("it applies on just one side")
+  }
+}
+
+// Why a rule's amount differs between two wages at which it applies. It's empty if it doesn't.
+fn Model.movement(self, drop: Drop, part: Int, from: Int, to: Int) -> Text {
+  (before, after) = (@parts(from), @parts(to))
+  if before[part] == after[part] { return "" }
+
+  benefits = names(@counted_by(part).filter(other => {
+    other != 0 and not @is_tax(other) and before[other] != after[other]
+  }))
+
+  rates = @rates(part, from, to)
+  match drop.kind {
+    :dip => "{rates}, rounded {rounding_text(@sketches[part - 1])}"
+    _ if benefits == "" => rates
+    :slope => "{rates}, counting {benefits}"
+    :cliff => "counts {benefits} as income"
+  }
+}
+
+// The parts that change over a drop and by how much, with the largest loss first.
+pub fn Model.changes(self, drop: Drop) -> List<(Int, Int)> {
+  (before, after) = (@parts(drop.from), @parts(drop.to))
+  List
+    .filled_by(before.size, part => (Int(part), after[part] - before[part]))
+    .filter(((_, cents)) => cents != 0)
+    .sorted_by(((part, cents)) => (cents, part))
 }

@@ -16,19 +16,14 @@ test "the parts, the totals and the drops are the model's" (sketches: Sketches) 
   expect drops.find(found) == plain.drops(totals)
 }
 
-// The reasons that give no rates, since something starts or stops.
-const switches: List<Text> = ["starts ", "stops ", "is back ", "counts "]
-
-test "every drop is explained with the model's rates" (sketches: Sketches) {
+test "every drop is explained with the model's changes and reasons" (sketches: Sketches) {
   plain = Model.new(sketches)
   rules = scheme_of(plain.file())
-  for drop in drops.find(Curve.new(rules, 5_00)) {
-    for change in causes.changes(rules, drop.from, drop.to) {
-      why = causes.reason(rules, drop, change.part)
-      if change.part == 0 or switches.any(words => why.starts_with(words)) { continue }
-
-      told = why.cut_text(", rounded ").0.cut_text(", counting ").0
-      expect told == plain.rates(change.part, drop.from, drop.to)
+  for drop in plain.drops(plain.totals(5_00)) {
+    found = causes.changes(rules, drop.from, drop.to)
+    expect found.map(change => (Int(change.part), change.cents)) == plain.changes(drop)
+    for change in found {
+      expect plain.reasons(drop, change.part).has(causes.reason(rules, drop, change.part))
     }
   }
 }
