@@ -23,6 +23,7 @@
 - It opens zoomed to the cliffs and slopes, with the first one above the household's earnings selected, or else the last below.
 - A slope runs from the last wage before the fall to its lowest total, through any small rises that rounding makes. A cliff in the middle splits it in two.
 - A drop is a dip if no rule starts or stops there, and it loses no more than one rounding step of each rule that has a rate.
+- A drop's main cause is the rule that loses most. At a cliff, the rules that cross a threshold of their own come first, but one that gains money is only blamed if a loss follows from it, through the rules that count or need it.
 - A drop's explanation names each rate that applies to at least one cent of the counted income between the drop's start and its end, and no other. That goes for the headline, the list of changes and the full working.
 - A rule that starts or stops during a drop is only said to if that moves money. Its rates are those of the stretch over which it applies, and the two are told in order, as in "tapers at 4%, then stops above $250.00". If it starts or stops more than once, one of those is told.
 - At a cliff, a rule that counts a benefit which changes there is said to count it, in place of its rates. On a slope it's said to count it as well, and in a dip its rounding is given.

@@ -1,7 +1,7 @@
 // Says which rules are behind a change in the total, and why.
-import ./drops { Drop }
+import ./drops { Drop, Kind }
 import ./money { dollars, percent }
-import ./rule { Bar, Rule, earnings_part }
+import ./rule { Bar, Rule, applies, earnings_part }
 import ./scheme { Scheme, Wage }
 
 pub data Change { part: Size, cents: Int }
@@ -48,14 +48,61 @@ pub fn changes(rules: Scheme, from: Wage, to: Wage) -> List<Change> {
 // The part to blame. At a cliff that's the rule whose threshold was crossed, even if more is lost
 // from a rule that depends on it. Otherwise it's the one that loses most.
 pub fn main_cause(rules: Scheme, drop: Drop) -> Size {
+  require drop.from < drop.to and rules.total_at(drop.to) < rules.total_at(drop.from)
+  claim is_to_blame(
+    rules.rules,
+    rules.income_at(drop.from).parts,
+    rules.income_at(drop.to).parts,
+    drop.kind,
+    result,
+  )
+
   (before, after) = (rules.income_at(drop.from).parts, rules.income_at(drop.to).parts)
   found = changes(rules, drop.from, drop.to)
   crossed = found.first_where(change => {
     changed = rules.rule_of(change.part) else return false
     (changed.bar(after) else changed.bar(before)) is some(:too_little | :too_much)
+      and leads_to_loss(rules, before, after, change.part)
   })
 
   if drop.kind is :cliff and crossed is some(change) { change.part } else { found[0].part }
+}
+
+// Whether a part loses money, or its change is passed on to one that does.
+fn leads_to_loss(rules: Scheme, before: [Int], after: [Int], part: Size) -> Bool {
+  proved require part < after.size and before.size == after.size == rules.rules.size + 1
+  claim if result {
+    after[part] < before[part] or is_passed_on(rules.rules, before, after, part)
+  }
+
+  var reached: List<Size> = [part]
+  for later in part + 1..after.size {
+    invariant reached == [part] or is_passed_on(rules.rules, before, after, part)
+
+    follows = reached.any(earlier => rules.rules[later - 1].depends_on(earlier))
+    if follows and after[later] != before[later] { reached.push(later) }
+  }
+
+  reached.any(other => after[other] < before[other])
+}
+
+// What's blamed is a rule, and never the pay. It has the largest loss, or else it starts or stops
+// at a cliff. Even then, it isn't one that only gives money and changes nothing else.
+spec fn is_to_blame(rules: [Rule], before: [Int], after: [Int], kind: Kind, part: Int) -> Bool {
+  if not (1 <= part <= rules.size and before.size == after.size == rules.size + 1) { return false }
+  gain = after[part] - before[part]
+  loses_most = gain < 0 and every other in 0..after.size { gain <= after[other] - before[other] }
+  switches = applies(rules[part - 1], before) != applies(rules[part - 1], after)
+  matters = gain < 0 or is_passed_on(rules, before, after, part)
+  loses_most or (kind is :cliff and switches and matters)
+}
+
+// Whether some rule that counts or needs this part changes too.
+spec fn is_passed_on(rules: [Rule], before: [Int], after: [Int], part: Int) -> Bool {
+  any at, rule in rules {
+    after.get(at + 1) != before.get(at + 1)
+      and (rule.counted.has(part) or (rule.needs is some(needed) and needed == part))
+  }
 }
 
 // Why a part changes over a drop, in words that follow its name. Starting or stopping is only a

@@ -46,6 +46,22 @@ test "a benefit that tapers away ends one that needs it" {
   expect explain_first(file)[..2] == ["B", "-$9.00 B stops with A"]
 }
 
+test "a benefit that happens to start at a cliff isn't blamed for it" {
+  file = "benefit A\npays 5\nwithdraws 50%\nrounds up to 0.01\nbenefit B\npays 9\nonly with A"
+  expect explain_first("{file}\nbenefit C\npays 1\nstarts at 10") == [
+    "B",
+    "-$9.00 B stops with A",
+    "-$0.01 A tapers at 50%",
+    "+$0.01 Earnings are higher",
+    "+$1.00 C starts at $10.00",
+  ]
+}
+
+test "a benefit that starts is blamed for a loss that follows from it, even through another" {
+  file = "benefit A\npays 1\nstarts at 10\nbenefit B\npays 1\nonly with A"
+  expect explain_first("{file}\ntax T\ncharges 9\nonly with {each("A", "B")}")[0] == "A"
+}
+
 test "a slope names each rate" {
   tax = "tax T\ntakes 50%\ntakes 60% above 15\nrounds down to 0.01"
   expect explain_first(

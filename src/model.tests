@@ -328,3 +328,28 @@ pub fn Model.changes(self, drop: Drop) -> List<(Int, Int)> {
     .filter(((_, cents)) => cents != 0)
     .sorted_by(((part, cents)) => (cents, part))
 }
+
+// The part to blame. At a cliff, that's the first of the changes that crosses its own threshold and
+// leads to a loss, if there is one. Otherwise it's the largest loss.
+pub fn Model.main_cause(self, drop: Drop) -> Int {
+  changed = @changes(drop).map(((part, _)) => part)
+  for part in changed {
+    if drop.kind != :cliff or part == 0 or not @leads_to_loss(drop, part) { continue }
+    for wage in [drop.from, drop.to] {
+      if @standing(part, @parts(wage)) is :below_start | :above_limit { return part }
+    }
+  }
+
+  changed[0]
+}
+
+fn Model.leads_to_loss(self, drop: Drop, part: Int) -> Bool {
+  gain = @parts(drop.to)[part] - @parts(drop.from)[part]
+  if gain <= 0 { return gain < 0 }
+  for later in part + 1..=@sketches.size {
+    depends = @counts(later, part) or @needed_by(later) == part
+    if depends and @leads_to_loss(drop, later) { return true }
+  }
+
+  false
+}

@@ -16,10 +16,11 @@ test "the parts, the totals and the drops are the model's" (sketches: Sketches) 
   expect drops.find(found) == plain.drops(totals)
 }
 
-test "every drop is explained with the model's changes and reasons" (sketches: Sketches) {
+test "every drop is explained with the model's cause, changes and reasons" (sketches: Sketches) {
   plain = Model.new(sketches)
   rules = scheme_of(plain.file())
   for drop in plain.drops(plain.totals(5_00)) {
+    expect causes.main_cause(rules, drop) == plain.main_cause(drop)
     found = causes.changes(rules, drop.from, drop.to)
     expect found.map(change => (Int(change.part), change.cents)) == plain.changes(drop)
     for change in found {

@@ -30,6 +30,8 @@ pub type Bar = household | needed_part | too_little | too_much
 
 pub fn Rule.counted_income(self, parts: [Int]) -> Int { @counted.sum(at => parts[at]) }
 
+pub fn Rule.depends_on(self, part: Size) -> Bool { @counted.has(part) or @needs == part }
+
 pub fn Rule.bar(self, parts: [Int]) -> Bar? {
   claim (result is none) == applies(self, parts)
 
