@@ -1,14 +1,168 @@
 // Presses generated keys, and compares what the screen then shows with the plain model.
 import extra/term_ui as ui
-import ./chart
 import ./curve { Curve }
+import ./drops { Drop, Kind }
 import ./graph { Graph }
 import ./household { Household }
-import ./model { Model, Sketches }
-import ./money { dollars }
+import ./model { Amount, Model, Sketches, money_text, name_of }
 import ./samples { scheme_of }
+import ./screens { Screen, cut_to }
 import ./view { App }
 import ./viewer { Viewer }
+import ./window { Window }
+
+type Width = Int where 60 <= it <= 160
+type Height = Int where 18 <= it <= 50
+type HourlyPay = Int where 1 <= it <= 20_00
+
+// What the model says there is to see.
+data World { plain: Model, totals: List<Int>, drops: List<Drop>, hourly_pay: Int? }
+
+fn World.new(take plain: Model, range: Int, hourly_pay: Int?) -> World {
+  totals = plain.totals(range)
+  found = plain.drops(totals)
+  World { plain, totals, drops: found, hourly_pay }
+}
+
+fn World.loss(self, drop: Drop) -> Int { @totals[drop.from] - @totals[drop.to] }
+
+fn World.recovery(self, drop: Drop) -> Int {
+  var wage = drop.from + 1
+  while @totals[wage] < @totals[drop.from] { wage += 1 }
+  wage
+}
+
+fn World.hours(self, pay: Int) -> Text {
+  rate = @hourly_pay else return ""
+  var tenths = 10 * pay / rate
+  while tenths * rate < 10 * pay { tenths += 1 }
+  " ({tenths / 10}.{tenths % 10} h)"
+}
+
+fn signed(cents: Int) -> Text {
+  if cents > 0 { "+{money_text(cents)}" } else { money_text(cents) }
+}
+
+fn World.comparison(self, baseline: Int, cursor: Int) -> Text {
+  if cursor == baseline {
+    return "Earning {money_text(cursor)} now. Move the cursor to compare."
+  }
+
+  (had, has) = (@totals[baseline], @totals[cursor])
+  verdict = if has > had {
+    "{money_text(has - had)} better off"
+  } else if has < had {
+    "{money_text(had - has)} WORSE off"
+  } else {
+    "no better off"
+  }
+
+  pay = cursor - baseline
+  "From {money_text(baseline)}, {signed(pay)} of pay{@hours(pay.abs())}: {verdict}"
+}
+
+table names_for(kind: Kind) -> (Char, Str) {
+  :cliff => ('▼', "Cliff")
+  :slope => ('▽', "Slope")
+  :dip   => ('·', "Dip")
+}
+
+fn World.headline(self, drop: Drop) -> Text {
+  (from, to) = (money_text(drop.from), money_text(drop.to))
+  place = if drop.to - drop.from == 1 { "at {to}" } else { "from {from} to {to}" }
+  "{names_for(drop.kind).1}: {money_text(@loss(drop))} lost {place}"
+}
+
+fn World.way_back(self, drop: Drop) -> Text {
+  wage = @recovery(drop)
+  "Back to {money_text(@totals[drop.from])} at {money_text(wage)}: {money_text(wage - drop.from)}"
+    + " more pay than at {money_text(drop.from)}{@hours(wage - drop.from)}."
+}
+
+fn column_of(wage: Int, shown: Window, columns: Int) -> Int {
+  (wage - shown.first) * columns / (shown.last - shown.first + 1)
+}
+
+fn World.marks(self, shown: Window, columns: Int) -> List<Char> {
+  var row = List.filled(columns, ' ')
+  for kind in [Kind.dip, :slope, :cliff] {
+    for drop in @drops {
+      (low, high) = (max(drop.from + 1, shown.first), min(drop.to, shown.last))
+      if drop.kind != kind or low > high { continue }
+      for column in column_of(low, shown, columns)..=column_of(high, shown, columns) {
+        row[column] = names_for(kind).0
+      }
+    }
+  }
+
+  row
+}
+
+fn expect_graph(screen: Screen, world: World, state: Viewer) {
+  (shown, columns) = (state.shown, screen.columns)
+  whole = Window { first: 0, last: world.totals.size - 1 }
+  expect screen.graph_row(1) == world.marks(shown, columns)
+  expect screen.graph_row(screen.axis + 2) == world.marks(whole, columns)
+  for (column, wage) in screen.wage_labels() { expect column == column_of(wage, shown, columns) }
+
+  var axis = List.filled(columns, '─')
+  var pins = [(state.baseline, '●'), (state.cursor, '▲')].map(pin => (Int(pin.0), pin.1))
+  if state.selected is some(drop) { pins.push((world.recovery(drop), '◆')) }
+  for (wage, pin) in pins {
+    if shown.first <= wage <= shown.last { axis[column_of(wage, shown, columns)] = pin }
+  }
+
+  expect screen.graph_row(screen.axis).map(char => if char == '┬' { '─' } else { char }) == axis
+}
+
+fn expect_parts(screen: Screen, world: World, cursor: Int) {
+  var rows: List<Text> = ["A week at {money_text(cursor)}"]
+  for part, cents in world.plain.parts(cursor) { rows.push("{name_of(part)} {money_text(cents)}") }
+  expect screen.parts() == rows + ["Take-home {money_text(world.totals[cursor])}"]
+}
+
+fn expect_story(screen: Screen, world: World, state: Viewer) {
+  comparison = world.comparison(state.baseline, state.cursor)
+  expect screen.row(screen.axis + 3) == cut_to(screen.width, "● {comparison}")
+
+  headline = screen.row(screen.axis + 4)
+  drop = state.selected else {
+    range = money_text(world.totals.size - 1)
+    expect world.drops.all(drop => drop.kind is :dip)
+    expect headline.starts_with(
+      if world.drops.is_empty() {
+        "No drops: up to {range} a week"
+      } else {
+        "No cliffs or slopes up to {range} a week, only {world.drops.size.with_commas()} small"
+      }
+    )
+    return
+  }
+
+  cause = world.plain.main_cause(drop)
+  opening = "{names_for(drop.kind).0} {world.headline(drop)}. {name_of(cause)}"
+  headlines = world.plain.reasons(drop, cause).map(why => cut_to(screen.width, "{opening} {why}."))
+  expect headlines.has(headline)
+  expect screen.row(screen.axis + 5) == cut_to(screen.width, "◆ {world.way_back(drop)}")
+  expect_changes(screen, world, drop)
+}
+
+fn expect_changes(screen: Screen, world: World, drop: Drop) {
+  (listed, changes) = (screen.changes(), world.plain.changes(drop))
+  expect listed.size == min(changes.size, screen.room_for_changes())
+  for at, (amount, words, room) in listed {
+    rest = changes[at..]
+    if at == listed.size - 1 and rest.size > 1 {
+      expect amount == signed(rest.sum(((_, cents)) => cents)) and words == "{rest.size} others"
+    } else {
+      (part, cents) = changes[at]
+      expect amount == signed(cents)
+      expect world.plain.reasons(drop, part)
+        .map(why => cut_to(room, "{name_of(part)} {why}"))
+        .has(words)
+    }
+  }
+}
 
 fn render(edit session: ui.Session, edit app: App) -> Text {
   session.render((edit provider) => with ui.View = edit provider { view.show(edit app) }).text()
@@ -19,55 +173,22 @@ const keys: List<Text> = [
   "\x1b[C", "\x1b[D", "\x1b[5~", "\x1b[6~", "\x1b[H", "\x1b[F",
 ]
 
-// At 80 by 24, the graph has this many columns, and the list of parts starts here.
-const graph_columns = 41
-const parts_column = 53
-
-fn expect_marks(row: Str, totals: [Int], first: Int, last: Int) {
-  cells = row.pad_end(200).char_list()
-  for wage in max(first, 1)..=last {
-    if totals[wage] >= totals[wage - 1] { continue }
-    expect cells[chart.gutter + (wage - first) * graph_columns / (last - first + 1)] is '▼' | '▽'
-      | '·'
-  }
-}
-
-// The figures in the list of parts, of which the last is the total.
-fn listed_amounts(rows: [Str]) -> List<Int> {
-  rows.filter_map(row => {
-    var panel = ""
-    for char in row.pad_end(200).char_list()[parts_column..] { panel.push_char(char) }
-    word = try panel.words().last()
-    word.replace("$", "").replace(".", "").to_int()
-  })
-}
-
 test "whatever keys are pressed, the screen agrees with the model" (
   sketches: Sketches,
+  earnings: Amount,
+  hourly_pay: HourlyPay?,
+  size: (Width, Height),
   presses: [u8; 10],
 ) {
-  plain = Model.new(sketches)
-  graph = Graph.new(Curve.new(scheme_of(plain.file()), 5_00))
-  totals = plain.totals(5_00)
-  expect graph.curve.totals == totals
-
-  var app = App { viewer: Viewer.of(Household {}, graph) }, session = ui.Session.new((80, 24))
+  world = World.new(Model.new(sketches), 5_00, hourly_pay)
+  graph = Graph.new(Curve.new(scheme_of(world.plain.file()), 5_00))
+  var app = App { viewer: Viewer.of(Household { earnings, hourly_pay }, graph) }
+  var session = ui.Session.new(size)
   for press in presses {
     session.send_keys(keys[press % keys.size])
-    screen = render(edit session, edit app)
-    (rows, state) = (screen.lines(), app.viewer)
-    expect_marks(rows[1], totals, state.shown.first, state.shown.last)
-    expect_marks(rows[14], totals, 0, totals.size - 1)
-
-    amounts = listed_amounts(rows[2..15])
-    expect amounts.size == sketches.size + 2 and amounts[0] == state.cursor
-    expect amounts.last() == totals[state.cursor]
-    expect amounts[..amounts.size - 1].sum() == totals[state.cursor]
-
-    drop = state.selected else continue
-    var recovery = drop.from + 1
-    while plain.total(recovery) < totals[drop.from] { recovery += 1 }
-    expect screen.contains("{dollars(totals[drop.from] - totals[drop.to])} lost")
-    expect screen.contains("Back to {dollars(totals[drop.from])} at {dollars(recovery)}:")
+    screen = Screen.new(render(edit session, edit app), size.0)
+    expect_graph(screen, world, app.viewer)
+    expect_parts(screen, world, app.viewer.cursor)
+    expect_story(screen, world, app.viewer)
   }
 }

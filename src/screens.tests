@@ -1,0 +1,71 @@
+// Reads a screen as the adviser would, without asking the program where it put things.
+
+// The columns on the left, for the income axis.
+const gutter = 10
+
+// `columns` is the graph's width, and `axis` is the row of its earnings axis.
+pub type Screen { rows: List<List<Char>>, pub width: Int, pub columns: Int, pub axis: Int }
+
+pub fn Screen.new(text: Str, width: Int) -> Screen {
+  rows = text.lines().map(row => row.char_list() + List.filled(width - row.char_count(), ' '))
+  axis = rows.find_where(row => row[gutter - 1] == '└') else panic("there's no graph in {text}")
+  columns = rows[axis][gutter..].find(' ') else panic("there's a gap after the graph")
+  Screen { rows, width, columns, axis }
+}
+
+fn text_of(chars: [Char]) -> Text { chars.map(char => "{char}").join("") }
+
+pub fn Screen.row(self, y: Int) -> Text { text_of(@rows[y]).trim_end() }
+
+// The part of a row that's over or under the graph, with a character for each column.
+pub fn Screen.graph_row(self, y: Int) -> List<Char> { @rows[y][gutter..gutter + @columns] }
+
+fn cents_in(amount: Str) -> Int {
+  digits = amount.trim().replace("$", "").replace(",", "").replace(".", "")
+  number = digits.to_int() else panic("{amount} isn't an amount")
+  if amount.has('.') { number } else { number * 100 }
+}
+
+// The income at the bottom edge of a row of the graph, from the two lowest labels.
+pub fn Screen.income_below(self, y: Int) -> Int {
+  bottom = cents_in(text_of(@rows[@axis - 1][..gutter - 1]))
+  two_up = cents_in(text_of(@rows[@axis - 3][..gutter - 1]))
+  bottom + (@axis - 1 - y) * (two_up - bottom) / 2
+}
+
+// The column and the amount of each label under the earnings axis.
+pub fn Screen.wage_labels(self) -> List<(Int, Int)> {
+  labels = @graph_row(@axis + 1)
+  var found = List<(Int, Int)>()
+  for column, char in labels {
+    if char == '$' {
+      found.push((column, cents_in(text_of(labels[column..]).cut(' ').0)))
+    }
+  }
+
+  found
+}
+
+// The list beside the graph, without its swatches, its rule and its padding.
+pub fn Screen.parts(self) -> List<Text> {
+  @rows[1..@axis + 3]
+    .map(row => text_of(row[gutter + @columns + 4..]).words().list().join(" "))
+    .filter(row => row != "" and not row.starts_with("─"))
+}
+
+// How many rows there are for the changes, which lie between the recovery and the keys.
+pub fn Screen.room_for_changes(self) -> Int { @rows.size - 1 - (@axis + 6) }
+
+// The amount and the words of each listed change, and how many characters the words could take.
+pub fn Screen.changes(self) -> List<(Text, Text, Int)> {
+  @rows[@axis + 6..@rows.size - 1].filter_map(row => {
+    dollar = try row.find('$')
+    end = dollar + (try row[dollar..].find(' '))
+    (text_of(row[..end]).trim_start(), text_of(row[end + 3..]).trim_end(), @width - end - 5)
+  })
+}
+
+// What's left of a line where there's only room for so many characters.
+pub fn cut_to(room: Int, line: Str) -> Text {
+  if line.char_count() <= room { line } else { "{text_of(line.char_list()[..room - 1])}…" }
+}
