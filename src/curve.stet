@@ -55,9 +55,24 @@ pub fn Curve.recovery(self, from: Wage) -> Wage? {
 // How far the graph should go: well past the household's earnings, and past the last wage at which
 // any rule starts, stops or changes its rate. This only looks at whole dollars.
 pub fn range_for(rules: Scheme, earnings: Wage) -> Wage {
+  claim result >= least_range and result >= min(2 * earnings, max_wage)
+
+  // From four fifths of the way along, every whole dollar has the rules as they finally are.
+  claim result == max_wage or every dollars in 0..max_wage / 100 {
+    if 125 * dollars >= result { stages(rules, 100 * dollars) == stages(rules, max_wage) }
+  }
+
   settled = stages(rules, max_wage)
   var wage: Wage = max_wage
-  while wage >= 100 and stages(rules, wage - 100) == settled { wage -= 100 }
+  while wage >= 100 and stages(rules, wage - 100) == settled {
+    invariant wage % 100 == 0
+    invariant every dollars in wage / 100..max_wage / 100 {
+      stages(rules, 100 * dollars) == settled
+    }
+
+    wage -= 100
+  }
+
   min(max(max(wage + wage / 4, 2 * earnings), least_range).round_up(100_00), max_wage)
 }
 

@@ -41,10 +41,11 @@ const rates_end = 400
 const children = 2
 
 // A part is the earnings, at 0, or what a rule adds, so the rule for a part is at `part - 1`.
-pub type Model { sketches: List<Sketch>, exact_amounts: List<List<Int>> }
+// `shift` is added to each of the sketches' thresholds, to move what happens up the range.
+pub type Model { sketches: List<Sketch>, shift: Int, exact_amounts: List<List<Int>> }
 
-pub fn Model.new(sketches: [Sketch]) -> Model {
-  Model { sketches, exact_amounts: sketches.map(sketch => exact_amounts(sketch)) }
+pub fn Model.new(sketches: [Sketch], shift: Int = 0) -> Model {
+  Model { sketches, shift, exact_amounts: sketches.map(sketch => exact_amounts(sketch)) }
 }
 
 pub fn money_text(cents: Int) -> Text {
@@ -80,6 +81,9 @@ fn Model.counted_by(self, part: Int) -> List<Int> {
   List.filled_by(part, at => Int(at)).filter(earlier => @counts(part, earlier))
 }
 
+// A file's amounts have no commas.
+fn Model.threshold(self, cents: Int) -> Text { money_text(cents + @shift).replace(",", "") }
+
 pub fn Model.file(self) -> Text {
   var lines = List<Text>()
   for at, sketch in @sketches {
@@ -93,13 +97,13 @@ pub fn Model.file(self) -> Text {
     lines.push("{kind} {name_of(part)}\n{flat} {money_text(sketch.base)}")
     for bend in sketch.bends.sorted_by(bend => bend.above) {
       verb = if bend.builds_up { up } else { down }
-      lines.push("{verb} {bend.percent}% above {money_text(bend.above)}")
+      lines.push("{verb} {bend.percent}% above {@threshold(bend.above)}")
     }
 
-    if not sketch.bends.is_empty() { lines.push("{down} 0% above {money_text(rates_end)}") }
+    if not sketch.bends.is_empty() { lines.push("{down} 0% above {@threshold(rates_end)}") }
     lines.push("rounds {rounding_text(sketch)}")
-    if sketch.starts_at is some(cents) { lines.push("starts at {money_text(cents)}") }
-    if sketch.stops_above is some(cents) { lines.push("stops above {money_text(cents)}") }
+    if sketch.starts_at is some(cents) { lines.push("starts at {@threshold(cents)}") }
+    if sketch.stops_above is some(cents) { lines.push("stops above {@threshold(cents)}") }
     if sketch.most_children is some(most) { lines.push("only if children <= {most}") }
     if @needed_by(part) is some(needed) { lines.push("only with {name_of(needed)}") }
     if sketch.counting is :earnings { continue }
@@ -141,8 +145,9 @@ fn Model.exact_amount(self, part: Int, income: Int) -> Int {
   @exact_amounts[part - 1][income.clamp(0, rates_end)]
 }
 
+// A rule's counted income, less the shift, so that it can be compared with the sketch.
 fn Model.income(self, part: Int, parts: [Int]) -> Int {
-  var income = 0
+  var income = -@shift
   for earlier in 0..part {
     if @counts(part, earlier) { income += parts[earlier] }
   }
@@ -185,6 +190,35 @@ pub fn Model.parts(self, wage: Int) -> List<Int> {
 }
 
 pub fn Model.total(self, wage: Int) -> Int { @parts(wage).sum() }
+
+// Whether each rule applies, and how many of its rates have begun, unless it comes to nothing.
+fn Model.stages(self, wage: Int) -> List<(Standing, Int?)> {
+  parts = @parts(wage)
+  List.filled_by(@sketches.size, at => {
+    (bends, income) = (@sketches[at].bends, @income(at + 1, parts))
+    has_ended = not bends.is_empty() and rates_end < income
+    begun: Int? = if parts[at + 1] == 0 {
+      none
+    } else {
+      bends.count(bend => bend.above < income) + if has_ended { 1 } else { 0 }
+    }
+
+    (@standing(at + 1, parts), begun)
+  })
+}
+
+// How far the graph goes, before any loss is waited for. The taxes come to less than $50, so every
+// counted income has settled well within $100 of the shift.
+pub fn Model.range(self, earnings: Int) -> Int {
+  var last_change = 0
+  for wage in 1_00..@shift + 100_00 by 1_00 {
+    if @stages(wage) != @stages(wage - 1_00) { last_change = wage }
+  }
+
+  var range = 2000_00
+  while range < 2 * earnings or 4 * range < 5 * last_change { range += 100_00 }
+  range
+}
 
 // The total at each wage up to `at_least`, and then on until every loss is recovered.
 pub fn Model.totals(self, at_least: Int) -> List<Int> {
@@ -288,8 +322,8 @@ fn Model.applies(self, part: Int, wage: Int) -> Bool { @standing(part, @parts(wa
 fn Model.switch(self, part: Int, wage: Int) -> Text {
   sketch = @sketches[part - 1]
   income = if @counted_by(part) == [0] { "" } else { " of counted income" }
-  start = "{money_text(sketch.starts_at else -1)}{income}"
-  limit = "{money_text(sketch.stops_above else -1)}{income}"
+  start = "{money_text((sketch.starts_at else -1) + @shift)}{income}"
+  limit = "{money_text((sketch.stops_above else -1) + @shift)}{income}"
   needed = name_of(@needed_by(part) else -1)
   match (@standing(part, @parts(wage)), @standing(part, @parts(wage + 1))) {
     (:applies, :above_limit) => "stops above {limit}"

@@ -173,22 +173,66 @@ const keys: List<Text> = [
   "\x1b[C", "\x1b[D", "\x1b[5~", "\x1b[6~", "\x1b[H", "\x1b[F",
 ]
 
-test "whatever keys are pressed, the screen agrees with the model" (
-  sketches: Sketches,
-  earnings: Amount,
-  hourly_pay: HourlyPay?,
-  size: (Width, Height),
-  presses: [u8; 10],
-) {
-  world = World.new(Model.new(sketches), 5_00, hourly_pay)
-  graph = Graph.new(Curve.new(scheme_of(world.plain.file()), 5_00))
-  var app = App { viewer: Viewer.of(Household { earnings, hourly_pay }, graph) }
-  var session = ui.Session.new(size)
-  for press in presses {
+data Visit { size: (Width, Height), presses: [u8; 10] }
+
+fn expect_opening(state: Viewer, world: World, earnings: Int) {
+  expect state.graph.curve.totals == world.totals and state.graph.drops == world.drops
+  expect state.cursor == earnings and state.baseline == earnings and state.shown.first == 0
+
+  serious = world.drops.filter(drop => drop.kind != :dip)
+  ahead = serious.filter(drop => drop.to > earnings)
+  expect state.selected == if ahead.is_empty() { serious.last() } else { ahead.first() }
+  expect serious.all(drop => drop.to <= state.shown.last) and earnings <= state.shown.last
+}
+
+fn expect_visit(take opened: Viewer, world: World, visit: Visit) {
+  expect_opening(opened, world, opened.home.earnings)
+  var app = App { viewer: opened }, session = ui.Session.new(visit.size)
+  for press in visit.presses {
     session.send_keys(keys[press % keys.size])
-    screen = Screen.new(render(edit session, edit app), size.0)
+    screen = Screen.new(render(edit session, edit app), visit.size.0)
     expect_graph(screen, world, app.viewer)
     expect_parts(screen, world, app.viewer.cursor)
     expect_story(screen, world, app.viewer)
   }
+}
+
+// A range of a few dollars is cheap, so this test gets many more runs than the next.
+test "whatever keys are pressed, the screen agrees with the model" (
+  sketches: Sketches,
+  earnings: Amount,
+  hourly_pay: HourlyPay?,
+  visit: Visit,
+) {
+  world = World.new(Model.new(sketches), 5_00, hourly_pay)
+  graph = Graph.new(Curve.new(scheme_of(world.plain.file()), 5_00))
+  expect_visit(Viewer.of(Household { earnings, hourly_pay }, graph), world, visit)
+}
+
+// The range first grows past $2,000 for a rule that changes above $1,600, or pay above $1,000.
+table Shift     | cents: Int {
+  near_zero     | 0
+  at_the_edge   | 1598_00
+  past_the_edge | 1678_00
+  off_the_graph | 2001_00
+}
+
+table Earner  | cents: Int {
+  low         | 0
+  at_the_edge | 998_50
+  high        | 1198_50
+}
+
+test "the program chooses the model's range, and shows the same over it" (
+  sketches: Sketches,
+  shift: Shift,
+  earner: Earner,
+  extra: Amount,
+  visit: Visit,
+) {
+  set_time_limit(120s)
+  (plain, earnings) = (Model.new(sketches, shift.cents), earner.cents + extra)
+  world = World.new(plain, plain.range(earnings), 16_00)
+  home = Household { earnings, hourly_pay: 16_00 }
+  expect_visit(Viewer.new(home, scheme_of(plain.file())), world, visit)
 }

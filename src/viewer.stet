@@ -21,6 +21,9 @@ pub type Viewer {
 }
 
 pub fn Viewer.new(take home: Household, take rules: Scheme) -> Viewer {
+  claim identical(result.graph.curve.scheme, old rules)
+  claim result.graph.curve.totals.size > curve.range_for(old rules, (old home).earnings)
+
   range = curve.range_for(rules, home.earnings)
   Viewer.of(home, Graph.new(Curve.new(rules, range)))
 }
