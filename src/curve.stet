@@ -37,6 +37,7 @@ pub fn Curve.last_wage(self) -> Wage { @totals.size - 1 }
 // The first higher wage that restores the total at `from`.
 pub fn Curve.recovery(self, from: Wage) -> Wage? {
   require from < @totals.size - 1
+  claim (result else 0) < @totals.size
   claim if result is some(found) {
     found > from
       and @scheme.total_at(found) >= @scheme.total_at(from)

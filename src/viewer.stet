@@ -19,6 +19,18 @@ pub type Viewer {
   pub readonly selected: Drop?,
   pub readonly is_close_up: Bool = false,  // whether the income axis fits the totals on screen
 }
+  claim max(@overview.last, @shown.last) < @graph.curve.totals.size
+  claim @shown.first <= @cursor <= @shown.last and @baseline < @graph.curve.totals.size
+  // The drop that's explained is a real one. With none, the screen says there's no cliff or slope.
+  claim if @selected is some(drop) {
+    @graph.drops.has(drop)
+  } else {
+    every drop in @graph.drops { drop.kind is :dip }
+  }
+  // Moving around never changes the figures.
+  claim every method {
+    identical(@graph, old @graph) and identical(@home, old @home)
+  }
 
 pub fn Viewer.new(take home: Household, take rules: Scheme) -> Viewer {
   claim identical(result.graph.curve.scheme, old rules)
@@ -50,6 +62,9 @@ pub fn Viewer.of(take home: Household, take whole: Graph) -> Viewer {
 // From nothing to a little past the last wage that's left worse off by a cliff or a slope. Of a
 // loss that's never recovered it shows just the start, or everything else would be squeezed.
 fn opening_window(totals: Curve, serious: [Drop], earnings: Wage) -> Window {
+  require earnings <= totals.last_wage()
+  claim result.has(earnings) and result.last <= totals.last_wage()
+
   last = serious.last() else return Window { first: 0, last: totals.last_wage() }
   peak = serious.max_by(drop => totals.totals[drop.from]) else last
   var end: Int = max(earnings, 1)
@@ -85,6 +100,7 @@ pub fn Viewer.leap(edit self, heading: Heading, columns: Columns) {
 // column, so one is only selected if it's alone there, and wouldn't hide a loss that's still felt.
 pub fn Viewer.go_to(edit self, wage: Wage, columns: Columns) {
   require wage <= @last_wage()
+  claim @cursor == wage
 
   @put_cursor(wage)
   (low, high) = @shown.wages_beside(wage, columns)
@@ -106,6 +122,22 @@ fn Viewer.put_cursor(edit self, wage: Wage) {
 
 // Selects the nearest drop that ends beyond the cursor, and returns whether there was one.
 pub fn Viewer.visit_drop(edit self, heading: Heading, with_dips: Bool) -> Bool {
+  claim result == any drop in @graph.drops { is_ahead(drop, old @cursor, heading, with_dips) }
+  claim if result {
+    @selected is some(drop)
+      and @cursor == drop.to
+      and is_ahead(drop, old @cursor, heading, with_dips)
+  } else {
+    @selected == old @selected and @cursor == old @cursor
+  }
+
+  // None is skipped on the way.
+  claim every drop in @graph.drops {
+    if is_ahead(drop, old @cursor, heading, with_dips) {
+      if heading is :higher { drop.to >= @cursor } else { drop.to <= @cursor }
+    }
+  }
+
   found: Drop? = match heading {
     :lower =>
       @graph.drops.last_where(drop => drop.to < @cursor and (with_dips or drop.kind != :dip))
@@ -120,8 +152,15 @@ pub fn Viewer.visit_drop(edit self, heading: Heading, with_dips: Bool) -> Bool {
   true
 }
 
+spec fn is_ahead(drop: Drop, cursor: Int, heading: Heading, with_dips: Bool) -> Bool {
+  (drop.kind is :cliff | :slope or with_dips)
+    and if heading is :higher { drop.to > cursor } else { drop.to < cursor }
+}
+
 // Returns false if there's no recovery to go to.
 pub fn Viewer.visit_recovery(edit self) -> Bool {
+  claim result == (@selected is some(drop) and @graph.curve.recovery(drop.from) == @cursor)
+
   @put_cursor(@recovery() else return false)
   true
 }
@@ -133,6 +172,10 @@ pub fn Viewer.zoom_to_drop(edit self) {
 
 // A drop and its recovery, with a margin on each side.
 fn Viewer.frame_for(self, drop: Drop) -> Window {
+  proved require @graph.drops.has(drop)
+  claim result.has(drop.from) and result.has(drop.to) and result.last <= @last_wage()
+  claim if @graph.curve.recovery(drop.from) is some(wage) { result.has(wage) }
+
   end = @graph.curve.recovery(drop.from) else drop.to
   around((drop.from + end) / 2, (end - drop.from) * 3 / 2 + 3, @last_wage())
 }

@@ -27,6 +27,7 @@ pub fn Window.column_of(self, wage: Wage, columns: Columns) -> Size {
 pub fn Window.wage_in(self, column: Size, columns: Columns) -> Wage {
   require column < columns
   claim @has(result)
+  claim (result - @first) * columns < (column + 1) * @size() <= (result + 1 - @first) * columns
 
   @first + ((column + 1) * @size()).ceil_div(columns) - 1
 }
@@ -35,6 +36,8 @@ pub fn Window.wage_in(self, column: Size, columns: Columns) -> Wage {
 pub fn around(middle: Wage, size: Int, last_wage: Wage) -> Window {
   require middle <= last_wage
   claim result.has(middle) and result.last <= last_wage
+  claim result.first <= max(middle - size / 2, 0)
+  claim result.last >= min(middle + (size - 1) / 2, last_wage)
 
   fitting = min(max(size, min_size), last_wage + 1)
   first = (middle - fitting / 2).clamp(0, last_wage + 1 - fitting)
@@ -52,6 +55,10 @@ pub fn Window.showing(self, wage: Wage, last_wage: Wage) -> Window {
 // The lowest and highest wages that share a column with this one.
 pub fn Window.wages_beside(self, wage: Wage, columns: Columns) -> (Wage, Wage) {
   require @has(wage)
+  claim @first <= result.0 <= wage <= result.1 <= @last
+  claim every other in @first..@last + 1 {
+    (result.0 <= other <= result.1) == (@column_of(other, columns) == @column_of(wage, columns))
+  }
 
   column = @column_of(wage, columns)
   (if column == 0 { @first } else { @wage_in(column - 1, columns) + 1 }, @wage_in(column, columns))
