@@ -168,12 +168,102 @@ fn render(edit session: ui.Session, edit app: App) -> Text {
   session.render((edit provider) => with ui.View = edit provider { view.show(edit app) }).text()
 }
 
-const keys: List<Text> = [
-  "n", "p", "N", "P", "\r", "r", "+", "+++", "-", "0", "v", "c", "ww", "g1.5\r",
-  "\x1b[C", "\x1b[D", "\x1b[5~", "\x1b[6~", "\x1b[H", "\x1b[F",
-]
+table Key         | typed: Str {
+  next            | "n"
+  previous        | "p"
+  next_or_dip     | "N"
+  previous_or_dip | "P"
+  enter           | "\r"
+  recovery        | "r"
+  zoom_in         | "+"
+  zoom_far_in     | "++++"
+  zoom_out        | "-"
+  overview        | "0"
+  close_up        | "v"
+  compare         | "c"
+  working         | "ww"
+  go_to           | "g1.5\r"
+  right           | "\x1b[C"
+  left            | "\x1b[D"
+  page_up         | "\x1b[5~"
+  page_down       | "\x1b[6~"
+  home            | "\x1b[H"
+  end             | "\x1b[F"
+}
 
-data Visit { size: (Width, Height), presses: [u8; 10] }
+// The drop that a key such as `n` goes to.
+fn World.visited(self, key: Key, cursor: Int) -> Drop? {
+  stops = @drops.filter(drop => drop.kind != :dip or key is :next_or_dip | :previous_or_dip)
+  match key {
+    :next | :next_or_dip => stops.filter(drop => drop.to > cursor).first()
+    :previous | :previous_or_dip => stops.filter(drop => drop.to < cursor).last()
+    else => none
+  }
+}
+
+// What's selected once the cursor has been moved to where it now is.
+fn World.met(self, selected: Drop?, now: Viewer, columns: Int) -> Drop? {
+  column = column_of(now.cursor, now.shown, columns)
+  here = @drops.filter(drop => {
+    any wage in max(drop.from + 1, now.shown.first)..min(drop.to, now.shown.last) + 1 {
+      column_of(wage, now.shown, columns) == column
+    }
+  })
+
+  for kind in [Kind.cliff, :slope] {
+    if here.filter(drop => drop.kind == kind).max_by(drop => @loss(drop)) is some(worst) {
+      return worst
+    }
+  }
+
+  is_still_felt =
+    selected is some(drop) and drop.kind != :dip and drop.from <= now.cursor <= @recovery(drop)
+  if here.size == 1 and not is_still_felt { here[0] } else { selected }
+}
+
+fn expect_cursor(key: Key, was: Viewer, now: Viewer, world: World, columns: Int) {
+  (moved, last) = (now.cursor - was.cursor, world.totals.size - 1)
+
+  // An arrow moves no more than a column, so that it can't skip a mark.
+  reach = max(was.shown.size() / if key is :left | :right { columns } else { 4 }, 1)
+  match key {
+    :right | :page_down => expect min(1, last - was.cursor) <= moved <= reach
+    :left | :page_up => expect min(1, was.cursor) <= -moved <= reach
+    :home => expect now.cursor == 0
+    :end => expect now.cursor == last
+    :go_to => expect now.cursor == 1_50
+    :enter => expect now.cursor == (was.selected?.to else was.cursor)
+    :recovery =>
+      expect now.cursor == (was.selected.map(drop => world.recovery(drop)) else was.cursor)
+    else => expect now.cursor == (world.visited(key, was.cursor)?.to else was.cursor)
+  }
+}
+
+fn expect_zoom(key: Key, was: Viewer, now: Viewer, world: World) {
+  (size, whole) = (was.shown.size(), world.totals.size)
+  match key {
+    :zoom_in => expect now.shown.size() == max(size / 2, 20)
+    :zoom_far_in => expect now.shown.size() == max(size / 16, 20)
+    :zoom_out => expect now.shown.size() == min(size * 2, whole)
+    :overview => expect now.shown.size()
+      == if now.cursor > was.overview.last { whole } else { was.overview.size() }
+    :enter | :next | :previous | :next_or_dip | :previous_or_dip => {}  // They may frame a drop.
+    else => expect now.shown.size() == size
+  }
+}
+
+fn expect_key(key: Key, was: Viewer, now: Viewer, world: World, columns: Int) {
+  expect_cursor(key, was, now, world, columns)
+  expect_zoom(key, was, now, world)
+  expect now.baseline == if key is :compare { was.cursor } else { was.baseline }
+  if key is :right | :left | :page_up | :page_down | :home | :end | :go_to {
+    expect now.selected == world.met(was.selected, now, columns)
+  } else {
+    expect now.selected == (world.visited(key, was.cursor) else was.selected)
+  }
+}
+
+data Visit { size: (Width, Height), keys: [Key; 10] }
 
 fn expect_opening(state: Viewer, world: World, earnings: Int) {
   expect state.graph.curve.totals == world.totals and state.graph.drops == world.drops
@@ -188,9 +278,11 @@ fn expect_opening(state: Viewer, world: World, earnings: Int) {
 fn expect_visit(take opened: Viewer, world: World, visit: Visit) {
   expect_opening(opened, world, opened.home.earnings)
   var app = App { viewer: opened }, session = ui.Session.new(visit.size)
-  for press in visit.presses {
-    session.send_keys(keys[press % keys.size])
+  for key in visit.keys {
+    was = app.viewer
+    session.send_keys(key.typed)
     screen = Screen.new(render(edit session, edit app), visit.size.0)
+    expect_key(key, was, app.viewer, world, screen.columns)
     expect_graph(screen, world, app.viewer)
     expect_parts(screen, world, app.viewer.cursor)
     expect_story(screen, world, app.viewer)
