@@ -6,7 +6,7 @@ import ./graph { Graph }
 import ./household { Household }
 import ./model { Amount, Model, Sketches, money_text, name_of }
 import ./samples { scheme_of }
-import ./screens { Screen, cut_to }
+import ./screens { Fill, Screen, cut_to }
 import ./view { App }
 import ./viewer { Viewer }
 import ./window { Window }
@@ -113,6 +113,35 @@ fn expect_graph(screen: Screen, world: World, state: Viewer) {
   }
 
   expect screen.graph_row(screen.axis).map(char => if char == '┬' { '─' } else { char }) == axis
+}
+
+// Each stack is as high as the total at its column's highest wage, to the nearest row. The loss is
+// shaded above it, up to the best total at any lower wage.
+fn expect_stacks(screen: Screen, world: World, shown: Window) {
+  row_height = screen.income_below(2) - screen.income_below(3)
+  var wage: Int = shown.first, best = world.totals[..wage + 1].max() else panic("it has $0")
+  for column in 0..screen.columns {
+    while wage < shown.last and column_of(wage + 1, shown, screen.columns) <= column {
+      wage += 1
+      best = max(best, world.totals[wage])
+    }
+
+    total = world.totals[wage]
+    expect screen.income_below(screen.axis - 1) <= total <= screen.income_below(1)
+    for y in 2..screen.axis {
+      // A row is filled once the income passes the middle of its fourth eighth.
+      mark = 16 * screen.income_below(y) + 7 * row_height
+      expected: Fill = if 16 * total > mark {
+        :income
+      } else if 16 * best > mark {
+        :loss
+      } else {
+        :empty
+      }
+
+      expect screen.fill(column, y) == expected
+    }
+  }
 }
 
 fn expect_parts(screen: Screen, world: World, cursor: Int) {
@@ -284,6 +313,7 @@ fn expect_visit(take opened: Viewer, world: World, visit: Visit) {
     screen = Screen.new(render(edit session, edit app), visit.size.0)
     expect_key(key, was, app.viewer, world, screen.columns)
     expect_graph(screen, world, app.viewer)
+    expect_stacks(screen, world, app.viewer.shown)
     expect_parts(screen, world, app.viewer.cursor)
     expect_story(screen, world, app.viewer)
   }

@@ -20,6 +20,16 @@ pub fn Screen.row(self, y: Int) -> Text { text_of(@rows[y]).trim_end() }
 // The part of a row that's over or under the graph, with a character for each column.
 pub fn Screen.graph_row(self, y: Int) -> List<Char> { @rows[y][gutter..gutter + @columns] }
 
+pub type Fill = income | loss | empty
+
+pub fn Screen.fill(self, column: Int, y: Int) -> Fill {
+  match @rows[y][gutter + column] {
+    ' ' | '│' => :empty
+    '░' => :loss
+    else => :income
+  }
+}
+
 fn cents_in(amount: Str) -> Int {
   digits = amount.trim().replace("$", "").replace(",", "").replace(".", "")
   number = digits.to_int() else panic("{amount} isn't an amount")

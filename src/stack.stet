@@ -1,7 +1,7 @@
 // Turns an income into a column of cells, with a layer for each part. Pay after tax is at the
 // bottom and each benefit lies on it, so the top of the stack is the total.
 import extra/tui { Color, Style }
-import ./rule { earnings_part }
+import ./rule { Rule, earnings_part }
 import ./scheme { Income, Scheme }
 import ./window { round_step }
 
@@ -47,6 +47,7 @@ pub data Scale { bottom: Int, step: Int }
 // A scale of round numbers that takes in `low` and `high`.
 pub fn Scale.covering(low: Int, high: Int, rows: Int) -> Scale {
   require rows >= 2
+  claim result.bottom <= low and high <= result.bottom + rows * result.step
 
   var least = max((high - low).ceil_div(rows), 1)
   loop {
@@ -62,19 +63,35 @@ pub fn Scale.floor_of(self, row: Int) -> Int { @bottom + row * @step }
 pub data Layer { top: Int, ink: Ink }
 
 pub fn layers(rules: Scheme, income: Income) -> List<Layer> {
+  require income.parts.size == rules.rules.size + 1
+  claim result.size >= 1 and result[result.size - 1].top == income.total
+  claim result[0].top == income.parts[earnings_part] + taxes_in(rules.rules, income.parts)
+
   var top = income.parts[earnings_part]
   for part, cents in income.parts {
+    invariant top == income.parts[earnings_part] + taxes_in(rules.rules, income.parts[..part])
+
     if rules.is_tax(part) { top += cents }
   }
 
   var found: List<Layer> = [Layer { top, ink: pay_ink }]
   for part in 1..income.parts.size {
+    invariant found.size >= 1 and found[found.size - 1].top == top
+    invariant top + taxes_in(rules.rules, income.parts[..part])
+      == income.parts[..part].sum() + taxes_in(rules.rules, income.parts)
+
     ink = ink_of(rules, part) else continue
     top += income.parts[part]
     found.push(Layer { top, ink })
   }
 
   found
+}
+
+spec fn taxes_in(rules: [Rule], parts: [Int]) -> Int {
+  last = parts.last() else return 0
+  is_tax = rules.get(parts.size - 2) is some(rule) and rule.kind is :tax
+  taxes_in(rules, parts[..parts.size - 1]) + if is_tax { last } else { 0 }
 }
 
 // The cell in one row of a stack, or none above it. `best` is the highest total so far.
