@@ -387,3 +387,33 @@ fn Model.leads_to_loss(self, drop: Drop, part: Int) -> Bool {
 
   false
 }
+
+// How the working says that a part was reached.
+pub fn Model.working(self, part: Int, wage: Int) -> Text {
+  if part == 0 { return "Pay for the week, before tax." }
+  (sketch, parts) = (@sketches[part - 1], @parts(wage))
+  income = @income(part, parts)
+  sources = @counted_by(part)
+    .sorted_by(other => @is_tax(other))
+    .map(other => if @is_tax(other) { "less {name_of(other)}" } else { name_of(other) })
+
+  counts = "Counts {money_text(income + @shift)} ({sources.join(", ")})"
+  match @standing(part, parts) {
+    :not_for_us => "Only if children <= {sketch.most_children else -1}."
+    :lacks_its_rule => "Only with {name_of(@needed_by(part) else -1)}."
+    :below_start => "{counts}, and starts at {money_text((sketch.starts_at else -1) + @shift)}."
+    :above_limit => "{counts}, and stops above {money_text((sketch.stops_above else -1) + @shift)}."
+    :applies => {
+      exact = @exact_amount(part, income)
+      fraction = (exact % 100).zero_pad(2).trim_suffix("0").trim_suffix("0")
+      rounding = if exact == 100 * parts[part].abs() {
+        ""
+      } else {
+        ", rounded {rounding_text(sketch)}"
+      }
+
+      outcome = "Comes to {money_text(exact / 100)}{fraction}{rounding}."
+      if sketch.bends.is_empty() { outcome } else { "{counts}. {outcome}" }
+    }
+  }
+}

@@ -6,7 +6,7 @@ import ./graph { Graph }
 import ./household { Household }
 import ./model { Amount, Model, Sketches, money_text, name_of }
 import ./samples { scheme_of }
-import ./screens { Fill, Screen, cut_to }
+import ./screens { Fill, Screen, cut_to, dialog_lines }
 import ./view { App }
 import ./viewer { Viewer }
 import ./window { Window }
@@ -197,6 +197,32 @@ fn render(edit session: ui.Session, edit app: App) -> Text {
   session.render((edit provider) => with ui.View = edit provider { view.show(edit app) }).text()
 }
 
+// This is shown on a screen that's wide enough for none of it to wrap.
+fn expect_working(edit app: App, world: World) {
+  var session = ui.Session.new((240, 24))
+  session.send_keys("w")
+  (lines, state) = (dialog_lines(render(edit session, edit app)), app.viewer)
+
+  var expected: List<Text> = ["A week at {money_text(state.cursor)}"]
+  for part, cents in world.plain.parts(state.cursor) {
+    expected.push("{money_text(cents)} {name_of(part)}: {world.plain.working(part, state.cursor)}")
+  }
+
+  expected.push("{money_text(world.totals[state.cursor])} Take-home")
+  expected.push(world.comparison(state.baseline, state.cursor))
+  if state.selected is some(drop) {
+    expected.push(world.headline(drop))
+    for (part, cents) in world.plain.changes(drop) {
+      told = world.plain.reasons(drop, part).map(why => "{signed(cents)} {name_of(part)} {why}")
+      expected.push(told.first_where(line => lines.has(line)) else told[0])
+    }
+
+    expected.push(world.way_back(drop))
+  }
+
+  expect lines == expected
+}
+
 table Key         | typed: Str {
   next            | "n"
   previous        | "p"
@@ -317,6 +343,8 @@ fn expect_visit(take opened: Viewer, world: World, visit: Visit) {
     expect_parts(screen, world, app.viewer.cursor)
     expect_story(screen, world, app.viewer)
   }
+
+  expect_working(edit app, world)
 }
 
 // A range of a few dollars is cheap, so this test gets many more runs than the next.

@@ -30,7 +30,7 @@ pub fn Screen.fill(self, column: Int, y: Int) -> Fill {
   }
 }
 
-fn cents_in(amount: Str) -> Int {
+pub fn cents_in(amount: Str) -> Int {
   digits = amount.trim().replace("$", "").replace(",", "").replace(".", "")
   number = digits.to_int() else panic("{amount} isn't an amount")
   if amount.has('.') { number } else { number * 100 }
@@ -78,4 +78,12 @@ pub fn Screen.changes(self) -> List<(Text, Text, Int)> {
 // What's left of a line where there's only room for so many characters.
 pub fn cut_to(room: Int, line: Str) -> Text {
   if line.char_count() <= room { line } else { "{text_of(line.char_list()[..room - 1])}…" }
+}
+
+// The lines of a dialog that fills the screen, without its border, its rules and its keys.
+pub fn dialog_lines(text: Str) -> List<Text> {
+  rows = text.lines()
+  rows[1..rows.size - 2]
+    .map(row => row.replace("│", "").words().list().join(" "))
+    .filter(row => row != "" and not row.starts_with("─"))
 }

@@ -1,6 +1,7 @@
 // A Session runs the view with no terminal.
 import ./household { Household }
 import ./samples { okafors, riverton, scheme_of }
+import ./screens { Screen, cents_in }
 
 fn example() -> App { App { viewer: Viewer.new(okafors(), riverton()) } }
 
@@ -31,6 +32,16 @@ test "the parts at the cursor are listed with their total" {
   expect screen.contains("A week at $420.01") and screen.contains("Take-home         $762.96")
   expect screen.contains("+ Food aid          $102.99")
   expect screen.contains("-$14.00 * School meals stops with Family grant")
+}
+
+test "with more parts than rows, those that are listed still add up to the total" {
+  fees = List.filled_by(14, at => "tax Fee {at}\ncharges {at % 5}.0{at % 5}").join("\n")
+  app = App { viewer: Viewer.new(okafors(), scheme_of(fees)) }
+  for height in 18..=32 {
+    rows = Screen.new(screen_of(app, "", (60, height)), 60).parts()
+    amounts = rows[1..rows.size - 1].map(row => cents_in(row.cut_last(' ').1 else ""))
+    expect rows.last() == "Take-home $373.74" and amounts.sum() == 373_74
+  }
 }
 
 test "r goes to the recovery, which c can compare from" {
