@@ -40,3 +40,38 @@ test "a formula that can't be worked out says why" {
   expect problem_with("1000000000 + 0.01").contains("more than a billion")
   expect problem_with("0.0001% of 0.0001%").contains("too many decimal places")
 }
+
+type Price = Int where 0 <= it <= 500_00
+type Share = Int where 0 <= it <= 150
+type Term = flat(Price) | per_child(Price) | of_rent(Share)
+
+data Sum { first: Term, rest: List<(Bool, Term)> }  // true for a term that's taken away
+
+// A term as it's written, and what it comes to in hundredths of a cent.
+fn written_term(term: Term) -> (Text, Int) {
+  match term {
+    :flat(cents) => ("{cents / 100}.{(cents % 100).zero_pad(2)}", 100 * cents)
+    :per_child(cents) => ("children * ${cents / 100}.{(cents % 100).zero_pad(2)}", 200 * cents)
+    :of_rent(percent) => ("{percent}% of rent", percent * 260_55)
+  }
+}
+
+fn written(terms: Sum) -> (Text, Int) {
+  var text = written_term(terms.first).0, total = written_term(terms.first).1
+  for (is_taken, term) in terms.rest {
+    (words, value) = written_term(term)
+    text.add(if is_taken { " - {words}" } else { " + {words}" })
+    total += if is_taken { -value } else { value }
+  }
+
+  (text, max(total, 0))
+}
+
+test "a formula comes to what its terms do, and is compared exactly" (left: Sum, right: Sum) {
+  ((a, a_value), (b, b_value)) = (written(left), written(right))
+  expect evaluate(a, home()) == a_value * 10_000
+  expect evaluate("{a} up to {b}", home()) == min(a_value, b_value) * 10_000
+  expect holds("{a} < {b}", home()) == (a_value < b_value)
+  expect holds("{a} >= {b}", home()) == (a_value >= b_value)
+  expect holds(a, home()) == (a_value > 0)
+}

@@ -53,6 +53,15 @@ test "it says which file is wrong, and where" with scenarios {
   })
 }
 
+test "a misspelling in the household's file is reported" with scenarios {
+  word = each("earnings", "400", "16", "adults", "school_children", "rent", "childcare", "800")
+  scenarios.run(main, autostart: false, () => {
+    write_file("home", okafor_details.replace(word, "{word}x"))
+    write_file("rules", riverton_rules)
+    expect complaint("home rules").contains(word)
+  })
+}
+
 test "it says so if there's no terminal" with scenarios {
   scenarios.run(main, autostart: false, () => {
     write_file("home", "earnings = 0")

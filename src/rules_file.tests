@@ -1,4 +1,4 @@
-import ./samples { okafors, riverton, scheme_of }
+import ./samples { okafors, riverton, riverton_rules, scheme_of }
 
 fn mistake_in(file: Str) -> Text {
   _ = parse(file, okafors()) catch found { return "{found.line}: {found.message}" }
@@ -56,6 +56,37 @@ test "a mistake in a clause is reported with its line" {
   expect mistake_in(above + "only if pets") == "5: the household's file doesn't give `pets`"
   expect mistake_in(above + each("rounds down", "rounds up to 0", "rounds off to 1"))
     .starts_with("5: expected down, up")
+}
+
+// Each way to get a line wrong by misspelling a word, adding one, or giving only the first.
+fn slips_in(line: Str) -> List<Text> {
+  words = line.words().list()
+  var slips: List<Text> = [words[0]]
+  for at, word in words {
+    for wrong in ["{word}x", "{word} x"] {
+      slips.push("{words[..at].join(" ")} {wrong} {words[at + 1..].join(" ")}")
+    }
+  }
+
+  slips
+}
+
+test "any slip in any of the example's clauses is reported on its own line" {
+  all = riverton_rules.lines()
+  clauses = meaningful_lines(riverton_rules).filter(line => heading(line) is none)
+  expect clauses.size == 26
+  for line in clauses {
+    (above, below) = (all[..line.number - 1].join("\n"), all[line.number..].join("\n"))
+    for slip in slips_in(line.text) {
+      expect mistake_in("{above}\n{slip}\n{below}").starts_with("{line.number}: ")
+    }
+  }
+}
+
+test "names are matched in any case, but facts only exactly" {
+  expect scheme_of("benefit Aid\npays 1\ntax T\ncharges 2\nonly with AID").total_at(0) == -1_00
+  expect mistake_in("benefit Aid\npays Children")
+    == "2: the household's file doesn't give `Children`"
 }
 
 test "no clause makes the reader or the sums panic" (clauses: List<(Clause, Text)>) {

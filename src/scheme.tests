@@ -1,4 +1,5 @@
-import ./rule { Band }
+import ./money { Cents, Rate, Rounding }
+import ./rule { Band, Kind }
 
 test "with no rules, the income is the earnings" {
   expect Scheme.new().income_at(123).parts == [123]
@@ -29,4 +30,39 @@ test "rules that multiply each other are refused before they can overflow" {
   for part in 0..3 { scheme.add(Rule { ..tenfold, counted: [part] }) }
   expect scheme.add(Rule { ..tenfold, counted: [3] }) fails TooLarge {}
   expect scheme.income_at(max_wage).total == 1111 * max_wage
+}
+
+// A rule of any size that a file can give. `counts` has a flag for each part.
+data Large {
+  kind: Kind,
+  base: Cents,
+  rates: (Rate, Rate),
+  bend: Wage,
+  rounding: Rounding,
+  counts: [Bool; 6],
+}
+
+test "the parts of rules that are accepted stay within a billion" (drawn: [Large; 6], wage: Wage) {
+  var scheme = Scheme.new()
+  for large in drawn {
+    next = Rule {
+      name: "Large",
+      kind: large.kind,
+      counted: List
+        .filled_by(scheme.rules.size + 1, part => Size(part))
+        .filter(part => large.counts[part]),
+      base: large.base * million,
+      bands: [
+        Band { from: 0, to: large.bend, rate: large.rates.0 },
+        Band { from: large.bend, rate: large.rates.1 },
+      ],
+      rounding: large.rounding,
+    }
+
+    scheme.add(next) catch TooLarge(_) {}
+  }
+
+  for earnings in [0, wage, max_wage] {
+    expect scheme.income_at(earnings).parts.sum(cents => cents.abs()) <= 1_000_000_000_00
+  }
 }
