@@ -145,3 +145,9 @@ test "a rule that starts or stops during a slope is told with its rates, in orde
     "{flat}; benefit B; pays 0.11; withdraws 4%; withdraws 7% above 2.5; stops above 2.5; rounds up to 0.01"
   ) == "tapers at 4%, then stops above $2.50"
 }
+
+test "a rule is said to stop for the first of two reasons that it meets" {
+  taper = "withdraws 200%; withdraws 0% above 2; withdraws 200% above 2.01; rounds down to 0.01"
+  expect last_reason("benefit A; pays 9; {taper}; benefit B; pays 0.01; only with A; stops above 2")
+    == "stops above $2.00"
+}

@@ -44,3 +44,26 @@ test "it can be drawn at any size, and with totals below zero" {
   (columns, rows) = (each(0, 10, 11, 12, 300), each(0, 5, 6, 90))
   expect drawn(state, (columns, rows)).contains("└") == (columns > gutter and rows >= 6)
 }
+
+// The columns of the graph that are lit up in one row.
+fn lit(state: Viewer, row: Size) -> List<Int> {
+  var frame = Frame.new((30, 10)), found = List<Int>(), column = -gutter
+  draw(edit frame, state, :patterns)
+  for run in frame.runs()[row] {
+    for _ in run.text.chars {
+      if run.style.reverse { found.push(column) }
+      column += 1
+    }
+  }
+
+  found
+}
+
+test "the selected drop is lit up, and so is the part of the range that's in view" {
+  var state = viewing("{grant}\nbenefit Bonus\npays 5\nstops above 80")
+  expect lit(state, 0) == [6]
+  state.go_to(80_01, 20)
+  expect lit(state, 0) == [16]
+  for _ in 0..3 { state.zoom_in() }
+  expect lit(state, 9) == [14, 15, 16, 17]
+}

@@ -26,3 +26,10 @@ test "the range takes in the last rule to change, and the household's earnings" 
   expect range_for(riverton(), max_wage) == max_wage
   expect range_for(scheme_of("benefit A\npays 5\nstarts at 3000\nstops above 3999"), 0) == 5000_00
 }
+
+test "the range takes in where a benefit runs out, and where a rate changes" {
+  expect range_for(scheme_of("benefit A\npays 1500\nwithdraws 50%\nrounds up to 0.01"), 0)
+    == 3800_00
+  expect range_for(scheme_of("tax A\ntakes 9%\ntakes 8% above 3999\nrounds up to 0.01"), 0)
+    == 5000_00
+}

@@ -25,6 +25,15 @@ test "a steep taper is one slope" {
   expect drops_in(steep_taper) == [Drop { from: 10_00, to: 19_99, kind: :slope }]
 }
 
+test "a slope goes on through a rise as large as the rounding, and no larger" {
+  paused = "benefit A\npays 15\nwithdraws 200% above 10\nwithdraws 0% above 11\nrounds down to 0.01"
+  ends = ["11.01", "11.02"].map(resumed => {
+    drops_in("{paused}\nwithdraws 200% above {resumed}").map(drop => (drop.from, drop.to))
+  })
+
+  expect ends == [[(10_00, 17_51)], [(10_00, 11_00), (11_02, 17_52)]]
+}
+
 test "a cliff splits a slope" {
   found = drops_in("{steep_taper}\nbenefit B\npays 5\nstops above 15")
   expect found.map(drop => drop.kind) == [:slope, :cliff, :slope]

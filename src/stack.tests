@@ -23,6 +23,14 @@ test "the layers start at pay after tax, and end at the total" {
     == [355_00, 435_00, 449_00, 563_00, 660_00, 828_50]
 }
 
+test "each layer is drawn in the ink that the list gives its part, and no two are alike" {
+  inks = layers(riverton(), riverton().income_at(400_00)).map(layer => layer.ink)
+  expect inks == [0, 3, 4, 5, 6, 7].filter_map(part => ink_of(riverton(), part))
+  expect inks.all(
+    ink => inks.count(other => other.pattern == ink.pattern or other.color == ink.color) == 1
+  )
+}
+
 test "a scale takes in its range" (low: i32, height: u32, extra_rows: u8) {
   (high, rows) = (Int(low) + Int(height), Int(extra_rows) + 2)
   fitted = Scale.covering(low, high, rows)

@@ -55,6 +55,27 @@ test "Enter zooms in on a drop, and 0 zooms out again" {
   expect screen_after("\r0") == screen_after("n")
 }
 
+const generous = "benefit Basic\npays 900\nbenefit Grant\npays 50\nstops above 420"
+
+test "v fits the income axis to the totals, or starts it at $0" {
+  bottoms = ["", "v", "\r", "\rv"].map(keys => {
+    screen =
+      Screen.new(screen_of(App { viewer: Viewer.new(okafors(), scheme_of(generous)) }, keys), 80)
+    screen.income_below(screen.axis - 1)
+  })
+
+  expect bottoms.map(bottom => bottom > 0) == [false, true, true, false]
+}
+
+test "g selects a drop only if it's in the cursor's column" {
+  // At 80 by 24, the cliff at $900.01 is in the column from $878.06 to $907.32.
+  selected = ["878.05", "878.06", "907.32", "907.33"].filter(wage => {
+    screen_after("g{wage}\r").contains("lost at $900.01")
+  })
+
+  expect selected == ["878.06", "907.32"]
+}
+
 test "a notice lasts until the next key" {
   expect not screen_after("p{right}").contains("There's no")
 }

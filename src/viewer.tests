@@ -12,6 +12,20 @@ test "it opens on the household's earnings, with the next cliff selected" {
   expect opened.shown == Window { first: 0, last: 1200_00 }
 }
 
+test "it opens on the slope that the household is on, or on the last drop below it" {
+  opened = [700_00, 1500_00].map(earnings => Viewer.new(Household { earnings }, riverton()))
+  expect opened.map(state => state.selected?.from else 0) == [605_35, 900_00]
+}
+
+test "once a drop is zoomed in on, so is the next" {
+  var zoomed = example(), direct = example()
+  zoomed.zoom_to_drop()
+  expect zoomed.visit_drop(:higher, with_dips: false)
+  direct.go_to(700_00, 72)
+  direct.zoom_to_drop()
+  expect zoomed.shown == direct.shown and zoomed.shown != zoomed.overview
+}
+
 test "cliffs and slopes are visited in order, both ways" {
   var current = example(), visited = List<Int>()
   while current.visit_drop(:higher, with_dips: false) { visited.push(current.cursor / 100) }
