@@ -2,6 +2,7 @@
 
 ## Open questions about the spec
 - **What if a rule's counted income turns back during a drop?** Its rates are taken from the cents between what it counts at the drop's start and what it counts at the end. A rate that's only met beyond those gives back all that it took, so it's no part of the listed change, and isn't named. Otherwise a wobble from another rule's rounding could name a rate that ended where the drop began.
+- **Should `withdraws 30% above 100 up to 500` be refused?** It reads like a rate that ends at $500, but `100 up to 500` is an amount, the smaller of the two. So it's taken as `above 100`, with no end. I left that, since README.md allows any amount there.
 
 ## Rules that must always hold
 1. The parts of my income add up to my total, to the cent.
@@ -19,21 +20,22 @@
 - A rule's rounding applies once, to its final weekly amount. Other rules count the rounded amount.
 - A rule only counts rules above it in the file, so two can't count each other.
 - The range comes from the rules: every cent from $0 until they stop changing and every loss is recovered. It ends by $100,000 a week.
-- The range is at least $2,000, twice the household's earnings, and a quarter past the last wage at which a rule starts, stops or changes its rate. That wage is looked for a dollar at a time. The range then goes on until every loss is recovered, or to $100,000.
+- The range is at least $2,000, twice the household's earnings, and a quarter past the last wage at which a rule starts, stops or changes its rate. That wage is looked for a dollar at a time. The range is rounded up to $100, and then goes on until every loss is recovered, or to $100,000.
 - It opens zoomed to the cliffs and slopes, with the first one above the household's earnings selected, or else the last below.
 - A slope runs from the last wage before the fall to its lowest total, through any small rises that rounding makes. A cliff in the middle splits it in two.
-- A drop is a dip if no rule starts or stops there, and it loses no more than one rounding step of each rule that has a rate.
+- A cliff is a cent that lowers the total while a rule starts or stops with money in it. Any other drop is a dip if it loses no more than one rounding step of each rule that has a rate and whose `only if` lines hold. A slope is followed through a rise of up to that much.
 - A drop's main cause is the rule that loses most. At a cliff, the rules that cross a threshold of their own come first, but one that gains money is only blamed if a loss follows from it, through the rules that count or need it.
-- A drop's explanation names each rate that applies to at least one cent of the counted income between the drop's start and its end, and no other. That goes for the headline, the list of changes and the full working.
+- A drop's explanation names each rate that applies to at least one cent of the counted income between the drop's start and its end, and no other. That goes for the headline, the list of changes and the full working, apart from the next two cases.
 - A rule that starts or stops during a drop is only said to if that moves money. Its rates are those of the stretch over which it applies, and the two are told in order, as in "tapers at 4%, then stops above $250.00". If it starts or stops more than once, one of those is told.
 - At a cliff, a rule that counts a benefit which changes there is said to count it, in place of its rates. On a slope it's said to count it as well, and in a dip its rounding is given.
 - The rates come in the order that the drop meets them, so backwards if the counted income falls. 0% isn't named, nor is a rate all through whose part of the drop the benefit, before rounding, stays at nothing. The same rate isn't said twice running, and the verb changes between building and tapering.
 - Where drops share a column, a cliff's mark comes before a slope's, and a slope's before a dip's. A column shows the income at its highest wage.
+- Going back to the overview shows the whole range if the cursor is beyond the overview.
 - The extra pay that recovers a loss is counted from the last wage before the drop. Hours are rounded up to a tenth.
 - A recovery counts even if a later drop takes it away again.
 - Moving the cursor onto a mark selects that drop. A dip is only selected that way if it's alone in its column, and the cursor isn't between the selected cliff or slope and its recovery.
 - A rate can be at most 1000%, with four decimal places. Rules whose parts could add up to more than a billion dollars a week are refused.
 - A threshold has to come to whole cents, and a rule's rates have to be in rising order of where they start.
-- Rules' names are matched without regard to ASCII case, and facts' names exactly. A fact that a rule uses has to be in the household's file, even if it's 0.
+- Rules' names are matched without regard to ASCII case, and facts' names exactly. A fact that a rule uses has to be in the household's file, even if it's 0. One that no rule uses is allowed, so a misspelled `hourly_pay` only leaves out the hours.
 - A mistake in a file is reported with its line, and the program exits with 1. It reads the two files once, and writes nothing.
 - The window has to be at least 60 columns by 18 rows. With fewer than 256 colors, the layers are drawn in patterns.

@@ -87,23 +87,59 @@ below zero. `A up to B` is the smaller of the two. A rule can only name rules ab
 
 For any rules once they've been read, and in any calculation that doesn't overflow and stop:
 
-- Each tax and benefit is what its rule says, with its stated rounding.
-- The parts add up to the total, to the cent, and so do the rows that are listed when some have to
-  be gathered into one.
-- At any zoom and width, each cent in view that lowers the total has a mark in its column. A column
-  is only marked where there's a drop, all through which the total is lower than at its start.
-- The recovery point is the first higher wage that restores the earlier total. If none is given,
+- **The sums.** Each tax and benefit is what its rule says, with its stated rounding. The parts add
+  up to the total, to the cent, and so do the rows that are listed when some have to be gathered
+  into one. Each of the other rows has its own part's amount. A stack's lowest layer is the pay
+  after tax, and its top is the total.
+- **The drops.** Each cent in the range that lowers the total is in exactly one drop, and the drops
+  are in order. All through a drop the total is lower than at its start, and it's lowest at the end.
+  If the next cent lowers it again, that's because one of the two drops is a cliff.
+- **Their kinds.** A cliff is exactly a cent that lowers the total while some rule starts or stops
+  with money in it, and none is hidden inside another drop. Any other drop is a dip if it loses no
+  more than the allowance for rounding, and otherwise a slope. The size of that allowance, and how
+  far a slope is followed through small rises, are only tested.
+- **The marks.** At any zoom and width, each cent in view that lowers the total has a mark in its
+  column. A column is only marked where there's a drop, and with the gravest kind that's in it.
+- **The recovery point** is the first higher wage that restores the earlier total. If none is given,
   there's none up to $100,000 a week.
-- The changes that are listed for a drop add up to its loss.
-- Between any two amounts of a rule's counted income, each rate that's picked takes or adds money on
-  at least one cent, before rounding, and none that does is left out. That each of the rule's rates
-  ends where the next starts is checked on every call.
+- **The changes** that are listed for a drop add up to its loss. Each part that changes is there
+  once, with its own amount, and the largest loss is first.
+- **The main cause** is a rule, and either has the largest loss or starts or stops at a cliff. It's
+  never one that gains money while nothing that depends on it changes. Which of those rules is
+  picked is only tested.
+- **The rates.** Between any two amounts of a rule's counted income, each rate that's picked takes
+  or adds money on at least one cent, before rounding, and none that does is left out. The two
+  wages that they're taken at are the drop's ends, or where the rule starts or stops within it.
+  Passing on the counted incomes at those wages is only tested.
+- **The range** reaches $2,000 and twice the household's earnings, unless it stops at $100,000. It
+  also reaches a quarter past the last whole dollar at which the rules are at a different stage than
+  at $100,000. What counts as a stage is only tested. Only whole dollars are looked at for this, so a
+  rule that starts and stops again between two of them doesn't extend the range. Nothing is proved
+  of drops beyond the range.
+- **Moving around** never changes the figures, and keeps the cursor in view. The selected drop is a
+  real one, and none is selected only if there's no cliff or slope. Going from drop to drop skips
+  none, and the view that frames a drop has its start, its end and any recovery.
+
+The proofs stop at these values, and say nothing of the words and cells on the screen.
+
+## What's checked as it runs
+
+Each of these stops with an error, and not with a wrong figure: that no sum overflows, that each of
+a rule's rates ends where the next starts, and that a rule which changes while it applies has a rate
+to name.
 
 ## What's only tested
 
-Reading the files, refusing rules that could overflow, choosing how far the range goes, telling
-cliffs from slopes and dips, picking and wording the main cause, the keys, and putting the marks and
-figures on the screen. So is the step from a drop to its rates: passing on the counted incomes at its
-start and end, and putting the rates in order and into words. Two tests write out generated rules and
-compare with a separate, plain model: one the screen after generated keys, and one the rates that
-are given for every drop.
+Reading the files and reporting their mistakes, refusing rules that could overflow, the wording and
+order of the reasons, the hours, the better or worse off line, which key does what, and drawing.
+
+Most of that is compared with a separate, plain model, in src/model.tests, on generated files of up
+to four rules with amounts of a few dollars:
+
+- Each part at every cent, and each drop with its kind, main cause, changes and reasons.
+- The screen after generated keys, from 60 by 18 to 160 by 50: the range and what it opens on, where
+  each key leads, the marks that are and aren't there, each stack's height, every figure and
+  sentence about the income or the drop, and the full working.
+
+Formulas are compared with their generated terms. Colors, which layer a cell shows, a loss that's
+never recovered, and mistakes in the files have only examples.
