@@ -94,3 +94,12 @@ test "no clause makes the reader or the sums panic" (clauses: List<(Clause, Text
   parsed = parse("benefit A\n{body}", okafors()) catch _ { return }
   _ = parsed.income_at(scheme.max_wage)
 }
+
+test "`up to` is refused where it reads like the end of a range" {
+  line = each(
+    "only if savings up to 500",
+    "starts at 160 up to 300",
+    "withdraws 30% above 100 up to 300",
+  )
+  expect mistake_in("benefit A\npays 200\n{line}\nrounds down to 0.01").starts_with("3: `up to`")
+}
