@@ -103,3 +103,32 @@ test "`up to` is refused where it reads like the end of a range" {
   )
   expect mistake_in("benefit A\npays 200\n{line}\nrounds down to 0.01").starts_with("3: `up to`")
 }
+
+type Dollars = Int where 1 <= it <= 500
+
+// What a rule comes to on a wage of $2,000, or none if its file is refused.
+fn comes_to(lines: Str) -> Int? {
+  parsed = parse("{lines}\nrounds down to 0.01", okafors()) catch _ { return none }
+  parsed.income_at(2000_00).parts[1].abs()
+}
+
+test "a line with `up to` does what it says in English, or is refused" (a: Dollars, b: Dollars) {
+  (low, high) = (min(a, b), max(a, b))
+
+  // These read as a cap, which has to be accepted.
+  expect comes_to("benefit A\npays {a} up to {b}") == 100 * low
+  expect comes_to("tax A\ncharges {a} up to {b}") == 100 * low
+  expect comes_to("benefit A\npays 1\nstops above 2000 + {a} up to 2000 - {b}") == 0
+
+  // These read as a range.
+  for (lines, cents) in [
+    ("tax A\ntakes 10% above {low} up to {high}", 10 * (high - low)),
+    ("benefit A\nadds 10% above {low} up to {high}", 10 * (high - low)),
+    ("benefit A\npays 900\nwithdraws 10% above {low} up to {high}", 900_00 - 10 * (high - low)),
+    ("benefit A\npays 1\nstarts at {low} up to {high}", 0),
+    ("benefit A\npays 1\nonly if {a} up to {b}", if a <= b { 1_00 } else { 0 }),
+    ("benefit A\npays 1\nonly if rent >= 1 up to {b}", if 260 <= b { 1_00 } else { 0 }),
+  ] {
+    expect (comes_to(lines) else cents) == cents
+  }
+}
