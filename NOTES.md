@@ -2,7 +2,7 @@
 
 ## Open questions about the spec
 - **What if a rule's counted income turns back during a drop?** Its rates are taken from the cents between what it counts at the drop's start and what it counts at the end. A rate that's only met beyond those gives back all that it took, so it's no part of the listed change, and isn't named. Otherwise a wobble from another rule's rounding could name a rate that ended where the drop began.
-- **Should `withdraws 30% above 100 up to 500` be refused?** It reads like a rate that ends at $500, but `100 up to 500` is an amount, the smaller of the two. So it's taken as `above 100`, with no end. I left that, since README.md allows any amount there.
+- **Is a cap needed on where a rule or a rate starts?** `withdraws 30% above 100 up to 500` reads like a rate that ends at $500, so `up to` is refused there and after `starts at`. A start such as "$50 a child, but at most $200" therefore takes two rules with `only if`. The alternative is a spelling of its own.
 
 ## Rules that must always hold
 1. The parts of my income add up to my total, to the cent.

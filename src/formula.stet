@@ -32,8 +32,22 @@ pub fn threshold(formula: Str, home: Household) -> Cents {
   value / million
 }
 
+// The threshold at which a rule or a rate starts. A cap isn't allowed there, since `100 up to 500`
+// would read like a range. `to_end_it` says how a range is written.
+pub fn start(formula: Str, home: Household, to_end_it: Str) -> Cents {
+  if formula.contains(" up to ") {
+    fail Problem { message: "`up to` can't end a range: use {to_end_it}" }
+  }
+
+  threshold(formula, home)
+}
+
 // A condition compares two formulas. A formula by itself holds if it's above zero.
 pub fn holds(condition: Str, home: Household) -> Bool {
+  if condition.contains(" up to ") {
+    fail Problem { message: "`up to` can't be in a condition: use a sign such as `<=`" }
+  }
+
   for comparison in Comparison.all {
     (before, some(after)) = condition.cut_text(comparison.sign) else continue
     (left, right) = (evaluate(before, home), evaluate(after, home))

@@ -106,7 +106,7 @@ fn Draft.read_line(edit self, text: Str, earlier: Scheme, home: Household) {
     :adds | :takes => @add_band(rest, 1, home)
     :counts => @rule.counted = read_parts(rest, earlier, are_taxes: false)
     :deducts => @deducted = read_parts(rest, earlier, are_taxes: true)
-    :starts_at => @rule.starts_at = formula.threshold(rest, home)
+    :starts_at => @rule.starts_at = formula.start(rest, home, to_end_it: "`stops above`")
     :stops_above => @rule.stops_above = formula.threshold(rest, home)
     :only_if => if not formula.holds(rest, home) { @rule.unmet_condition = rest }
     :only_with => @rule.needs = named_part(rest, earlier)
@@ -123,7 +123,7 @@ fn Draft.add_band(edit self, text: Str, sign: Int, home: Household) {
     message: "expected a rate from 0% to 1000% and where it starts, as in `30% above 150`",
   }
 
-  from: Cents = if start is some(amount) { formula.threshold(amount, home) } else { 0 }
+  from = formula.start(start else "0", home, to_end_it: "another rate, such as 0%, above its end")
   if edit @rule.bands.last() is some(before) {
     if from < before.from {
       fail Problem { message: "this rate starts below the one before it" }
