@@ -75,3 +75,8 @@ test "a formula comes to what its terms do, and is compared exactly" (left: Sum,
   expect holds("{a} >= {b}", home()) == (a_value >= b_value)
   expect holds(a, home()) == (a_value > 0)
 }
+
+test "a side of a comparison can be below zero" {
+  expect not holds("children - 3 >= 0", home())
+  expect holds("rent - 300 < 0", home())
+}
