@@ -80,3 +80,11 @@ test "a side of a comparison can be below zero" {
   expect not holds("children - 3 >= 0", home())
   expect holds("rent - 300 < 0", home())
 }
+
+test "moving a term across the sign doesn't change a comparison" (a: Sum, b: Sum, moved: Term) {
+  (left, right, term) = (written(a).0, written(b).0, written_term(moved).0)
+  for sign in ["<", "<=", "=", ">=", ">"] {
+    expect holds("{left} - {term} {sign} {right}", home())
+      == holds("{left} {sign} {right} + {term}", home())
+  }
+}
