@@ -77,7 +77,7 @@ The rules file has a heading for each tax or benefit, and then its lines:
 | `deducts NAMES` | Taxes that are taken off its counted income. |
 | `starts at AMOUNT`, `stops above AMOUNT` | It's zero if the counted income is below the one, or above the other. |
 | `only with NAME` | It's zero whenever that rule is. |
-| `only if CONDITION` | It's zero unless a fact is above 0, or a comparison holds, such as `savings < 5000`. The signs are `<`, `<=`, `=`, `>=` and `>`. |
+| `only if CONDITION` | It's zero unless a fact is above 0, or a comparison holds, such as `savings < 5000`. The signs are `<`, `<=`, `=`, `>=` and `>`. Each side is written like an AMOUNT, but can be below zero. |
 | `rounds DIRECTION to STEP` | How its amount is rounded: `down`, `up`, `half up` or `half even`. A rule with a rate, or a fraction of a cent, has to say. |
 
 An AMOUNT is made of numbers, percentages and facts, with `+`, `-` and `*` (or `of`), and is never

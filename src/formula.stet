@@ -18,8 +18,8 @@ table Comparison | sign: Str | if_less: Bool | if_equal: Bool | if_more: Bool {
 // Works out a sum of products, or the smaller of two in `A up to B`. A sum below zero is zero.
 pub fn evaluate(formula: Str, home: Household) -> Unrounded {
   (uncapped, cap) = formula.cut_text(" up to ")
-  value = sum(uncapped, home)
-  if cap is some(most) { min(value, sum(most, home)) } else { value }
+  value = amount(uncapped, home)
+  if cap is some(most) { min(value, amount(most, home)) } else { value }
 }
 
 // A threshold has no stated rounding, so it has to come to whole cents by itself.
@@ -42,7 +42,7 @@ pub fn start(formula: Str, home: Household, to_end_it: Str) -> Cents {
   threshold(formula, home)
 }
 
-// A condition compares two formulas. A formula by itself holds if it's above zero.
+// A condition compares two sums, which can be below zero. A sum by itself holds if it's above zero.
 pub fn holds(condition: Str, home: Household) -> Bool {
   if condition.contains(" up to ") {
     fail Problem { message: "`up to` can't be in a condition: use a sign such as `<=`" }
@@ -50,15 +50,19 @@ pub fn holds(condition: Str, home: Household) -> Bool {
 
   for comparison in Comparison.all {
     (before, some(after)) = condition.cut_text(comparison.sign) else continue
-    (left, right) = (evaluate(before, home), evaluate(after, home))
+    (left, right) = (sum(before, home), sum(after, home))
     if left == right { return comparison.if_equal }
     return if left < right { comparison.if_less } else { comparison.if_more }
   }
 
-  evaluate(condition, home) > 0
+  sum(condition, home) > 0
 }
 
-fn sum(formula: Str, home: Household) -> Unrounded {
+fn amount(formula: Str, home: Household) -> Unrounded {
+  Unrounded.of(max(sum(formula, home), 0)) else fail too_large(formula)
+}
+
+fn sum(formula: Str, home: Household) -> i128 {
   var total = i128(0)
   for group in formula.split('+') {
     for at, term in group.split('-').list() {
@@ -67,7 +71,7 @@ fn sum(formula: Str, home: Household) -> Unrounded {
     }
   }
 
-  Unrounded.of(max(total, 0)) else fail too_large(formula)
+  total
 }
 
 fn product(term: Str, home: Household) -> Unrounded {

@@ -64,13 +64,13 @@ fn written(terms: Sum) -> (Text, Int) {
     total += if is_taken { -value } else { value }
   }
 
-  (text, max(total, 0))
+  (text, total)
 }
 
 test "a formula comes to what its terms do, and is compared exactly" (left: Sum, right: Sum) {
   ((a, a_value), (b, b_value)) = (written(left), written(right))
-  expect evaluate(a, home()) == a_value * 10_000
-  expect evaluate("{a} up to {b}", home()) == min(a_value, b_value) * 10_000
+  expect evaluate(a, home()) == max(a_value, 0) * 10_000
+  expect evaluate("{a} up to {b}", home()) == max(min(a_value, b_value), 0) * 10_000
   expect holds("{a} < {b}", home()) == (a_value < b_value)
   expect holds("{a} >= {b}", home()) == (a_value >= b_value)
   expect holds(a, home()) == (a_value > 0)
