@@ -132,3 +132,8 @@ test "a line with `up to` does what it says in English, or is refused" (a: Dolla
     expect (comes_to(lines) else cents) == cents
   }
 }
+
+test "a percentage of nothing is refused" {
+  line = each("charges 5%", "charges 100 + 10%", "stops above 130%", "only if rent > 30%")
+  expect mistake_in("tax A\n{line}").starts_with("2: ")
+}
