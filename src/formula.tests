@@ -88,3 +88,28 @@ test "moving a term across the sign doesn't change a comparison" (a: Sum, b: Sum
       == holds("{left} {sign} {right} + {term}", home())
   }
 }
+
+// A term is a price, percentages, or percentages of a price.
+data Scaled { price: Price?, shares: (Share?, Share?) }
+
+// The terms added up, with `times` halves of each price, so that it stays a Price.
+fn scaled_sum(terms: [Scaled], times: Int) -> Text {
+  terms
+    .map(term => {
+      var factors = [term.shares.0, term.shares.1].filter_map(share => "{try share}%")
+      if term.price is some(cents) { factors.push(written_term(:flat(cents / 2 * times)).0) }
+      factors.join(" of ")
+    })
+    .join(" + ")
+}
+
+test "doubling every price in a formula doubles it, unless it's refused" (terms: [Scaled; 3]) {
+  for count in 1..=terms.size {
+    once = evaluate(scaled_sum(terms[..count], 1), home()) catch _ {
+      expect terms[..count].any(term => term.price is none)
+      return
+    }
+
+    expect evaluate(scaled_sum(terms[..count], 2), home()) == 2 * once
+  }
+}
