@@ -81,9 +81,9 @@ The rules file has a heading for each tax or benefit, and then its lines:
 | `rounds DIRECTION to STEP` | How its amount is rounded: `down`, `up`, `half up` or `half even`. A rule with a rate, or a fraction of a cent, has to say. |
 
 An AMOUNT is made of numbers, percentages and facts, with `+`, `-` and `*` (or `of`), and is never
-below zero. After `pays`, `charges` or `stops above`, `A up to B` is the smaller of the two, so
-`70% of rent up to 200` is at most $200. Anywhere else it would read like a range, and is refused.
-A rule can only name rules above it.
+below zero. A percentage has to be of something, so `100 + 10%` is refused. After `pays`, `charges`
+or `stops above`, `A up to B` is the smaller of the two, so `70% of rent up to 200` is at most $200.
+Anywhere else it would read like a range, and is refused. A rule can only name rules above it.
 
 ## What's proved
 

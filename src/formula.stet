@@ -86,6 +86,12 @@ fn product(term: Str, home: Household) -> Unrounded {
     value = Unrounded.of(scaled / one) else fail too_large(term)
   }
 
+  if factors.split('*').all(word => read_rate(word.trim()) is not none) {
+    fail Problem {
+      message: "`{term.trim()}` has to be a percentage of something, as in `5% of rent`",
+    }
+  }
+
   value
 }
 
