@@ -137,3 +137,9 @@ test "a percentage of nothing is refused" {
   line = each("charges 5%", "charges 100 + 10%", "stops above 130%", "only if rent > 30%")
   expect mistake_in("tax A\n{line}").starts_with("2: ")
 }
+
+test "a rate that's written to start where the one before it does is refused" {
+  start = each("", " above 280", " above 50 * children")
+  expect mistake_in("tax A\ntakes 6.2%{start}\ntakes 1.45%{start}\nrounds down to 0.01")
+    .starts_with("3: this rate starts")
+}
