@@ -143,3 +143,35 @@ test "a rate that's written to start where the one before it does is refused" {
   expect mistake_in("tax A\ntakes 6.2%{start}\ntakes 1.45%{start}\nrounds down to 0.01")
     .starts_with("3: this rate starts")
 }
+
+type Start = Int where 0 <= it <= 3
+type Spelling = plain | with_cents | with_sign | left_out
+
+fn above(start: Int, spelling: Spelling) -> Text {
+  match spelling {
+    :with_cents => "above {start}.00"
+    :with_sign => "above ${start}"
+    :left_out if start == 0 => ""
+    :plain | :left_out => "above {start}"
+  }
+}
+
+test "each rate that starts at a plain amount is used, or the rule is refused" (
+  starts: [(Start, Spelling); 3],
+) {
+  for count in 1..=starts.size {
+    // Only the rate at `used` is above 0%.
+    for used in 0..count {
+      lines = List.filled_by(count, at => {
+        "takes {if at == used { 10 } else { 0 }}% {above(starts[at].0, starts[at].1)}"
+      })
+
+      rise = every at in 1..count { starts[at - 1].0 < starts[at].0 }
+      expect if comes_to("tax A\n{lines.join("\n")}") is some(cents) { cents > 0 } else { not rise }
+    }
+  }
+}
+
+test "facts can leave a rate with no room" {
+  expect comes_to("tax A\ntakes 50% above 100\ntakes 10% above 50 * children") == 190_00
+}
