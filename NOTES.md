@@ -35,7 +35,7 @@
 - A recovery counts even if a later drop takes it away again.
 - Moving the cursor onto a mark selects that drop. A dip is only selected that way if it's alone in its column, and the cursor isn't between the selected cliff or slope and its recovery.
 - A rate can be at most 1000%, with four decimal places. Rules whose parts could add up to more than a billion dollars a week are refused.
-- A threshold has to come to whole cents, and a rule's rates have to be in rising order of where they start.
+- A threshold has to come to whole cents, and a rule's rates have to be in rising order of where they start. Two can't start at the same plain amount or the same formula. If different formulas meet, as they may for one household, the later rate applies.
 - Rules' names are matched without regard to ASCII case, and facts' names exactly. A fact that a rule uses has to be in the household's file, even if it's 0. One that no rule uses is allowed, so a misspelled `hourly_pay` only leaves out the hours.
 - A mistake in a file is reported with its line, and the program exits with 1. It reads the two files once, and writes nothing.
 - The window has to be at least 60 columns by 18 rows. With fewer than 256 colors, the layers are drawn in patterns.

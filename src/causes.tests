@@ -91,8 +91,8 @@ test "the verb changes each time that the rates change sign" {
 }
 
 test "0% isn't named, nor a rate with no room, and a rate isn't repeated around them" {
-  rates = "takes 0%; takes 10% above 2; takes 0% above 4; takes 50% above 6; takes 10% above 6;"
-    + "takes 0% above 8"
+  rates = "takes 0%; takes 10% above 2; takes 0% above 4; takes 50% above 6;"
+    + "takes 10% above 3 * children; takes 0% above 8"
   expect last_reason("{steep}; tax T; {rates}; rounds down to 0.01") == "takes 10%"
 }
 

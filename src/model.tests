@@ -95,9 +95,14 @@ pub fn Model.file(self) -> Text {
     }
 
     lines.push("{kind} {name_of(part)}\n{flat} {money_text(sketch.base)}")
-    for bend in sketch.bends.sorted_by(bend => bend.above) {
+    bends = sketch.bends.sorted_by(bend => bend.above)
+    for place, bend in bends {
       verb = if bend.builds_up { up } else { down }
-      lines.push("{verb} {bend.percent}% above {@threshold(bend.above)}")
+
+      // Two rates can only share a start through different formulas.
+      ties = bends[..place].count(other => other.above == bend.above)
+      nothing = " + children - {children}".repeat(ties)
+      lines.push("{verb} {bend.percent}% above {@threshold(bend.above)}{nothing}")
     }
 
     if not sketch.bends.is_empty() { lines.push("{down} 0% above {@threshold(rates_end)}") }

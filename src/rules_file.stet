@@ -22,7 +22,12 @@ table Clause  | words: Str    | repeats: Bool | only_in: Kind? {
   rounds      | "rounds"      | false         | none
 }
 
-type Draft { rule: Rule, deducted: List<Size> = [], seen: List<Clause> = [] }
+type Draft {
+  rule: Rule,
+  deducted: List<Size> = [],
+  seen: List<Clause> = [],
+  last_start: Text = "",  // where the latest rate starts, as it was written
+}
 
 pub fn parse(file: Str, home: Household) -> Scheme {
   var result = Scheme.new(), section = List<Line>()
@@ -118,21 +123,35 @@ fn Draft.allows(self, clause: Clause) -> Bool { (clause.only_in else @rule.kind)
 
 // Reads `30% above 150`. That band ends the one before it.
 fn Draft.add_band(edit self, text: Str, sign: Int, home: Household) {
-  (percentage, start) = text.cut_text(" above ")
+  (percentage, after) = text.cut_text(" above ")
   rate = read_rate(percentage) else fail Problem {
     message: "expected a rate from 0% to 1000% and where it starts, as in `30% above 150`",
   }
 
-  from = formula.start(start else "0", home, to_end_it: "another rate, such as 0%, above its end")
+  start = after else "0"
+  from = formula.start(start, home, to_end_it: "another rate, such as 0%, above its end")
   if edit @rule.bands.last() is some(before) {
     if from < before.from {
       fail Problem { message: "this rate starts below the one before it" }
+    }
+
+    if is_repeat(start, @last_start) {
+      fail Problem {
+        message: "this rate starts where the one before it does, and would replace it",
+      }
     }
 
     before.to = from
   }
 
   @rule.bands.push(Band { from, rate: sign * rate })
+  @last_start = start
+}
+
+// Whether two starts are the same amount or the same formula. Different formulas can meet for one
+// household with no mistake in the file, as `0` and `50 * children` do.
+fn is_repeat(start: Str, last_start: Str) -> Bool {
+  start == last_start or (read_cents(start) is some(cents) and read_cents(last_start) == cents)
 }
 
 fn read_parts(names: Str, earlier: Scheme, are_taxes: Bool) -> List<Size> {
