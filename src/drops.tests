@@ -49,3 +49,14 @@ test "the example has two cliffs and a slope" {
   expect found.map(drop => (drop.kind, drop.from / 100))
     == [(:cliff, 420), (:slope, 605), (:cliff, 900)]
 }
+
+test "rounding that's passed on to a top-up still makes dips" {
+  credit = "benefit A\npays 9\nwithdraws 21%\nrounds down to 1"
+  found = drops_in("{credit}\nbenefit B\ncounts A\nadds 30%\nrounds down to 0.01")
+  expect found.map(drop => drop.kind) == List.filled(9, Kind.dip)
+}
+
+test "a slope isn't put down to the rounding of a rule that hasn't begun" {
+  expect drops_in("{steep_taper}\ntax T\ntakes 5% above 1500\nrounds down to 10")
+    == [Drop { from: 10_00, to: 19_99, kind: :slope }]
+}
