@@ -1,3 +1,4 @@
+import ./money { Direction }
 import ./samples { riverton, scheme_of }
 
 fn drops_in(rules: Str) -> List<Drop> { find(Curve.new(scheme_of(rules), 50_00)) }
@@ -59,4 +60,37 @@ test "rounding that's passed on to a top-up still makes dips" {
 test "a slope isn't put down to the rounding of a rule that hasn't begun" {
   expect drops_in("{steep_taper}\ntax T\ntakes 5% above 1500\nrounds down to 10")
     == [Drop { from: 10_00, to: 19_99, kind: :slope }]
+}
+
+// Together these take at most 30% + 10% + 3 × 19% of each extra dollar.
+data Gentle { tax: TaxRate, aid: AidTaper, credit: CreditTaper, top_ups: (TopUp, TopUp) }
+type TaxRate = Int where 0 <= it <= 30
+type AidTaper = Int where 0 <= it <= 10
+type CreditTaper = Int where 0 <= it <= 19
+type TopUp = Int where 0 <= it <= 100
+
+test "rules that leave some of each dollar make only dips, however they round" (
+  rates: Gentle,
+  directions: [Direction; 5],
+  in_dollars: [Bool; 5],
+) {
+  rules = [
+    "tax Tax\ntakes {rates.tax}%",
+    "benefit Aid\npays 3\ndeducts Tax\nwithdraws {rates.aid}% above 5",
+    "benefit Credit\npays 5\nwithdraws {rates.credit}% above 10",
+    "benefit State\ncounts Credit\nadds {rates.top_ups.0}%",
+    "benefit City\ncounts State\nadds {rates.top_ups.1}%",
+  ]
+
+  // One rule's rounding shows most when it's the only one in dollars, so each of those is tried
+  // too.
+  var mixes = List.filled_by(5, one => List.filled_by(5, at => at == one))
+  mixes.push(copy in_dollars[..])
+  for coarse in mixes {
+    file = List.filled_by(5, at => {
+      "{rules[at]}\nrounds {directions[at].words} to {if coarse[at] { "1" } else { "0.01" }}"
+    })
+
+    expect drops_in(file.join("\n")).all(drop => drop.kind is :dip)
+  }
 }

@@ -28,3 +28,22 @@ test "every drop is explained with the model's cause, changes and reasons" (sket
     }
   }
 }
+
+// Each of these has a rate, and stays at one amount over the few dollars that are looked at.
+const idle_rules: List<Text> = [
+  "tax Idle\ntakes 5% above 1000",
+  "tax Idle\ntakes 0%",
+  "tax Idle\ntakes 5%\nstarts at 1000",
+  "benefit Idle\npays 0\nwithdraws 5%",
+  "benefit Idle\npays 20\nwithdraws 5% above 1000",
+]
+
+test "a rule that's doing nothing changes no drop, however it rounds" (sketches: Sketches) {
+  // The last rule makes slopes common, with a short rise between two of them.
+  steep = "withdraws 200% above 1\nwithdraws 0% above 2\nwithdraws 200% above 2.50"
+  file = "{Model.new(sketches).file()}\nbenefit Steep\npays 4\n{steep}\nrounds down to 0.01"
+  without = drops.find(Curve.new(scheme_of(file), 5_00))
+  for idle in idle_rules {
+    expect drops.find(Curve.new(scheme_of("{file}\n{idle}\nrounds down to 10"), 5_00)) == without
+  }
+}
