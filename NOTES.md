@@ -23,7 +23,7 @@
 - The range is at least $2,000, twice the household's earnings, and a quarter past the last wage at which a rule starts, stops or changes its rate. That wage is looked for a dollar at a time. The range is rounded up to $100, and then goes on until every loss is recovered, or to $100,000.
 - It opens zoomed to the cliffs and slopes, with the first one above the household's earnings selected, or else the last below.
 - A slope runs from the last wage before the fall to its lowest total, through any small rises that rounding makes. A cliff in the middle splits it in two.
-- A cliff is a cent that lowers the total while a rule starts or stops with money in it. Any other drop is a dip if it loses no more than one rounding step of each rule that has a rate and whose `only if` lines hold. A slope is followed through a rise of up to that much.
+- A cliff is a cent that lowers the total while a rule starts or stops with money in it. Any other drop is a dip if it loses no more than rounding could: one step of each rule that applies at either end and has a rate that moves money between them. A benefit that builds there adds its highest rate's share of the rounding in what it counts. A slope is followed through a rise of up to that much, taken from its start to the top of the rise.
 - A drop's main cause is the rule that loses most. At a cliff, the rules that cross a threshold of their own come first, but one that gains money is only blamed if a loss follows from it, through the rules that count or need it.
 - A drop's explanation names each rate that applies to at least one cent of the counted income between the drop's start and its end, and no other. That goes for the headline, the list of changes and the full working, apart from the next two cases.
 - A rule that starts or stops during a drop is only said to if that moves money. Its rates are those of the stretch over which it applies, and the two are told in order, as in "tapers at 4%, then stops above $250.00". If it starts or stops more than once, one of those is told.

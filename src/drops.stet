@@ -1,5 +1,6 @@
 // Finds the stretches of earnings over which the total falls.
 import ./curve { Curve }
+import ./money { max_cents, million }
 import ./rule { Rule, applies }
 import ./scheme { Scheme, Wage }
 
@@ -60,7 +61,8 @@ pub fn find(curve: Curve) -> List<Drop> {
   // Of the rest, a dip is exactly one that loses no more than the rounding.
   claim every drop in result {
     loss = curve.totals[drop.from] - curve.totals[drop.to]
-    drop.kind is :cliff or (drop.kind is :dip) == (loss <= rounding_noise(curve.scheme))
+    drop.kind is :cliff
+      or (drop.kind is :dip) == (loss <= rounding_noise(curve.scheme, drop.from, drop.to))
   }
 
   // A drop isn't cut short: the total only goes on falling if one of the two is a cliff.
@@ -68,11 +70,10 @@ pub fn find(curve: Curve) -> List<Drop> {
     if falls_at(curve.totals, drop.to + 1) { drop.kind is :cliff or is_cliff(curve, drop.to + 1) }
   }
 
-  noise = rounding_noise(curve.scheme)
   var found = List<Drop>(), from: Wage = 0
   while from < curve.last_wage() {
     if curve.totals[from + 1] < curve.totals[from] {
-      drop = drop_from(curve, from, noise)
+      drop = drop_from(curve, from)
       found.push(drop)
       from = drop.to
     } else {
@@ -83,16 +84,17 @@ pub fn find(curve: Curve) -> List<Drop> {
   found
 }
 
-// Rounding makes a slope ragged, so it's followed through any rise of up to `noise`. Otherwise it
-// would be reported as thousands of drops of a cent. It ends before a cliff, which stands alone.
-fn drop_from(curve: Curve, from: Wage, noise: Int) -> Drop {
+// Rounding makes a slope ragged, so it's followed through any rise that rounding could make.
+// Otherwise it would be thousands of drops of a cent. It ends before a cliff, which stands alone.
+fn drop_from(curve: Curve, from: Wage) -> Drop {
   proved require falls_at(curve.totals, from + 1)
-  proved require noise >= 0
   claim result.from == from and is_real(curve.totals, result) and ends_lowest(curve.totals, result)
   claim result.kind != :cliff or result.to == from + 1
   claim every wage in from + 1..result.to + 1 { is_cliff(curve, wage) == (result.kind is :cliff) }
   claim result.kind is :cliff
-    or (result.kind is :dip) == (curve.totals[from] - curve.totals[result.to] <= noise)
+    or (result.kind is :dip)
+      == (curve.totals[from] - curve.totals[result.to]
+        <= rounding_noise(curve.scheme, from, result.to))
   claim if falls_at(curve.totals, result.to + 1) {
     result.kind is :cliff or is_cliff(curve, result.to + 1)
   }
@@ -101,12 +103,17 @@ fn drop_from(curve: Curve, from: Wage, noise: Int) -> Drop {
   totals = curve.totals
   var lowest: Wage = from + 1
   for wage in from + 2..totals.size {
-    has_risen = totals[wage] >= totals[from] or totals[wage] > totals[lowest] + noise
+    if totals[wage] >= totals[from] { break }
+    if totals[wage] >= totals[wage - 1] { continue }
+
+    rise = totals[wage - 1] - totals[lowest]
+    has_risen = rise > 0 and rise > rounding_noise(curve.scheme, from, wage - 1)
     if has_risen or is_cliff(curve, wage) { break }
     if totals[wage] < totals[lowest] { lowest = wage }
   }
 
-  Drop { from, to: lowest, kind: if totals[from] - totals[lowest] > noise { :slope } else { :dip } }
+  is_rounding = totals[from] - totals[lowest] <= rounding_noise(curve.scheme, from, lowest)
+  Drop { from, to: lowest, kind: if is_rounding { :dip } else { :slope } }
 }
 
 fn is_cliff(curve: Curve, wage: Wage) -> Bool {
@@ -136,9 +143,20 @@ spec fn any_switch(rules: [Rule], before: [Int], after: [Int]) -> Bool {
   }
 }
 
-// About the most that rounding can move the total by: a step for each rule that has a rate.
-fn rounding_noise(rules: Scheme) -> Int {
-  rules.rules.sum(rule => {
-    if rule.bands.is_empty() or rule.unmet_condition is not none { 0 } else { rule.rounding.step }
-  })
+// About the most that rounding can move the total by between two wages. Each rule whose rates move
+// money there gives a step. A benefit that builds also passes on the rounding of what it counts,
+// where a tax or a taper works against it.
+fn rounding_noise(rules: Scheme, from: Wage, to: Wage) -> Int {
+  (before, after) = (rules.income_at(from).parts, rules.income_at(to).parts)
+  var noise = List.filled(before.size, 0)
+  for at, rule in rules.rules {
+    if rule.bar(before) is not none and rule.bar(after) is not none { continue }
+    rates = rule.rates_between(rule.counted_income(before), rule.counted_income(after))
+    highest = rates.max() else continue
+    building = if rule.kind is :benefit { max(highest, 0) } else { 0 }
+    counted = min(rule.counted_income(noise), max_cents)  // No counted income moves by more.
+    noise[at + 1] = rule.rounding.step + (building * counted).ceil_div(million)
+  }
+
+  noise.sum()
 }

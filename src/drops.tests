@@ -94,3 +94,13 @@ test "rules that leave some of each dollar make only dips, however they round" (
     expect drops_in(file.join("\n")).all(drop => drop.kind is :dip)
   }
 }
+
+test "the largest rounding can be passed on without overflowing" {
+  tenfold = "adds 1000%\nrounds down to 0.01"
+  chain = "benefit B\ndeducts T\n{tenfold}\nbenefit C\ncounts B\n{tenfold}\nbenefit D\ncounts C\n{tenfold}"
+  found = drops_in(
+    "tax T\ntakes 1%\nrounds down to 800000000\n{chain}\ntax U\ntakes 1%\nrounds down to 20"
+      + "\ntax V\ntakes 50%\nrounds down to 20"
+  )
+  expect found == [Drop { from: 39_99, to: 40_00, kind: :dip }]
+}

@@ -241,13 +241,29 @@ fn Model.is_cliff(self, wage: Int) -> Bool {
   }
 }
 
-pub fn Model.drops(self, totals: [Int]) -> List<Drop> {
-  rounding = @sketches
-    .filter(
-      sketch => not sketch.bends.is_empty() and children <= (sketch.most_children else children)
-    )
-    .sum(sketch => sketch.step)
+// How much of a change between two wages may be rounding.
+fn Model.rounding(self, from: Int, to: Int) -> Int {
+  var shares: List<Int> = [0]
+  for part in 1..=@sketches.size {
+    met = if @applies(part, from) or @applies(part, to) {
+      @rates_met(part, from, to)
+    } else {
+      List<Int>()
+    }
 
+    passed_on = met
+      .filter(rate => rate > 0 and not @is_tax(part))
+      .map(rate => (rate * @counted_by(part).sum(other => shares[other]) + 99) / 100)
+
+    shares.push(
+      if met.is_empty() { 0 } else { @sketches[part - 1].step + (passed_on.max() else 0) }
+    )
+  }
+
+  shares.sum()
+}
+
+pub fn Model.drops(self, totals: [Int]) -> List<Drop> {
   var found = List<Drop>()
   for wage in 1..totals.size {
     from = wage - 1
@@ -258,8 +274,10 @@ pub fn Model.drops(self, totals: [Int]) -> List<Drop> {
     }
 
     // It lasts until a cliff, a recovery or a rise that's too large to be rounding.
-    var end = wage, lowest = totals[wage]
-    while totals[end] < min(totals[from], lowest + rounding + 1) and not @is_cliff(end) {
+    var end = wage + 1, lowest = totals[wage]
+    while totals[end] < totals[from] and not @is_cliff(end) {
+      peak = totals[end - 1]
+      if peak > max(totals[end], lowest) and peak > lowest + @rounding(from, end - 1) { break }
       lowest = min(lowest, totals[end])
       end += 1
     }
@@ -268,24 +286,35 @@ pub fn Model.drops(self, totals: [Int]) -> List<Drop> {
     found.push(Drop {
       from,
       to,
-      kind: if totals[from] - lowest > rounding { :slope } else { :dip },
+      kind: if totals[from] - lowest > @rounding(from, to) { :slope } else { :dip },
     })
   }
 
   found
 }
 
-// How a rule's rates are told between two wages.
-fn Model.rates(self, part: Int, from: Int, to: Int) -> Text {
-  (sketch, end) = (@sketches[part - 1], @income(part, @parts(to)))
-  var words = List<Text>(), previous = 0, income = @income(part, @parts(from))
+// The percentage on each cent of counted income that moves a rule's amount between two wages.
+fn Model.rates_met(self, part: Int, from: Int, to: Int) -> List<Int> {
+  end = @income(part, @parts(to))
+  var met = List<Int>(), income = @income(part, @parts(from))
   while income != end {
     next = income + (end - income).sign()
     cent = max(income, next)
     income = next
-    rate = rate_on(sketch, cent)
+    rate = rate_on(@sketches[part - 1], cent)
     stays_at_nothing = @exact_amount(part, cent - 1) == 0 and @exact_amount(part, cent) == 0
-    if rate == 0 or rate == previous or stays_at_nothing { continue }
+    if rate != 0 and not stays_at_nothing { met.push(rate) }
+  }
+
+  met
+}
+
+// How those rates are told.
+fn Model.rates(self, part: Int, from: Int, to: Int) -> Text {
+  sketch = @sketches[part - 1]
+  var words = List<Text>(), previous = 0
+  for rate in @rates_met(part, from, to) {
+    if rate == previous { continue }
 
     verb = if sketch.is_tax { "takes" } else if rate > 0 { "builds at" } else { "tapers at" }
     words.push(
