@@ -160,12 +160,20 @@ spec fn is_ahead(drop: Drop, cursor: Int, heading: Heading, with_dips: Bool) -> 
 // Returns false if there's no recovery to go to.
 pub fn Viewer.visit_recovery(edit self) -> Bool {
   claim result == (@selected is some(drop) and @graph.curve.recovery(drop.from) == @cursor)
+  claim result == (@selected is some(drop) and @graph.curve.recovery(drop.from) is not none)
 
   @put_cursor(@recovery() else return false)
   true
 }
 
 pub fn Viewer.zoom_to_drop(edit self) {
+  claim @selected == old @selected
+  claim if @selected is some(drop) {
+    @cursor == drop.to
+      and @shown.has(drop.from)
+      and @shown.has(@graph.curve.recovery(drop.from) else drop.to)
+  }
+
   drop = @selected else return
   (@shown, @cursor, @is_close_up) = (@frame_for(drop), drop.to, true)
 }
