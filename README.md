@@ -116,11 +116,12 @@ For any rules once they've been read, and in any calculation that doesn't overfl
 - **The range** reaches $2,000 and twice the household's earnings, unless it stops at $100,000. It
   also reaches a quarter past the last whole dollar at which the rules are at a different stage than
   at $100,000. What counts as a stage is only tested. Only whole dollars are looked at for this, so a
-  rule that starts and stops again between two of them doesn't extend the range. Nothing is proved
-  of drops beyond the range.
+  rule that comes to nothing at all of them may not extend the range. Nothing is proved of drops
+  beyond the range.
 - **Moving around** never changes the figures, and keeps the cursor in view. The selected drop is a
   real one, and none is selected only if there's no cliff or slope. Going from drop to drop skips
-  none, and the view that frames a drop has its start, its end and any recovery.
+  none. Zooming in on a drop shows its start, its end and any recovery, and going to the recovery
+  works whenever there is one.
 
 The proofs stop at these values, and say nothing of the words and cells on the screen.
 
@@ -143,5 +144,9 @@ to four rules with amounts of a few dollars:
   each key leads, the marks that are and aren't there, each stack's height, every figure and
   sentence about the income or the drop, and the full working.
 
-Formulas are compared with their generated terms. Colors, which layer a cell shows, a loss that's
-never recovered, and mistakes in the files have only examples.
+Apart from the model, generated rules check that rounding alone makes no slope, and that a rule
+that's doing nothing changes no drop.
+
+Formulas are compared with their generated terms. Generated lines check that `up to`, percentages
+and rates that share a start are either honored or refused. Other mistakes in the files, colors,
+which layer a cell shows, and a loss that's never recovered have only examples.
