@@ -175,3 +175,13 @@ test "each rate that starts at a plain amount is used, or the rule is refused" (
 test "facts can leave a rate with no room" {
   expect comes_to("tax A\ntakes 50% above 100\ntakes 10% above 50 * children") == 190_00
 }
+
+test "a cap that names no fact is refused, with how to limit income" {
+  mistake = mistake_in("benefit Grant\npays 50 up to 420")
+  expect mistake.starts_with("2: ") and mistake.contains("`stops above`")
+}
+
+test "a rule that's written to stop before it starts is refused at the later line" {
+  lines = each("starts at 500\nstops above 400", "stops above 400\nstarts at 500")
+  expect mistake_in("benefit Grant\npays 50\n{lines}").starts_with("4: ")
+}

@@ -1,5 +1,6 @@
 // A Session runs the view with no terminal.
 import ./household { Household }
+import ./rules_file
 import ./samples { okafors, riverton, scheme_of }
 import ./screens { Screen, cents_in }
 
@@ -177,4 +178,20 @@ test "a cliff only names the rate on its own cent" {
   )
   expect screen.contains("Cliff: $50.00 lost at $300.01. Grant stops above $300.00.")
   expect lists(screen, "-$0.01", "Tax takes 100%")
+}
+
+// Opens two files, in which a semicolon stands for a new line. The household earns $100.
+fn opened_on(details: Str, rules: Str) -> App {
+  home = household.parse("earnings = 100; {details}".replace(";", "\n"))
+  App { viewer: Viewer.new(home, rules_file.parse(rules.replace(";", "\n"), home)) }
+}
+
+test "a cap or a late start is accepted if it names a fact, and so is a rule for one wage" {
+  (details, lines, shown) = each(
+    ("rent = 40", "pays 50 up to rent", "Cliff: $39.99 lost at $400.01"),
+    ("", "pays 50; starts at 400", "Cliff: $49.99 lost at $400.01"),
+    ("adults = 2", "pays 50; starts at 250 * adults", "No drops"),
+  )
+  expect screen_of(opened_on(details, "benefit Grant; {lines}; stops above 400"), "")
+    .contains(shown)
 }
