@@ -185,3 +185,41 @@ test "a rule that's written to stop before it starts is refused at the later lin
   lines = each("starts at 500\nstops above 400", "stops above 400\nstarts at 500")
   expect mistake_in("benefit Grant\npays 50\n{lines}").starts_with("4: ")
 }
+
+type Form = number | sum | share | with_fact
+
+// A formula that comes to this many dollars.
+fn in_form(dollars: Int, form: Form) -> Text {
+  match form {
+    :number => "{dollars}"
+    :sum => "$1 + {dollars} * 1 - 1"
+    :share => "50% of {2 * dollars}"
+    :with_fact => "{dollars} * 50% of children"
+  }
+}
+
+test "a cap is accepted just when some household could change it" (a: Dollars, b: Dollars) {
+  (left, right) = (each(Form.all), each(Form.all))
+  for opening in ["benefit A\n\npays", "tax A\n\ncharges", "tax A\ncharges 1\nstops above"] {
+    mistake = mistake_in("{opening} {in_form(a, left)} up to {in_form(b, right)}")
+    if left is :with_fact or right is :with_fact {
+      expect mistake == "no mistake"
+    } else {
+      expect mistake.starts_with("3: ") and mistake.contains("`stops above`")
+    }
+  }
+}
+
+test "a rule is refused just when its limits leave no wage for any household" (
+  start: (Start, Form),
+  stop: (Start, Form),
+) {
+  (starts, stops) =
+    ("starts at {in_form(start.0, start.1)}", "stops above {in_form(stop.0, stop.1)}")
+  could_apply = start.0 <= stop.0 or start.1 is :with_fact or stop.1 is :with_fact
+  for (first, second) in [(starts, stops), (stops, starts)] {
+    // A fact in one of the rule's other lines makes no difference.
+    mistake = mistake_in("benefit A\n{first}\npays rent\n{second}\nonly if adults")
+    expect mistake.starts_with(if could_apply { "no mistake" } else { "4: " })
+  }
+}
