@@ -3,7 +3,6 @@
 ## Open questions about the spec
 - **What if a rule's counted income turns back during a drop?** Its rates are taken from the cents between what it counts at the drop's start and what it counts at the end. A rate that's only met beyond those gives back all that it took, so it's no part of the listed change, and isn't named. Otherwise a wobble from another rule's rounding could name a rate that ended where the drop began.
 - **Is a cap needed on where a rule or a rate starts?** `withdraws 30% above 100 up to 500` reads like a rate that ends at $500, so `up to` is refused there and after `starts at`. A start such as "$50 a child, but at most $200" therefore takes two rules with `only if`. The alternative is a spelling of its own.
-- **Should a line that can have no effect be refused?** `pays 50 up to 420` is the smaller of the two, $50 at every wage, though its writer may have meant a limit on earnings. A rule with `starts at 500` and `stops above 400` never applies. Both are accepted, and show no cliff. The same figures could fairly come from a household's facts, so the alternative is to refuse them only where both are plain amounts.
 - **Should a fact that no rule uses be reported?** It's allowed, so that one household's file can serve several rules files. But `hourly_rate = 16` then leaves out the hours with no warning.
 - **Should the range be sought at every cent?** A benefit that builds up and tapers away between two whole dollars, above $2,000, doesn't extend the range, so its drop isn't shown. Looking at every cent would add a second or so to each start.
 - **Should a cliff say that a rule deducts a tax?** Where a tax starts, a benefit that deducts it rises, and is listed as "+$32.50 Rent aid tapers at 65%". A counted benefit would be named there, but a tax isn't.
@@ -15,7 +14,7 @@
 4. I'm never warned of a drop that isn't there.
 5. The recovery point is the first higher wage that gives me my earlier total back.
 6. The changes that are given as the reasons for a drop add up to what I lose.
-7. A mistake in a file is reported, and never guessed at.
+7. A mistake in a file is reported with its line, and never guessed at.
 8. Every rate that I'm told about for a drop really applies within it.
 9. When I'm told a rule's rates, none that takes or adds money within the drop is left out.
 
@@ -40,6 +39,7 @@
 - Moving the cursor onto a mark selects that drop. A dip is only selected that way if it's alone in its column, and the cursor isn't between the selected cliff or slope and its recovery.
 - A rate can be at most 1000%, with four decimal places. Rules whose parts could add up to more than a billion dollars a week are refused.
 - A threshold has to come to whole cents, and a rule's rates have to be in rising order of where they start. Two can't start at the same plain amount or the same formula. If different formulas meet, as they may for one household, the later rate applies.
+- A `starts at` that's above its rule's `stops above` is refused if neither names a fact, at the later of the two lines. If one does, the rule is accepted, and never applies to that household.
 - Rules' names are matched without regard to ASCII case, and facts' names exactly. A fact that a rule uses has to be in the household's file, even if it's 0.
 - A mistake in a file is reported with its line, and the program exits with 1. It reads the two files once, and writes nothing.
 - The window has to be at least 60 columns by 18 rows. With fewer than 256 colors, the layers are drawn in patterns.

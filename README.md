@@ -85,6 +85,10 @@ below zero. A percentage has to be of something, so `100 + 10%` is refused. Afte
 or `stops above`, `A up to B` is the smaller of the two, so `70% of rent up to 200` is at most $200.
 Anywhere else it would read like a range, and is refused. A rule can only name rules above it.
 
+**`up to` never limits earnings.** To end a benefit at $420 of income, write `stops above 420`. One
+side of `up to` has to name a fact, so `pays 50 up to 420` is refused. But `pays 25 * children up to
+420` is accepted, and is paid at every wage.
+
 ## What's proved
 
 For any rules once they've been read, and in any calculation that doesn't overflow and stop:
@@ -148,5 +152,6 @@ Apart from the model, generated rules check that rounding alone makes no slope, 
 that's doing nothing changes no drop.
 
 Formulas are compared with their generated terms. Generated lines check that `up to`, percentages
-and rates that share a start are either honored or refused. Other mistakes in the files, colors,
-which layer a cell shows, and a loss that's never recovered have only examples.
+and rates that share a start are either honored or refused, and that a cap or crossed limits are
+refused just when they name no fact. Other mistakes in the files, colors, which layer a cell shows,
+and a loss that's never recovered have only examples.

@@ -6,6 +6,8 @@ import ./money { Cents, Unrounded, million, read_cents, read_rate }
 // The number 1, in the units of an Unrounded.
 const one = 100 * million
 
+const signs = ascii_set("+-*<=>")
+
 // The longer signs come first, so that `<=` isn't read as `<`.
 table Comparison | sign: Str | if_less: Bool | if_equal: Bool | if_more: Bool {
   at_most        | "<="      | true          | true           | false
@@ -19,7 +21,22 @@ table Comparison | sign: Str | if_less: Bool | if_equal: Bool | if_more: Bool {
 pub fn evaluate(formula: Str, home: Household) -> Unrounded {
   (uncapped, cap) = formula.cut_text(" up to ")
   value = amount(uncapped, home)
-  if cap is some(most) { min(value, amount(most, home)) } else { value }
+  most = amount(cap else return value, home)
+
+  // Between plain amounts a cap is of no use, so its writer may have meant a limit on earnings.
+  if facts_in(formula).is_empty() {
+    fail Problem {
+      message: "`up to` needs a fact on one side: a limit on income is written with `stops above`",
+    }
+  }
+
+  min(value, most)
+}
+
+// The facts that an amount or a condition names.
+pub fn facts_in(formula: Str) -> List<Text> {
+  factors = formula.replace(" up to ", "*").replace(" of ", "*")
+  factors.split_in(signs).map(word => "{word.trim()}").filter(word => is_fact_name(word))
 }
 
 // A threshold has no stated rounding, so it has to come to whole cents by itself.

@@ -70,7 +70,13 @@ fn written(terms: Sum) -> (Text, Int) {
 test "a formula comes to what its terms do, and is compared exactly" (left: Sum, right: Sum) {
   ((a, a_value), (b, b_value)) = (written(left), written(right))
   expect evaluate(a, home()) == max(a_value, 0) * 10_000
-  expect evaluate("{a} up to {b}", home()) == max(min(a_value, b_value), 0) * 10_000
+  capped = "{a} up to {b}"
+  if capped.contains("children") or capped.contains("rent") {
+    expect evaluate(capped, home()) == max(min(a_value, b_value), 0) * 10_000
+  } else {
+    expect problem_with(capped).starts_with("`up to` needs a fact")
+  }
+
   expect holds("{a} < {b}", home()) == (a_value < b_value)
   expect holds("{a} >= {b}", home()) == (a_value >= b_value)
   expect holds(a, home()) == (a_value > 0)

@@ -40,6 +40,9 @@ const rates_end = 400
 // As in the example household.
 const children = 2
 
+// Makes a formula name a fact, without changing what it comes to.
+const plus_nothing: Text = " + children - {children}"
+
 // A part is the earnings, at 0, or what a rule adds, so the rule for a part is at `part - 1`.
 // `shift` is added to each of the sketches' thresholds, to move what happens up the range.
 pub type Model { sketches: List<Sketch>, shift: Int, exact_amounts: List<List<Int>> }
@@ -101,13 +104,18 @@ pub fn Model.file(self) -> Text {
 
       // Two rates can only share a start through different formulas.
       ties = bends[..place].count(other => other.above == bend.above)
-      nothing = " + children - {children}".repeat(ties)
+      nothing = plus_nothing.repeat(ties)
       lines.push("{verb} {bend.percent}% above {@threshold(bend.above)}{nothing}")
     }
 
     if not sketch.bends.is_empty() { lines.push("{down} 0% above {@threshold(rates_end)}") }
     lines.push("rounds {rounding_text(sketch)}")
-    if sketch.starts_at is some(cents) { lines.push("starts at {@threshold(cents)}") }
+    if sketch.starts_at is some(cents) {
+      // A rule can only start above where it stops through a fact.
+      nothing = if cents > (sketch.stops_above else cents) { plus_nothing } else { "" }
+      lines.push("starts at {@threshold(cents)}{nothing}")
+    }
+
     if sketch.stops_above is some(cents) { lines.push("stops above {@threshold(cents)}") }
     if sketch.most_children is some(most) { lines.push("only if children <= {most}") }
     if @needed_by(part) is some(needed) { lines.push("only with {name_of(needed)}") }

@@ -26,7 +26,8 @@ type Draft {
   rule: Rule,
   deducted: List<Size> = [],
   seen: List<Clause> = [],
-  last_start: Text = "",  // where the latest rate starts, as it was written
+  last_start: Text = "",          // where the latest rate starts, as it was written
+  has_plain_limits: Bool = true,  // whether `starts at` and `stops above` name no fact
 }
 
 pub fn parse(file: Str, home: Household) -> Scheme {
@@ -116,6 +117,17 @@ fn Draft.read_line(edit self, text: Str, earlier: Scheme, home: Household) {
     :only_if => if not formula.holds(rest, home) { @rule.unmet_condition = rest }
     :only_with => @rule.needs = named_part(rest, earlier)
     :rounds => @rule.rounding = read_rounding(rest)
+  }
+
+  if clause is :starts_at | :stops_above { @check_limits(rest) }
+}
+
+// Limits that name a fact can cross for one household with no mistake in the file.
+fn Draft.check_limits(edit self, latest: Str) {
+  if not formula.facts_in(latest).is_empty() { @has_plain_limits = false }
+  (some(least), some(most)) = (@rule.starts_at, @rule.stops_above) else return
+  if @has_plain_limits and least > most {
+    fail Problem { message: "`starts at` is above `stops above`, so this rule would never apply" }
   }
 }
 

@@ -115,10 +115,10 @@ fn comes_to(lines: Str) -> Int? {
 test "a line with `up to` does what it says in English, or is refused" (a: Dollars, b: Dollars) {
   (low, high) = (min(a, b), max(a, b))
 
-  // These read as a cap, which has to be accepted.
-  expect comes_to("benefit A\npays {a} up to {b}") == 100 * low
-  expect comes_to("tax A\ncharges {a} up to {b}") == 100 * low
-  expect comes_to("benefit A\npays 1\nstops above 2000 + {a} up to 2000 - {b}") == 0
+  // These read as a cap, which has to be accepted. There's one adult.
+  expect comes_to("benefit A\npays {a} * adults up to {b}") == 100 * low
+  expect comes_to("tax A\ncharges {a} up to {b} * adults") == 100 * low
+  expect comes_to("benefit A\npays 1\nstops above 2000 + {a} * adults up to 2000 - {b}") == 0
 
   // These read as a range.
   for (lines, cents) in [
