@@ -30,3 +30,7 @@ test "a mistake is reported with its line" {
 }
 
 test "no text makes the reader panic" (file: Text) { _ = mistake_in(file) }
+
+test "a number with three places is refused, even if they're zeros" {
+  expect mistake_in("earnings = 100\nsavings = 9.000").starts_with("2: `9.000` isn't a number")
+}

@@ -223,3 +223,10 @@ test "a rule is refused just when its limits leave no wage for any household" (
     expect mistake.starts_with(if could_apply { "no mistake" } else { "4: " })
   }
 }
+
+test "an amount with three places is refused, but not a percentage" {
+  grant = "benefit Grant\npays 50"
+  line = each("stops above", "only if savings <", "withdraws 5% above", "rounds down to")
+  expect mistake_in("{grant}\n{line} 1.500").starts_with("3: ")
+  expect mistake_in("{grant}\nwithdraws 1.500%\nrounds down to 0.01") == "no mistake"
+}

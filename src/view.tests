@@ -95,7 +95,7 @@ test "a window that's too small says so" {
 
 test "g goes to an exact wage, and refuses one that's off the graph" {
   expect screen_after("g464\r").contains("From $400.00, +$64.00 of pay (4.0 h): $38.13 WORSE off")
-  refused = screen_after("g{each("2000.01", "1.234", "q", "")}\r")
+  refused = screen_after("g{each("2000.01", "1.234", "1.500", "q", "")}\r")
   expect refused.contains("Go to weekly earnings") and refused.contains("A week at $400.00")
 }
 
