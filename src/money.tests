@@ -32,3 +32,17 @@ test "amounts and rates are written as people write them" {
 test "an amount that's written reads back" (cents: Cents) {
   expect read_cents(dollars(cents).replace(",", "")) == cents
 }
+
+// Zeros are common, since they add places without adding a fraction of a cent.
+type Places = List<Bool> where 1 <= it.size <= 4
+
+test "an amount can have two places and a rate four, whatever their digits" (
+  whole: u8,
+  places: Places,
+) {
+  digits = places.map(is_five => if is_five { "5" } else { "0" }).join("")
+  ten_thousandths = "{whole}{digits.pad_end(4, '0')}".to_int() else panic("it's all digits")
+  cents: Int? = if places.size <= 2 { ten_thousandths / 100 } else { none }
+  for sign in ["", "$"] { expect read_cents("{sign}{whole}.{digits}") == cents }
+  expect read_rate("{whole}.{digits}%") == ten_thousandths
+}
