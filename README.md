@@ -44,9 +44,11 @@ Drops are marked above the graph, and again in a strip below it that always has 
 
 ## The two files
 
-Amounts are dollars a week, with no commas, and `#` starts a comment. The household's file has to
-give `earnings`, and may give `name` and `hourly_pay`. Any other line is a *fact* for the rules to
-use: a number, or `yes` (1) or `no` (0).
+Amounts are dollars a week, with no commas, and `#` starts a comment. Apart from a percentage, a
+number has at most two decimal places, so `9.000` is refused, here and after `g`.
+
+The household's file has to give `earnings`, and may give `name` and `hourly_pay`. Any other line is
+a *fact* for the rules to use: a number, or `yes` (1) or `no` (0).
 
     earnings = 400
     children = 2

@@ -57,10 +57,12 @@ pub fn Rounding.apply(self, exact: Int) -> Int {
 
 pub fn Rounding.describe(self) -> Text { "{@direction.words} to {dollars(@step)}" }
 
-// Reads an amount such as 1200, 12.50 or $12.50. A fraction of a cent is refused.
+// Reads an amount such as 1200, 12.50 or $12.50. A third decimal place is refused even if it's 0,
+// since 9.000 may mean nine thousand.
 pub fn read_cents(text: Str) -> Cents? {
   digits = text.trim_prefix("$")
-  if not is_plain_number(digits) { return none }
+  places = digits.cut('.').1 else ""
+  if not is_plain_number(digits) or places.size > 2 { return none }
   Cents.of((try Dollars.read(digits)).units)
 }
 
