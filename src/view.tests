@@ -195,3 +195,36 @@ test "a cap or a late start is accepted if it names a fact, and so is a rule for
   expect screen_of(opened_on(details, "benefit Grant; {lines}; stops above 400"), "")
     .contains(shown)
 }
+
+test "a benefit that rises because a tax starts is said to deduct it" {
+  app = opened_on(
+    "",
+    "tax Health fee; charges 50; starts at 300; benefit Rent aid; pays 200; deducts Health fee;"
+      + "withdraws 65% above 100; rounds down to 0.01",
+  )
+  expect screen_of(app, "").contains("Cliff: $17.49 lost at $300.00. Health fee starts at $300.00.")
+  for keys in ["", "w"] {
+    expect lists(screen_of(app, keys), "+$32.50", "Rent aid deducts Health fee")
+  }
+}
+
+// The screen for a grant that stops, a tax with these lines, and a benefit that depends on both.
+fn screen_with_tax(lines: Str) -> Text {
+  wide_screen(
+    "benefit Grant; pays 100; stops above 300; tax Tax; {lines}; benefit Rent aid; pays 200;"
+      + "counts earnings, Grant; deducts Tax; withdraws 50% above 100; rounds half up to 0.01"
+  )
+}
+
+test "a cliff names both the benefit that's counted and the tax that's deducted" {
+  screen = screen_with_tax("counts earnings, Grant; takes 20%; rounds half up to 0.01")
+  expect screen.contains("Cliff: $39.99 lost at $300.01.")
+  expect lists(screen, "+$20.00", "Tax counts Grant as income")
+  expect lists(screen, "+$40.00", "Rent aid counts Grant as income, and deducts Tax")
+}
+
+test "a deducted tax isn't named if it only moves by its rate" {
+  screen = screen_with_tax("takes 20%; rounds up to 0.01")
+  expect lists(screen, "-$0.01", "Tax takes 20%")
+  expect lists(screen, "+$50.00", "Rent aid counts Grant as income")
+}
