@@ -387,9 +387,16 @@ fn Model.movement(self, drop: Drop, part: Int, from: Int, to: Int) -> Text {
     other != 0 and not @is_tax(other) and before[other] != after[other]
   }))
 
+  taxes = names(@counted_by(part).filter(other => {
+    drop.kind is :cliff and @is_tax(other) and before[other] != after[other]
+      and @reasons(drop, other) != [@rates(other, from, to)]
+  }))
+
   rates = @rates(part, from, to)
   match drop.kind {
     :dip => "{rates}, rounded {rounding_text(@sketches[part - 1])}"
+    :cliff if taxes != "" and benefits == "" => "deducts {taxes}"
+    :cliff if taxes != "" => "counts {benefits} as income, and deducts {taxes}"
     _ if benefits == "" => rates
     :slope => "{rates}, counting {benefits}"
     :cliff => "counts {benefits} as income"

@@ -2,7 +2,7 @@
 import ./causes
 import ./curve { Curve }
 import ./drops
-import ./model { Model, Sketches }
+import ./model { Bend, Model, Sketch, Sketches, name_of }
 import ./samples { scheme_of }
 
 test "the parts, the totals and the drops are the model's" (sketches: Sketches) {
@@ -16,8 +16,7 @@ test "the parts, the totals and the drops are the model's" (sketches: Sketches) 
   expect drops.find(found) == plain.drops(totals)
 }
 
-test "every drop is explained with the model's cause, changes and reasons" (sketches: Sketches) {
-  plain = Model.new(sketches)
+fn expect_explanations(plain: Model) {
   rules = scheme_of(plain.file())
   for drop in plain.drops(plain.totals(5_00)) {
     expect causes.main_cause(rules, drop) == plain.main_cause(drop)
@@ -25,6 +24,59 @@ test "every drop is explained with the model's cause, changes and reasons" (sket
     expect found.map(change => (Int(change.part), change.cents)) == plain.changes(drop)
     for change in found {
       expect plain.reasons(drop, change.part).has(causes.reason(rules, drop, change.part))
+    }
+  }
+}
+
+test "every drop is explained with the model's cause, changes and reasons" (sketches: Sketches) {
+  expect_explanations(Model.new(sketches))
+}
+
+// Sketches seldom deduct a tax at a cliff by chance. This puts a fee that starts at $2 and one that
+// stops there above them, and gives each a rate on all that's above it.
+fn deducting(sketches: Sketches) -> Model {
+  fee = Sketch {
+    is_tax: true,
+    base: 1_50,
+    bends: [],
+    starts_at: 2_00,
+    stops_above: none,
+    counting: :earnings,
+    needs: none,
+    most_children: none,
+    direction: :down,
+    step: 1,
+  }
+
+  var all: List<Sketch> = [fee, Sketch { ..fee, base: 20, starts_at: none, stops_above: 1_99 }]
+  for sketch in sketches {
+    bend = Bend { above: 0, percent: sketch.bends.first()?.percent else 30, builds_up: false }
+    all.push(Sketch { ..sketch, bends: [bend], counting: :everything })
+  }
+
+  Model.new(all)
+}
+
+test "rules that deduct taxes at a cliff are explained as in the model" (sketches: Sketches) {
+  expect_explanations(deducting(sketches))
+}
+
+test "at a cliff, a rule that moves names all it counts that starts or stops" (sketches: Sketches) {
+  rules = scheme_of(deducting(sketches).file())
+  for drop in drops.find(Curve.new(rules, 5_00)).filter(drop => drop.kind is :cliff) {
+    (before, after) = (rules.income_at(drop.from).parts, rules.income_at(drop.to).parts)
+    var switched = List<Size>()
+    for at, rule in rules.rules {
+      part = at + 1
+      if before[part] == after[part] { continue }
+      if rule.bar(before) != rule.bar(after) {
+        switched.push(part)
+        continue
+      }
+
+      for other in rule.counted.filter(other => switched.has(other)) {
+        expect causes.reason(rules, drop, part).contains(name_of(other))
+      }
     }
   }
 }
