@@ -5,7 +5,7 @@
 - **Is a cap needed on where a rule or a rate starts?** `withdraws 30% above 100 up to 500` reads like a rate that ends at $500, so `up to` is refused there and after `starts at`. A start such as "$50 a child, but at most $200" therefore takes two rules with `only if`. The alternative is a spelling of its own.
 - **Should a fact that no rule uses be reported?** It's allowed, so that one household's file can serve several rules files. But `hourly_rate = 16` then leaves out the hours with no warning.
 - **Should the range be sought at every cent?** A benefit that builds up and tapers away between two whole dollars, above $2,000, doesn't extend the range, so its drop isn't shown. Looking at every cent would add a second or so to each start.
-- **Should a cliff say that a rule deducts a tax?** Where a tax starts, a benefit that deducts it rises, and is listed as "+$32.50 Rent aid tapers at 65%". A counted benefit would be named there, but a tax isn't.
+- **Should a rule that a deducted tax starts or stops name that tax?** A new fee can take a benefit's counted income below where it starts. The benefit then "stops below $280.00 of counted income", and the fee has a row of its own. Rules that start or stop are to keep their wording, so rule 10 is taken to be about those that apply on both sides of the cliff.
 
 ## Rules that must always hold
 1. The parts of my income add up to my total, to the cent.
@@ -17,6 +17,7 @@
 7. A mistake in a file is reported with its line, and never guessed at.
 8. Every rate that I'm told about for a drop really applies within it.
 9. When I'm told a rule's rates, none that takes or adds money within the drop is left out.
+10. At a cliff, a rule that moves because a tax that it deducts starts or stops names that tax.
 
 ## Other rules that a user would notice
 - A cent lost to rounding is a drop. Such a *dip* gets a fainter mark than a cliff, and keys of its own.
@@ -30,7 +31,8 @@
 - A drop's main cause is the rule that loses most. At a cliff, the rules that cross a threshold of their own come first, but one that gains money is only blamed if a loss follows from it, through the rules that count or need it.
 - A drop's explanation names each rate that applies to at least one cent of the counted income between the drop's start and its end, and no other. That goes for the headline, the list of changes and the full working, apart from the next two cases.
 - A rule that starts or stops during a drop is only said to if that moves money. Its rates are those of the stretch over which it applies, and the two are told in order, as in "tapers at 4%, then stops above $250.00". If it starts or stops more than once, one of those is told.
-- At a cliff, a rule that counts a benefit which changes there is said to count it, in place of its rates. On a slope it's said to count it as well, and in a dip its rounding is given.
+- At a cliff, a rule that counts a benefit which changes there is said to count it, and one that deducts a tax which changes there is said to deduct it, in place of its rates. A tax whose own reason there is only its rates is left out. With both, it "counts A, B as income, and deducts C, D", with the names in the order of the rule's lines.
+- On a slope, a rule's rates are followed by the changing benefits that it counts, and no tax is named. In a dip they're followed by its rounding.
 - The rates come in the order that the drop meets them, so backwards if the counted income falls. 0% isn't named, nor is a rate all through whose part of the drop the benefit, before rounding, stays at nothing. The same rate isn't said twice running, and the verb changes between building and tapering.
 - Where drops share a column, a cliff's mark comes before a slope's, and a slope's before a dip's. A column shows the income at its highest wage.
 - Going back to the overview shows the whole range if the cursor is beyond the overview.

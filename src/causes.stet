@@ -173,8 +173,13 @@ fn why_it_moves(rules: Scheme, changed: Rule, drop: Drop, before: [Int], after: 
     other != earnings_part and not rules.is_tax(other) and before[other] != after[other]
   })
 
-  if drop.kind is :cliff and not moved.is_empty() {
-    return "counts {names(rules, moved)} as income"
+  if drop.kind is :cliff {
+    is_named = named_at_cliff(rules, before, after)
+    taxes = changed.counted.filter(other => rules.is_tax(other) and is_named[other])
+    var sources = List<Text>()
+    if not moved.is_empty() { sources.push("counts {names(rules, moved)} as income") }
+    if not taxes.is_empty() { sources.push("deducts {names(rules, taxes)}") }
+    if not sources.is_empty() { return sources.join(", and ") }
   }
 
   rates = changed.rates_between(changed.counted_income(before), changed.counted_income(after))
@@ -185,6 +190,20 @@ fn why_it_moves(rules: Scheme, changed: Rule, drop: Drop, before: [Int], after: 
   words = describe_rates(changed, rates)
   if drop.kind is :dip { return "{words}, rounded {changed.rounding.describe()}" }
   if moved.is_empty() { words } else { "{words}, counting {names(rules, moved)}" }
+}
+
+// For each part, whether a rule that counts or deducts it names it in place of its own rates. A tax
+// isn't named if it's told by its rates alone, since a cent of pay moves most taxes.
+fn named_at_cliff(rules: Scheme, before: [Int], after: [Int]) -> List<Bool> {
+  var is_named = List.filled(rules.rules.size + 1, false)
+  for at, rule in rules.rules {
+    has_switched = rule.bar(before) != rule.bar(after)
+    names_another = rule.counted.any(other => is_named[other])
+    is_named[at + 1] =
+      before[at + 1] != after[at + 1] and (rule.kind is :benefit or has_switched or names_another)
+  }
+
+  is_named
 }
 
 fn why_it_stops(rules: Scheme, changed: Rule, bar: Bar) -> Text {

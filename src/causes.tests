@@ -62,6 +62,22 @@ test "a benefit that starts is blamed for a loss that follows from it, even thro
   expect explain_first("{file}\ntax T\ncharges 9\nonly with {each("A", "B")}")[0] == "A"
 }
 
+test "a tax that deducts a new one is named in turn, in the order of the `deducts` line" {
+  cent = "rounds up to 0.01"
+  file = "tax Fee; charges 4; starts at 10.01; tax Flat; takes 10%; {cent};"
+    + "tax Net; deducts Fee; takes 25%; {cent};"
+    + "benefit Aid; pays 9; deducts Net, Flat, Fee; withdraws 50%; {cent}"
+  rules = scheme_of(file.replace(";", "\n"))
+  expect explain(rules, Drop { from: 10_00, to: 10_01, kind: :cliff }) == [
+    "Fee",
+    "-$4.00 Fee starts at $10.01",
+    "-$0.01 Flat takes 10%",
+    "+$0.01 Earnings are higher",
+    "+$0.99 Net deducts Fee",
+    "+$1.51 Aid deducts Net, Fee",
+  ]
+}
+
 test "a slope names each rate" {
   tax = "tax T\ntakes 50%\ntakes 60% above 15\nrounds down to 0.01"
   expect explain_first(

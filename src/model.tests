@@ -388,7 +388,9 @@ fn Model.movement(self, drop: Drop, part: Int, from: Int, to: Int) -> Text {
   }))
 
   taxes = names(@counted_by(part).filter(other => {
-    drop.kind is :cliff and @is_tax(other) and before[other] != after[other]
+    drop.kind is :cliff
+      and @is_tax(other)
+      and before[other] != after[other]
       and @reasons(drop, other) != [@rates(other, from, to)]
   }))
 
