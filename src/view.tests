@@ -228,3 +228,11 @@ test "a deducted tax isn't named if it only moves by its rate" {
   expect lists(screen, "-$0.01", "Tax takes 20%")
   expect lists(screen, "+$50.00", "Rent aid counts Grant as income")
 }
+
+test "at 60 columns, the comparison leaves out words to keep its verdict" {
+  (wage, line) = each(
+    (1200, "From $400.00, +$800.00 of pay (50.0 h): $157.30 better off"),
+    (1400, "From $400.00, +$1,000.00 (62.5 h): $294.00 better off"),
+  )
+  expect screen_of(example(), "g{wage}\r", (60, 18)).lines().has("● {line}")
+}
