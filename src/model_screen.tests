@@ -43,7 +43,7 @@ fn signed(cents: Int) -> Text {
   if cents > 0 { "+{money_text(cents)}" } else { money_text(cents) }
 }
 
-fn World.comparison(self, baseline: Int, cursor: Int) -> Text {
+fn World.comparison(self, baseline: Int, cursor: Int, room: Int = Int.max_value()) -> Text {
   if cursor == baseline {
     return "Earning {money_text(cursor)} now. Move the cursor to compare."
   }
@@ -58,7 +58,13 @@ fn World.comparison(self, baseline: Int, cursor: Int) -> Text {
   }
 
   pay = cursor - baseline
-  "From {money_text(baseline)}, {signed(pay)} of pay{@hours(pay.abs())}: {verdict}"
+  var line = "From {money_text(baseline)}, {signed(pay)} of pay{@hours(pay.abs())}: {verdict}"
+  extras: List<Text> = [" of pay", @hours(pay.abs()), ", {signed(pay)}"]
+  for extra in extras {
+    if line.size > room and extra != "" { line = line.replace(extra, "") }
+  }
+
+  line
 }
 
 table names_for(kind: Kind) -> (Char, Str) {
@@ -151,8 +157,8 @@ fn expect_parts(screen: Screen, world: World, cursor: Int) {
 }
 
 fn expect_story(screen: Screen, world: World, state: Viewer) {
-  comparison = world.comparison(state.baseline, state.cursor)
-  expect screen.row(screen.axis + 3) == cut_to(screen.width, "● {comparison}")
+  comparison = world.comparison(state.baseline, state.cursor, room: screen.width - 2)
+  expect screen.row(screen.axis + 3) == "● {comparison}"
 
   headline = screen.row(screen.axis + 4)
   drop = state.selected else {

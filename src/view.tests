@@ -1,5 +1,8 @@
 // A Session runs the view with no terminal.
-import ./household { Household }
+import ./curve { Curve }
+import ./graph { Graph }
+import ./household { Household, HourlyPay }
+import ./model { money_text }
 import ./rules_file
 import ./samples { okafors, riverton, scheme_of }
 import ./screens { Screen, cents_in }
@@ -235,4 +238,39 @@ test "at 60 columns, the comparison leaves out words to keep its verdict" {
     (1400, "From $400.00, +$1,000.00 (62.5 h): $294.00 better off"),
   )
   expect screen_of(example(), "g{wage}\r", (60, 18)).lines().has("● {line}")
+}
+
+type Pay = Int where 0 <= it <= 1100_00
+
+// Cents of any length, up to $400 million.
+type Digit = Int where 0 <= it <= 4
+type Zeros = Int where 0 <= it <= 10
+data Figure { first: Digit, zeros: Zeros }
+
+fn Figure.cents(self) -> Int { @first * Int(10).pow(@zeros) }
+
+test "in any window, the verdict is whole, however long the figures" (
+  earnings: Pay,
+  wage: Pay,
+  hourly_pay: HourlyPay?,
+  grant: Figure,
+  extra: (u8, u8),
+) {
+  if wage == earnings { return }
+  amount = money_text(grant.cents()).replace(",", "")
+  limit = money_text(min(earnings, wage)).replace(",", "")
+
+  // The second rule makes up the loss, so that the curve is short.
+  rules = "benefit A\npays {amount}\nstops above {limit}\nbenefit B\npays {amount}\nstarts at 1101"
+  var viewer =
+    Viewer.of(Household { earnings, hourly_pay }, Graph.new(Curve.new(scheme_of(rules), 1100_00)))
+  viewer.go_to(wage, 20)
+
+  gain = wage - earnings + if wage < earnings { grant.cents() } else { -grant.cents() }
+  way = if gain < 0 { "WORSE" } else { "better" }
+  verdict = ": {if gain == 0 { "no" } else { money_text(gain.abs()) }} {way} off"
+  for (width, height) in [(60, 18), (60 + Int(extra.0), 18 + Int(extra.1))] {
+    rows = screen_of(App { viewer }, "", (width, height))
+    expect rows.lines().any(row => row.starts_with("● From ") and row.ends_with(verdict))
+  }
 }
