@@ -18,6 +18,7 @@
 8. Every rate that I'm told about for a drop really applies within it.
 9. When I'm told a rule's rates, none that takes or adds money within the drop is left out.
 10. At a cliff, a rule that moves because a tax that it deducts starts or stops names that tax.
+11. At every window size that's allowed, I can read whether I'm better or worse off, and by how much.
 
 ## Other rules that a user would notice
 - A cent lost to rounding is a drop. Such a *dip* gets a fainter mark than a cliff, and keys of its own.
@@ -37,6 +38,7 @@
 - Where drops share a column, a cliff's mark comes before a slope's, and a slope's before a dip's. A column shows the income at its highest wage.
 - Going back to the overview shows the whole range if the cursor is beyond the overview.
 - The extra pay that recovers a loss is counted from the last wage before the drop. Hours are rounded up to a tenth.
+- If the better or worse off line doesn't fit, it leaves out "of pay", then the hours, then the change in pay, until it does. The full working has it whole.
 - A recovery counts even if a later drop takes it away again.
 - Moving the cursor onto a mark selects that drop. A dip is only selected that way if it's alone in its column, and the cursor isn't between the selected cliff or slope and its recovery.
 - A rate can be at most 1000%, with four decimal places. Rules whose parts could add up to more than a billion dollars a week are refused.

@@ -50,8 +50,9 @@ pub fn without_selection(state: Viewer) -> Text {
   "No cliffs or slopes up to {range} a week, only {dips}. N and P go to each."
 }
 
-// Whether the cursor's earnings are worth having, next to the baseline.
-pub fn comparison(state: Viewer) -> Text {
+// Whether the cursor's earnings are worth having, next to the baseline. To fit in `room` columns
+// it says less about the pay, and never less of the verdict.
+pub fn comparison(state: Viewer, room: Int = Int.max_value()) -> Text {
   totals = state.graph.curve.totals
   (pay, gain) = (state.cursor - state.baseline, totals[state.cursor] - totals[state.baseline])
   if pay == 0 {
@@ -64,7 +65,14 @@ pub fn comparison(state: Viewer) -> Text {
     else => "{dollars(-gain)} WORSE off"
   }
 
-  "From {dollars(state.baseline)}, {signed_dollars(pay)} of pay{hours(state.home, pay.abs())}: {verdict}"
+  from = "From {dollars(state.baseline)}"
+  (change, time) = (signed_dollars(pay), hours(state.home, pay.abs()))
+  for detail in ["{change} of pay{time}", "{change}{time}", change] {
+    line = "{from}, {detail}: {verdict}"
+    if line.size <= room { return line }
+  }
+
+  "{from}: {verdict}"
 }
 
 // This rounds up, so that the hours are always enough to earn the pay.

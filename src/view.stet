@@ -55,10 +55,8 @@ fn full_screen(edit app: App, columns: Size, rows: Size) {
     ui.column(width: :fixed(parts_width), () => tables.parts(app.viewer, app.look, chart_height))
   })
 
-  ui.styled_text(
-    [run(chart.baseline_mark), Run { text: " {story.comparison(app.viewer)}" }],
-    wraps: false,
-  )
+  comparison = story.comparison(app.viewer, room: columns - 2)  // after the mark and a space
+  ui.styled_text([run(chart.baseline_mark), Run { text: " {comparison}" }], wraps: false)
   ui.column(height: :fixed(change_rows + 2), () => selected_drop(app, change_rows))
   status_line(app)
   handle_keys(edit app, chart_width - chart.gutter)

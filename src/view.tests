@@ -5,7 +5,7 @@ import ./household { Household, HourlyPay }
 import ./model { money_text }
 import ./rules_file
 import ./samples { okafors, riverton, scheme_of }
-import ./screens { Screen, cents_in }
+import ./screens { Screen, cents_in, dialog_lines }
 
 fn example() -> App { App { viewer: Viewer.new(okafors(), riverton()) } }
 
@@ -238,6 +238,12 @@ test "at 60 columns, the comparison leaves out words to keep its verdict" {
     (1400, "From $400.00, +$1,000.00 (62.5 h): $294.00 better off"),
   )
   expect screen_of(example(), "g{wage}\r", (60, 18)).lines().has("● {line}")
+}
+
+test "the full working keeps the whole comparison, over two lines if need be" {
+  expect dialog_lines(screen_of(example(), "g1400\rw", (60, 50)))
+    .join(" ")
+    .contains("From $400.00, +$1,000.00 of pay (62.5 h): $294.00 better off")
 }
 
 type Pay = Int where 0 <= it <= 1100_00
