@@ -280,3 +280,12 @@ test "in any window, the verdict is whole, however long the figures" (
     expect rows.lines().any(row => row.starts_with("● From ") and row.ends_with(verdict))
   }
 }
+
+test "the full working begins with the facts that no rule uses, if there are any" {
+  app = opened_on(
+    "partner_pay = 300; children = 0; hourly_rate = 16; rent = 200",
+    "benefit Grant; only if children; pays 50% of rent",
+  )
+  expect dialog_lines(screen_of(app, "w"))[0] == "Not used by any rule: partner_pay, hourly_rate."
+  expect dialog_lines(screen_after("w"))[0] == "A week at $400.00"
+}
