@@ -5,7 +5,7 @@ import ./drops { Drop, Kind }
 import ./graph { Graph }
 import ./household { Household }
 import ./model { Amount, Model, Sketches, money_text, name_of }
-import ./samples { scheme_of }
+import ./samples { okafors, scheme_of }
 import ./screens { Fill, Screen, cut_to, dialog_lines }
 import ./view { App }
 import ./viewer { Viewer }
@@ -209,7 +209,10 @@ fn expect_working(edit app: App, world: World) {
   session.send_keys("w")
   (lines, state) = (dialog_lines(render(edit session, edit app)), app.viewer)
 
-  var expected: List<Text> = ["A week at {money_text(state.cursor)}"]
+  var expected = List<Text>()
+  unused = state.home.facts.keys().filter(fact => not world.plain.file().words().has(fact))
+  if not unused.is_empty() { expected.push("Not used by any rule: {unused.join(", ")}.") }
+  expected.push("A week at {money_text(state.cursor)}")
   for part, cents in world.plain.parts(state.cursor) {
     expected.push("{money_text(cents)} {name_of(part)}: {world.plain.working(part, state.cursor)}")
   }
@@ -362,7 +365,7 @@ test "whatever keys are pressed, the screen agrees with the model" (
 ) {
   world = World.new(Model.new(sketches), 5_00, hourly_pay)
   graph = Graph.new(Curve.new(scheme_of(world.plain.file()), 5_00))
-  expect_visit(Viewer.of(Household { earnings, hourly_pay }, graph), world, visit)
+  expect_visit(Viewer.of(Household { ..okafors(), earnings, hourly_pay }, graph), world, visit)
 }
 
 // The range first grows past $2,000 for a rule that changes above $1,600, or pay above $1,000.

@@ -289,3 +289,35 @@ test "the full working begins with the facts that no rule uses, if there are any
   expect dialog_lines(screen_of(app, "w"))[0] == "Not used by any rule: partner_pay, hourly_rate."
   expect dialog_lines(screen_after("w"))[0] == "A week at $400.00"
 }
+
+// These include parts of each other, a rule's name, and words of the rules file.
+const facts: List<Text> = ["rent_2", "rent", "Rent", "Fee", "of", "above", "up", "a", "b", "c"]
+
+type Fact = Int where 0 <= it <= 9
+
+test "a fact is listed as unused just when the rules can be read without it" (picks: [Fact?; 11]) {
+  // Each ? is a place for a fact. The tax never applies.
+  var rules = "tax Fee; only if 0; charges ? + 1; takes 5% above 2*?; rounds up to 1;"
+    + "benefit Aid; pays 5% of ? up to c-?; deducts Fee; only if ?; only if ?>=?;"
+    + "adds 1% above ?; withdraws 1% above 9 + ?; starts at ?; stops above ?; rounds up to 1"
+  for pick in picks {
+    (before, after) = rules.cut('?')
+    rules = "{before}{pick.map(at => facts[at]) else "1"}{after else panic("there's a place")}"
+  }
+
+  details = facts.map(fact => "{fact} = 1").join(";")
+  app = opened_on(details, rules)
+  unused = facts.filter(fact => {
+    var home = copy app.viewer.home
+    _ = home.facts.swap_remove(fact)
+    _ = rules_file.parse(rules.replace(";", "\n"), home) catch _ { return false }
+    true
+  })
+
+  expect dialog_lines(screen_of(app, "w"))[0]
+    == if unused.is_empty() {
+      "A week at $100.00"
+    } else {
+      "Not used by any rule: {unused.join(", ")}."
+    }
+}
