@@ -3,7 +3,6 @@
 ## Open questions about the spec
 - **What if a rule's counted income turns back during a drop?** Its rates are taken from the cents between what it counts at the drop's start and what it counts at the end. A rate that's only met beyond those gives back all that it took, so it's no part of the listed change, and isn't named. Otherwise a wobble from another rule's rounding could name a rate that ended where the drop began.
 - **Is a cap needed on where a rule or a rate starts?** `withdraws 30% above 100 up to 500` reads like a rate that ends at $500, so `up to` is refused there and after `starts at`. A start such as "$50 a child, but at most $200" therefore takes two rules with `only if`. The alternative is a spelling of its own.
-- **Should a fact that no rule uses be reported?** It's allowed, so that one household's file can serve several rules files. But `hourly_rate = 16` then leaves out the hours with no warning.
 - **Should the range be sought at every cent?** A benefit that builds up and tapers away between two whole dollars, above $2,000, doesn't extend the range, so its drop isn't shown. Looking at every cent would add a second or so to each start.
 - **Should a rule that a deducted tax starts or stops name that tax?** A new fee can take a benefit's counted income below where it starts. The benefit then "stops below $280.00 of counted income", and the fee has a row of its own. Rules that start or stop are to keep their wording, so rule 10 is taken to be about those that apply on both sides of the cliff.
 
@@ -45,5 +44,6 @@
 - A threshold has to come to whole cents, and a rule's rates have to be in rising order of where they start. Two can't start at the same plain amount or the same formula. If different formulas meet, as they may for one household, the later rate applies.
 - A `starts at` that's above its rule's `stops above` is refused if neither names a fact, at the later of the two lines. If one does, the rule is accepted, and never applies to that household.
 - Rules' names are matched without regard to ASCII case, and facts' names exactly. A fact that a rule uses has to be in the household's file, even if it's 0.
+- A fact is used if any rule names it, even one that doesn't apply. The full working lists the others in the order of the household's file, and has no such line if there are none.
 - A mistake in a file is reported with its line, and the program exits with 1. It reads the two files once, and writes nothing.
 - The window has to be at least 60 columns by 18 rows. With fewer than 256 colors, the layers are drawn in patterns.

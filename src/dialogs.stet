@@ -47,7 +47,9 @@ pub fn help() -> Bool {
 pub fn full_working(state: Viewer) -> Bool {
   rules = state.graph.curve.scheme
   income = rules.income_at(state.cursor)
+  unused = working.unused_facts(rules, state.home)
   page("The working", 'w', () => {
+    if not unused.is_empty() { ui.text("Not used by any rule: {unused.join(", ")}.") }
     ui.text("A week at {dollars(state.cursor)}", style: bold)
     for part, cents in income.parts {
       figure(dollars(cents), "{rules.name_of(part)}: {working.explain(rules, income.parts, part)}")

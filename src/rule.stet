@@ -23,6 +23,7 @@ pub data Rule {
   base: Unrounded = 0,
   bands: List<Band> = [],
   rounding: Rounding = Rounding {},
+  facts: List<Text> = [],  // those of the household's that its lines name
 }
 
 // Why a rule doesn't apply.

@@ -6,20 +6,21 @@ import ./money { Cents, Direction, Rounding, Step, million, read_cents, read_rat
 import ./rule { Band, Kind, Rule, earnings_part }
 import ./scheme { Scheme }
 
-// The lines that can follow a rule's heading. `only_in` is the kind of rule that a line is for.
-table Clause  | words: Str    | repeats: Bool | only_in: Kind? {
-  pays        | "pays"        | false         | :benefit
-  withdraws   | "withdraws"   | true          | :benefit
-  adds        | "adds"        | true          | :benefit
-  charges     | "charges"     | false         | :tax
-  takes       | "takes"       | true          | :tax
-  counts      | "counts"      | false         | none
-  deducts     | "deducts"     | false         | none
-  starts_at   | "starts at"   | false         | none
-  stops_above | "stops above" | false         | none
-  only_if     | "only if"     | true          | none
-  only_with   | "only with"   | false         | none
-  rounds      | "rounds"      | false         | none
+// The lines that can follow a rule's heading. `is_formula` is whether all the rest of a line is an
+// amount or a condition, and `only_in` is the kind of rule that it's for.
+table Clause  | words: Str    | repeats: Bool | is_formula: Bool | only_in: Kind? {
+  pays        | "pays"        | false         | true             | :benefit
+  withdraws   | "withdraws"   | true          | false            | :benefit
+  adds        | "adds"        | true          | false            | :benefit
+  charges     | "charges"     | false         | true             | :tax
+  takes       | "takes"       | true          | false            | :tax
+  counts      | "counts"      | false         | false            | none
+  deducts     | "deducts"     | false         | false            | none
+  starts_at   | "starts at"   | false         | true             | none
+  stops_above | "stops above" | false         | true             | none
+  only_if     | "only if"     | true          | true             | none
+  only_with   | "only with"   | false         | false            | none
+  rounds      | "rounds"      | false         | false            | none
 }
 
 type Draft {
@@ -119,6 +120,7 @@ fn Draft.read_line(edit self, text: Str, earlier: Scheme, home: Household) {
     :rounds => @rule.rounding = read_rounding(rest)
   }
 
+  if clause.is_formula { @rule.facts += formula.facts_in(rest) }
   if clause is :starts_at | :stops_above { @check_limits(rest) }
 }
 
@@ -157,6 +159,7 @@ fn Draft.add_band(edit self, text: Str, sign: Int, home: Household) {
   }
 
   @rule.bands.push(Band { from, rate: sign * rate })
+  @rule.facts += formula.facts_in(start)
   @last_start = start
 }
 

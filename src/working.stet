@@ -1,7 +1,13 @@
 // Shows how each rule's amount was reached, so that the adviser can check it by hand.
+import ./household { Household }
 import ./money { dollars, unrounded_dollars }
 import ./rule { Bar, Rule }
 import ./scheme { Scheme }
+
+// In the order of the household's file. One of these may be a misspelling, as of `hourly_pay`.
+pub fn unused_facts(rules: Scheme, home: Household) -> List<Text> {
+  home.facts.keys().filter(fact => not rules.rules.any(rule => rule.facts.has(fact)))
+}
 
 // How the rule for `part` came to its amount, where `parts` is the whole income.
 pub fn explain(rules: Scheme, parts: [Int], part: Size) -> Text {
