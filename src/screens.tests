@@ -87,3 +87,14 @@ pub fn dialog_lines(text: Str) -> List<Text> {
     .map(row => row.replace("│", "").words().list().join(" "))
     .filter(row => row != "" and not row.starts_with("─"))
 }
+
+// The labels on the income axis, from the top down, each with the row that it's on.
+pub fn income_labels(text: Str) -> List<(Int, Text)> {
+  var found = List<(Int, Text)>()
+  for y, row in text.lines() {
+    (label, some(_)) = row.cut_text("│") else continue
+    if not label.is_blank() { found.push((y, label.trim())) }
+  }
+
+  found
+}

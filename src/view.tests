@@ -5,7 +5,7 @@ import ./household { Household, HourlyPay }
 import ./model { money_text }
 import ./rules_file
 import ./samples { okafors, riverton, scheme_of }
-import ./screens { Screen, cents_in, dialog_lines }
+import ./screens { Screen, cents_in, dialog_lines, income_labels }
 
 fn example() -> App { App { viewer: Viewer.new(okafors(), riverton()) } }
 
@@ -320,4 +320,10 @@ test "a fact is listed as unused just when the rules can be read without it" (pi
     } else {
       "Not used by any rule: {unused.join(", ")}."
     }
+}
+
+test "close-up income labels are whole above $10,000" {
+  app = opened_on("", "benefit Grant; pays 50; stops above 12000")
+  labels = income_labels(screen_of(app, "g12100\r{"+".repeat(20)}")).map(((_, label)) => label)
+  expect labels == ["$12,100.12", "$12,100.04", "$12,099.96", "$12,099.88", "$12,099.80"]
 }
