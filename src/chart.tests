@@ -1,7 +1,9 @@
 import ./curve { Curve }
 import ./graph { Graph }
 import ./household { Household }
+import ./model { money_text }
 import ./samples { scheme_of }
+import ./screens { income_labels }
 
 fn viewing(rules: Str) -> Viewer {
   Viewer.of(Household {}, Graph.new(Curve.new(scheme_of(rules), 99_99)))
@@ -66,4 +68,29 @@ test "the selected drop is lit up, and so is the part of the range that's in vie
   expect lit(state, 0) == [16]
   for _ in 0..3 { state.zoom_in() }
   expect lit(state, 9) == [14, 15, 16, 17]
+}
+
+type Zoom = Int where 0 <= it <= 7
+type Rows = Int where 2 <= it <= 40
+
+test "each income label is whole, and is only left out from $100,000" (zoom: Zoom, rows: Rows) {
+  // The totals pass a power of ten at the cursor, which is where labels grow.
+  for power in 3..=10 {
+    level = Int(10).pow(power) / 100
+    for rules in ["benefit A\npays {level - 1}", "tax A\ncharges {level + 1}"] {
+      var state =
+        Viewer.of(Household { earnings: 1_00 }, Graph.new(Curve.new(scheme_of(rules), 10_00)))
+      for _ in 0..zoom { state.zoom_in() }
+
+      labels = Map.of_pairs(income_labels(drawn(state, (30, rows + 4))))
+      for row in 0..rows by 2 {
+        cents = income_scale(state, rows).floor_of(row)
+        if labels.get(rows - row) is some(label) {
+          expect label == money_text(cents).trim_suffix(".00")
+        } else {
+          expect cents.abs() >= 100_000_00
+        }
+      }
+    }
+  }
 }
