@@ -35,6 +35,7 @@
 - On a slope, a rule's rates are followed by the changing benefits that it counts, and no tax is named. In a dip they're followed by its rounding.
 - The rates come in the order that the drop meets them, so backwards if the counted income falls. 0% isn't named, nor is a rate all through whose part of the drop the benefit, before rounding, stays at nothing. The same rate isn't said twice running, and the verb changes between building and tapering.
 - Where drops share a column, a cliff's mark comes before a slope's, and a slope's before a dip's. A column shows the income at its highest wage.
+- A label on the income axis is never cut. For a long one the graph moves up to two columns to the right, at the same width. One that still doesn't fit, which is $100,000 or more above or below zero, is left out.
 - Going back to the overview shows the whole range if the cursor is beyond the overview.
 - The extra pay that recovers a loss is counted from the last wage before the drop. Hours are rounded up to a tenth.
 - If the better or worse off line doesn't fit, it leaves out "of pay", then the hours, then the change in pay, until it does. The full working has it whole.

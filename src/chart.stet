@@ -11,6 +11,10 @@ import ./window { Columns, Window, round_step }
 // The columns on the left, for the income axis.
 pub const gutter = 10
 
+// The blank columns on the right. The graph moves into them when the income labels are too long for
+// the gutter, which makes room for -$99,999.99. It keeps its width, so no mark changes its column.
+pub const margin = 2
+
 const rows_below = 3
 const faint = Style { dim: true }
 
@@ -25,21 +29,24 @@ pub table mark_of(kind: Kind) -> Cell {
 }
 
 // The part of the frame that has the stacks. Its top row is row 1.
-data Plot { shown: Window, columns: Columns, rows: Int }
+data Plot { shown: Window, left: Int, columns: Columns, rows: Int }
 
 fn Plot.x_of(self, wage: Wage) -> Int? {
-  if @shown.has(wage) { gutter + @shown.column_of(wage, @columns) } else { none }
+  if @shown.has(wage) { @left + @shown.column_of(wage, @columns) } else { none }
 }
 
 pub fn draw(edit frame: Frame, state: Viewer, look: Look) {
   // The layout may offer any size, even none, while the terminal is being resized.
-  columns = Columns.of(frame.columns - gutter) else return
-  plot = Plot { shown: state.shown, columns, rows: frame.rows - 1 - rows_below }
-  if plot.rows < 2 { return }
+  columns = Columns.of(frame.columns - gutter - margin) else return
+  rows = frame.rows - 1 - rows_below
+  if rows < 2 { return }
 
-  scale = income_scale(state, plot.rows)
+  scale = income_scale(state, rows)
+  labels = List.filled_by(rows, row => income_label(scale, row))
+  longest = labels.map(label => label.size).max() else panic("there are two rows or more")
+  plot = Plot { shown: state.shown, left: max(longest + 1, gutter), columns, rows }
   draw_marks(edit frame, state, plot)
-  draw_income_axis(edit frame, plot, scale)
+  draw_income_axis(edit frame, plot, labels)
   draw_stacks(edit frame, state, plot, scale, look)
   draw_earnings_axis(edit frame, state, plot)
   draw_whole_range(edit frame, state, plot)
@@ -53,13 +60,19 @@ fn income_scale(state: Viewer, rows: Int) -> Scale {
   Scale.covering(if low >= 0 { max(bottom, 0) } else { bottom }, high, rows)
 }
 
+// Every other row has a label. One that's too long is left out, since a part of it would mislead.
+fn income_label(scale: Scale, row: Int) -> Text {
+  label = short_dollars(scale.floor_of(row))
+  if row % 2 == 0 and label.size < gutter + margin { label } else { "" }
+}
+
 fn draw_marks(edit frame: Frame, state: Viewer, plot: Plot) {
-  frame.put(0, 0, "drops".pad_start(gutter - 1), faint)
+  frame.put(0, 0, "drops".pad_start(plot.left - 1), faint)
   selected = selected_columns(state, plot)
   for column, kind in state.graph.marks(plot.shown, plot.columns) {
     mark = mark_of(kind else continue)
-    is_selected = selected is some((first, last)) and first <= gutter + column <= last
-    frame.put(gutter + column, 0, mark.glyph, Style { ..mark.style, reverse: is_selected })
+    is_selected = selected is some((first, last)) and first <= plot.left + column <= last
+    frame.put(plot.left + column, 0, mark.glyph, Style { ..mark.style, reverse: is_selected })
   }
 }
 
@@ -71,12 +84,10 @@ fn selected_columns(state: Viewer, plot: Plot) -> (Int, Int)? {
 }
 
 // A label is underlined because it gives the income at the bottom edge of its row.
-fn draw_income_axis(edit frame: Frame, plot: Plot, scale: Scale) {
-  for row in 0..plot.rows {
-    frame.put(gutter - 1, plot.rows - row, "│", faint)
-    if row % 2 != 0 { continue }
-    label = tui.truncate(short_dollars(scale.floor_of(row)), gutter - 1)
-    frame.put(gutter - 1 - label.char_count(), plot.rows - row, label, Style { underline: true })
+fn draw_income_axis(edit frame: Frame, plot: Plot, labels: [Text]) {
+  for row, label in labels {
+    frame.put(plot.left - 1, plot.rows - row, "│", faint)
+    frame.put(plot.left - 1 - label.size, plot.rows - row, label, Style { underline: true })
   }
 }
 
@@ -88,7 +99,7 @@ fn draw_stacks(edit frame: Frame, state: Viewer, plot: Plot, scale: Scale, look:
     best = max(best, curve.totals[passed..wage + 1].max() else panic("the columns are in order"))
     passed = wage
 
-    x = gutter + column
+    x = plot.left + column
     layers = stack.layers(curve.scheme, curve.scheme.income_at(wage))
     for row in 0..plot.rows {
       if stack.cell(layers, best, scale, row, look) is some(cell) {
@@ -102,17 +113,17 @@ fn draw_stacks(edit frame: Frame, state: Viewer, plot: Plot, scale: Scale, look:
 
 fn draw_earnings_axis(edit frame: Frame, state: Viewer, plot: Plot) {
   y = plot.rows + 1
-  frame.put(gutter - 1, y, "└" + "─".repeat(plot.columns), faint)
-  frame.put(0, y + 1, "earnings".pad_start(gutter - 1), faint)
+  frame.put(plot.left - 1, y, "└" + "─".repeat(plot.columns), faint)
+  frame.put(0, y + 1, "earnings".pad_start(plot.left - 1), faint)
 
   // The labels are round amounts, as close together as the longest one allows.
   room = short_dollars(plot.shown.last.round_up(100)).size + 5
   spacing = round_step(plot.shown.size() * room * 2 / plot.columns)
-  var free = gutter
+  var free = plot.left
   for wage in plot.shown.first.round_up(spacing)..=plot.shown.last by spacing {
     x = plot.x_of(wage) else panic("it's in the window")
     label = short_dollars(wage)
-    if x < free or x + label.size > frame.columns { continue }
+    if x < free or x + label.size > plot.left + plot.columns { continue }
     frame.put(x, y, "┬", faint)
     frame.put(x, y + 1, label, Style {})
     free = x + label.size + 1
@@ -134,7 +145,7 @@ fn draw_whole_range(edit frame: Frame, state: Viewer, plot: Plot) {
   for column, kind in state.graph.marks(whole, plot.columns) {
     mark = if kind is some(worst) { mark_of(worst) } else { Cell { glyph: " " } }
     is_shown = first <= column <= last
-    frame.put(gutter + column, y, mark.glyph, Style { ..mark.style, reverse: is_shown })
+    frame.put(plot.left + column, y, mark.glyph, Style { ..mark.style, reverse: is_shown })
   }
 }
 

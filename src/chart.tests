@@ -9,7 +9,7 @@ fn viewing(rules: Str) -> Viewer {
   Viewer.of(Household {}, Graph.new(Curve.new(scheme_of(rules), 99_99)))
 }
 
-fn drawn(state: Viewer, size: (Int, Int) = (30, 10)) -> Text {
+fn drawn(state: Viewer, size: (Int, Int) = (30 + margin, 10)) -> Text {
   var frame = Frame.new(size)
   draw(edit frame, state, :patterns)
   frame.text()
@@ -43,13 +43,13 @@ test "a drop that's out of sight is still marked in the whole range" {
 
 test "it can be drawn at any size, and with totals below zero" {
   state = viewing(each(grant, "tax Fee\ncharges 500"))
-  (columns, rows) = (each(0, 10, 11, 12, 300), each(0, 5, 6, 90))
-  expect drawn(state, (columns, rows)).contains("└") == (columns > gutter and rows >= 6)
+  (columns, rows) = (each(0, 10, 11, 12, 13, 14, 300), each(0, 5, 6, 90))
+  expect drawn(state, (columns, rows)).contains("└") == (columns > gutter + margin and rows >= 6)
 }
 
 // The columns of the graph that are lit up in one row.
 fn lit(state: Viewer, row: Size) -> List<Int> {
-  var frame = Frame.new((30, 10)), found = List<Int>(), column = -gutter
+  var frame = Frame.new((30 + margin, 10)), found = List<Int>(), column = -gutter
   draw(edit frame, state, :patterns)
   for run in frame.runs()[row] {
     for _ in run.text.chars {
@@ -93,4 +93,23 @@ test "each income label is whole, and is only left out from $100,000" (zoom: Zoo
       }
     }
   }
+}
+
+test "long labels move the whole graph over" {
+  var state = viewing("{grant}\nbenefit Fortune\npays 1000000")
+  state.toggle_close_up()
+  expect drawn(state).lines() == [
+    "     drops       ▼",
+    "          ││                ***",
+    "$1,000,060││    *░░░░░░░*******",
+    "          ││*****░░░***********",
+    "$1,000,020│********************",
+    "          │********************",
+    "  $999,980│********************",
+    "          └▲─────────┬───◆─────",
+    "  earnings $0        $50",
+    "all drops        ▼",
+  ]
+
+  expect lit(state, 0) == [7]
 }

@@ -42,12 +42,13 @@ pub fn show(edit app: App) {
 
 fn full_screen(edit app: App, columns: Size, rows: Size) {
   parts_width = (columns / 4).clamp(27, 44)
-  chart_width = columns - parts_width - 2
+  chart_width = columns - parts_width
+  graph_columns = chart_width - chart.gutter - chart.margin
   change_rows = (rows / 4 - 1).clamp(2, 8)
   chart_height = rows - single_rows - change_rows
 
   title(app)
-  ui.row(height: :fixed(chart_height), gap: 2, () => {
+  ui.row(height: :fixed(chart_height), gap: 0, () => {
     ui.canvas(
       width: :fixed(chart_width),
       (edit frame) => chart.draw(edit frame, app.viewer, app.look),
@@ -59,8 +60,8 @@ fn full_screen(edit app: App, columns: Size, rows: Size) {
   ui.styled_text([run(chart.baseline_mark), Run { text: " {comparison}" }], wraps: false)
   ui.column(height: :fixed(change_rows + 2), () => selected_drop(app, change_rows))
   status_line(app)
-  handle_keys(edit app, chart_width - chart.gutter)
-  open_dialog(edit app, chart_width - chart.gutter)
+  handle_keys(edit app, graph_columns)
+  open_dialog(edit app, graph_columns)
 }
 
 fn open_dialog(edit app: App, columns: Columns) {

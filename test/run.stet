@@ -58,5 +58,6 @@ fn main() {
     ("", "Cliff: $78.00 lost at $420.01"),
     ("nnnn", "No wage up to $100,000.00 restores"),
     ("g100000\r", "A week at $100,000.00"),
+    ("++++++++++++++++++++", "-$29,984.40│"),
   ])
 }
