@@ -120,6 +120,9 @@ For any rules once they've been read, and in any calculation that doesn't overfl
   or adds money on at least one cent, before rounding, and none that does is left out. The two
   wages that they're taken at are the drop's ends, or where the rule starts or stops within it.
   Passing on the counted incomes at those wages is only tested.
+- **What's named at a cliff.** Each tax that starts or stops with money in it is picked to be named
+  by the rules that deduct it, and none that stays the same is. Which other taxes are picked, and
+  putting their names in a reason, are only tested.
 - **The range** reaches $2,000 and twice the household's earnings, unless it stops at $100,000. It
   also reaches a quarter past the last whole dollar at which the rules are at a different stage than
   at $100,000. What counts as a stage is only tested. Only whole dollars are looked at for this, so a
@@ -151,8 +154,14 @@ to four rules with amounts of a few dollars:
   each key leads, the marks that are and aren't there, each stack's height, every figure and
   sentence about the income or the drop, and the full working.
 
-Apart from the model, generated rules check that rounding alone makes no slope, and that a rule
-that's doing nothing changes no drop.
+Apart from the model, generated cases check that:
+
+- Rounding alone makes no slope, and a rule that's doing nothing changes no drop.
+- A rule that changes at a cliff, and applies on both sides, names all that starts or stops in its
+  counted income.
+- The amount by which you're better or worse off is whole, in windows from 60 by 18 up.
+- No income label is cut, and none is left out within $100,000 of zero.
+- A fact is listed as unused just when the rules can be read without it.
 
 Formulas are compared with their generated terms. Generated lines check that `up to`, percentages
 and rates that share a start are either honored or refused, and that a cap or crossed limits are

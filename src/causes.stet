@@ -195,6 +195,18 @@ fn why_it_moves(rules: Scheme, changed: Rule, drop: Drop, before: [Int], after: 
 // For each part, whether a rule that counts or deducts it names it in place of its own rates. A tax
 // isn't named if it's told by its rates alone, since a cent of pay moves most taxes.
 fn named_at_cliff(rules: Scheme, before: [Int], after: [Int]) -> List<Bool> {
+  require before.size == after.size == rules.rules.size + 1
+  claim result.size == after.size and not result[earnings_part]
+
+  // All that starts or stops with money in it is named, and nothing that stays the same.
+  claim every at, rule in rules.rules {
+    if before[at + 1] == after[at + 1] {
+      not result[at + 1]
+    } else {
+      result[at + 1] or applies(rule, before) == applies(rule, after)
+    }
+  }
+
   var is_named = List.filled(rules.rules.size + 1, false)
   for at, rule in rules.rules {
     has_switched = rule.bar(before) != rule.bar(after)
