@@ -1,10 +1,8 @@
 # Notes
 
 ## Open questions about the spec
-- **What if a rule's counted income turns back during a drop?** Its rates are taken from the cents between what it counts at the drop's start and what it counts at the end. A rate that's only met beyond those gives back all that it took, so it's no part of the listed change, and isn't named. Otherwise a wobble from another rule's rounding could name a rate that ended where the drop began.
-- **Is a cap needed on where a rule or a rate starts?** `withdraws 30% above 100 up to 500` reads like a rate that ends at $500, so `up to` is refused there and after `starts at`. A start such as "$50 a child, but at most $200" therefore takes two rules with `only if`. The alternative is a spelling of its own.
-- **Should the range be sought at every cent?** A benefit that builds up and tapers away between two whole dollars, above $2,000, doesn't extend the range, so its drop isn't shown. Looking at every cent would add a second or so to each start.
 - **Should a rule that a deducted tax starts or stops name that tax?** A new fee can take a benefit's counted income below where it starts. The benefit then "stops below $280.00 of counted income", and the fee has a row of its own. Rules that start or stop are to keep their wording, so rule 10 is taken to be about those that apply on both sides of the cliff.
+- **Should every refused `up to` point to `stops above`?** In a condition, or where a rate starts, it's refused with or without a fact. Those messages advise a sign such as `<=`, or a further rate of 0%, since `stops above` would end the whole rule.
 
 ## Rules that must always hold
 1. The parts of my income add up to my total, to the cent.
@@ -24,12 +22,12 @@
 - A rule's rounding applies once, to its final weekly amount. Other rules count the rounded amount.
 - A rule only counts rules above it in the file, so two can't count each other.
 - The range comes from the rules: every cent from $0 until they stop changing and every loss is recovered. It ends by $100,000 a week.
-- The range is at least $2,000, twice the household's earnings, and a quarter past the last wage at which a rule starts, stops or changes its rate. That wage is looked for a dollar at a time. The range is rounded up to $100, and then goes on until every loss is recovered, or to $100,000.
+- The range is at least $2,000, twice the household's earnings, and a quarter past the last wage at which a rule starts, stops or changes its rate. That wage is looked for a dollar at a time, so a rule that comes and goes between two whole dollars doesn't extend it. The range is rounded up to $100, and then goes on until every loss is recovered, or to $100,000.
 - It opens zoomed to the cliffs and slopes, with the first one above the household's earnings selected, or else the last below.
 - A slope runs from the last wage before the fall to its lowest total, through any small rises that rounding makes. A cliff in the middle splits it in two.
 - A cliff is a cent that lowers the total while a rule starts or stops with money in it. Any other drop is a dip if it loses no more than rounding could: one step of each rule that applies at either end and has a rate that moves money between them. A benefit that builds there adds its highest rate's share of the rounding in what it counts. A slope is followed through a rise of up to that much, taken from its start to the top of the rise.
 - A drop's main cause is the rule that loses most. At a cliff, the rules that cross a threshold of their own come first, but one that gains money is only blamed if a loss follows from it, through the rules that count or need it.
-- A drop's explanation names each rate that applies to at least one cent of the counted income between the drop's start and its end, and no other. That goes for the headline, the list of changes and the full working, apart from the next two cases.
+- A drop's explanation names each rate that applies to at least one cent of the counted income between the drop's start and its end, and no other. So where a counted income turns back, only the rates between its start and end values are named. That goes for the headline, the list of changes and the full working, apart from the next two cases.
 - A rule that starts or stops during a drop is only said to if that moves money. Its rates are those of the stretch over which it applies, and the two are told in order, as in "tapers at 4%, then stops above $250.00". If it starts or stops more than once, one of those is told.
 - At a cliff, a rule that counts a benefit which changes there is said to count it, and one that deducts a tax which changes there is said to deduct it, in place of its rates. A tax whose own reason there is only its rates is left out. With both, it "counts A, B as income, and deducts C, D", with the names in the order of the rule's lines.
 - On a slope, a rule's rates are followed by the changing benefits that it counts, and no tax is named. In a dip they're followed by its rounding.
@@ -43,6 +41,7 @@
 - Moving the cursor onto a mark selects that drop. A dip is only selected that way if it's alone in its column, and the cursor isn't between the selected cliff or slope and its recovery.
 - A rate can be at most 1000%, with four decimal places. Rules whose parts could add up to more than a billion dollars a week are refused.
 - A threshold has to come to whole cents, and a rule's rates have to be in rising order of where they start. Two can't start at the same plain amount or the same formula. If different formulas meet, as they may for one household, the later rate applies.
+- Where a rule or a rate starts can't be capped, with `up to` or any other spelling. A start such as "$50 a child, but at most $200" takes two rules with `only if`.
 - A `starts at` that's above its rule's `stops above` is refused if neither names a fact, at the later of the two lines. If one does, the rule is accepted, and never applies to that household.
 - Rules' names are matched without regard to ASCII case, and facts' names exactly. A fact that a rule uses has to be in the household's file, even if it's 0.
 - A fact is used if any rule names it, even one that doesn't apply. The full working lists the others in the order of the household's file, and has no such line if there are none.

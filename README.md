@@ -24,6 +24,10 @@ To see whether four more hours are worth it, type `g`, `464` and Enter.
 Pay after tax is the bottom layer and each benefit lies on it, so the top of the stack is the total.
 Drops are marked above the graph, and again in a strip below it that always has the whole range.
 
+The range is at least $2,000 a week, and goes on until the rules stop changing. Its end is sought a
+dollar at a time, so above $2,000 a benefit that comes and goes between two whole dollars can be
+missed. Within the range, every cent is looked at.
+
 | Mark | Meaning |
 |-|-|
 | ▼ cliff | A rule starts or stops, and the loss comes all at once. |
