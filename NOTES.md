@@ -1,8 +1,7 @@
 # Notes
 
 ## Open questions about the spec
-- **Should a rule that a deducted tax starts or stops name that tax?** A new fee can take a benefit's counted income below where it starts. The benefit then "stops below $280.00 of counted income", and the fee has a row of its own. Rules that start or stop are to keep their wording, so rule 10 is taken to be about those that apply on both sides of the cliff.
-- **Should every refused `up to` point to `stops above`?** In a condition, or where a rate starts, it's refused with or without a fact. Those messages advise a sign such as `<=`, or a further rate of 0%, since `stops above` would end the whole rule.
+None.
 
 ## Rules that must always hold
 1. The parts of my income add up to my total, to the cent.
@@ -14,8 +13,13 @@
 7. A mistake in a file is reported with its line, and never guessed at.
 8. Every rate that I'm told about for a drop really applies within it.
 9. When I'm told a rule's rates, none that takes or adds money within the drop is left out.
-10. At a cliff, a rule that moves because a tax that it deducts starts or stops names that tax.
+10. At a cliff, a rule that applies on both sides, and moves because a tax that it deducts starts or stops, names that tax.
 11. At every window size that's allowed, I can read whether I'm better or worse off, and by how much.
+12. Each row of shifts has the graph's take-home at those earnings, to the cent.
+13. An account's changes add up to its gain, and it names exactly the cliffs and slopes on the way.
+14. The summary names every listed extra shift that leaves me worse off, and no other.
+15. At every window size that's allowed, the summary, and each row's count, gain and note, are whole.
+16. A line is never cut inside an amount.
 
 ## Other rules that a user would notice
 - A cent lost to rounding is a drop. Such a *dip* gets a fainter mark than a cliff, and keys of its own.
@@ -30,18 +34,30 @@
 - A drop's explanation names each rate that applies to at least one cent of the counted income between the drop's start and its end, and no other. So where a counted income turns back, only the rates between its start and end values are named. That goes for the headline, the list of changes and the full working, apart from the next two cases.
 - A rule that starts or stops during a drop is only said to if that moves money. Its rates are those of the stretch over which it applies, and the two are told in order, as in "tapers at 4%, then stops above $250.00". If it starts or stops more than once, one of those is told.
 - At a cliff, a rule that counts a benefit which changes there is said to count it, and one that deducts a tax which changes there is said to deduct it, in place of its rates. A tax whose own reason there is only its rates is left out. With both, it "counts A, B as income, and deducts C, D", with the names in the order of the rule's lines.
+- A rule that a deducted tax starts or stops doesn't name that tax. It "stops below $280.00 of counted income", and the tax has a row of its own.
 - On a slope, a rule's rates are followed by the changing benefits that it counts, and no tax is named. In a dip they're followed by its rounding.
 - The rates come in the order that the drop meets them, so backwards if the counted income falls. 0% isn't named, nor is a rate all through whose part of the drop the benefit, before rounding, stays at nothing. The same rate isn't said twice running, and the verb changes between building and tapering.
 - Where drops share a column, a cliff's mark comes before a slope's, and a slope's before a dip's. A column shows the income at its highest wage.
 - A label on the income axis is never cut. For a long one the graph moves up to two columns to the right, at the same width. One that still doesn't fit, which is $100,000 or more above or below zero, is left out.
+- The earnings axis has ░ under each column whose wage is after the start of a cliff or slope and before its recovery, if any. It's the same with or without colors. A tick, ●, ▲ or ◆ is drawn over it.
+- Whenever the income axis starts above $0, the list beside the graph says "v shows every layer", on the line above its total.
+- Where a line would be cut inside an amount, a rate or any other number, all of that number is left out.
 - Going back to the overview shows the whole range if the cursor is beyond the overview.
 - The extra pay that recovers a loss is counted from the last wage before the drop. Hours are rounded up to a tenth.
 - If the better or worse off line doesn't fit, it leaves out "of pay", then the hours, then the change in pay, until it does. The full working has it whole.
 - A recovery counts even if a later drop takes it away again.
 - Moving the cursor onto a mark selects that drop. A dip is only selected that way if it's alone in its column, and the cursor isn't between the selected cliff or slope and its recovery.
+- `shift_hours` is a plain number from 0.25 to 24, so `$4` is refused. It's 1 if it isn't given, and isn't a fact.
+- The rows of shifts count from ●, as far as fits in 40 hours each way. A row's hours times the hourly pay is rounded down to the cent once, and then added or taken away. Rows below $0 or beyond the range are left out, and the page says so of the second kind.
+- The share that's kept is rounded down, so -59.6% is -60%. A row whose extra pay rounds down to nothing has none.
+- A row's note is "WORSE off" if its gain is negative. Otherwise it names the earlier row that takes home most, if that's more, and the earliest on a tie. Rows that are scrolled out of sight count too.
+- An account has each cliff or slope that overlaps the stretch between its two wages by a cent or more, with that drop's whole loss. It has no dips. The full working has the cursor's account even without `hourly_pay`.
+- Enter on a row selects its account's drop with the largest whole loss, the lowest on a tie, and keeps the zoom.
+- In a narrow window the rows lose their hours, share, take-home and earnings, in that order. In a short one, the account gathers changes and counts the drops that it leaves out. If the summary needs the room, the page's headings and its list of keys go.
 - A rate can be at most 1000%, with four decimal places. Rules whose parts could add up to more than a billion dollars a week are refused.
 - A threshold has to come to whole cents, and a rule's rates have to be in rising order of where they start. Two can't start at the same plain amount or the same formula. If different formulas meet, as they may for one household, the later rate applies.
 - Where a rule or a rate starts can't be capped, with `up to` or any other spelling. A start such as "$50 a child, but at most $200" takes two rules with `only if`.
+- In a condition, or where a rate starts, `up to` is refused with or without a fact. The advice is a sign such as `<=`, or a further rate of 0%, and not `stops above`, which would end the whole rule.
 - A `starts at` that's above its rule's `stops above` is refused if neither names a fact, at the later of the two lines. If one does, the rule is accepted, and never applies to that household.
 - Rules' names are matched without regard to ASCII case, and facts' names exactly. A fact that a rule uses has to be in the household's file, even if it's 0.
 - A fact is used if any rule names it, even one that doesn't apply. The full working lists the others in the order of the household's file, and has no such line if there are none.
