@@ -51,9 +51,10 @@ missed. Within the range, every cent is looked at.
 Amounts are dollars a week, with no commas, and `#` starts a comment. Apart from a percentage, a
 number has at most two decimal places, so `9.000` is refused, here and after `g`.
 
-The household's file has to give `earnings`, and may give `name` and `hourly_pay`. Any other line is
-a *fact* for the rules to use: a number, or `yes` (1) or `no` (0). A fact needn't be used, but the
-full working, `w`, then begins "Not used by any rule: …", which shows up a misspelled `hourly_pay`.
+The household's file has to give `earnings`, and may give `name`, `hourly_pay` and `shift_hours`,
+which is from 0.25 to 24, or else 1. Any other line is a *fact* for the rules to use: a number, or
+`yes` (1) or `no` (0). A fact needn't be used, but the full working, `w`, then begins "Not used by any
+rule: …", which shows up a misspelled `hourly_pay`.
 
     earnings = 400
     children = 2

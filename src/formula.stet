@@ -123,7 +123,7 @@ fn why_unknown(word: Str) -> Text {
   match word {
     "" => "a number is missing"
     "earnings" => "a formula can't use `earnings`: use a rate, `starts at` or `stops above`"
-    "name" | "hourly_pay" => "a formula can't use `{word}`"
+    "name" | "hourly_pay" | "shift_hours" => "a formula can't use `{word}`"
     _ if is_fact_name(word) => "the household's file doesn't give `{word}`"
     else => "`{word}` isn't an amount such as 1250.50, a percentage or one of the household's facts"
   }

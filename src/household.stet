@@ -4,11 +4,13 @@ import ./money { Cents, dollars, read_cents }
 import ./scheme { Wage, max_wage }
 
 pub type HourlyPay = Cents where it > 0
+pub type ShiftHours = Int where 25 <= it <= 24_00  // in hundredths
 
 pub data Household {
   name: Text = "Household",
   earnings: Wage = 0,  // a week, at present
   hourly_pay: HourlyPay? = none,
+  shift_hours: ShiftHours = 1_00,
   facts: Map<Text, Cents> = Map(),  // for the rules to use, in hundredths
 }
 
@@ -46,6 +48,8 @@ fn Household.set(edit self, key: Str, value: Str) {
       @hourly_pay = HourlyPay.of(read_number(value))
       if @hourly_pay is none { fail Problem { message: "hourly pay has to be more than 0" } }
     }
+    "shift_hours" => @shift_hours = read_shift_hours(value)
+      else fail Problem { message: "`{value}` isn't a number of hours from 0.25 to 24" }
     _ if is_fact_name(key) => @facts[key] = read_fact(value)
     else => fail Problem { message: "`{key}` isn't a name such as `children` or `under_5`" }
   }
@@ -55,6 +59,10 @@ pub fn is_fact_name(word: Str) -> Bool {
   word.get(0) is some(first)
     and first.is_letter()
     and word.bytes.all(byte => byte.is_letter() or byte.is_digit() or byte == '_')
+}
+
+fn read_shift_hours(value: Str) -> ShiftHours? {
+  if value.starts_with("$") { none } else { ShiftHours.of(try read_cents(value)) }
 }
 
 fn read_fact(value: Str) -> Cents {

@@ -34,3 +34,9 @@ test "no text makes the reader panic" (file: Text) { _ = mistake_in(file) }
 test "a number with three places is refused, even if they're zeros" {
   expect mistake_in("earnings = 100\nsavings = 9.000").starts_with("2: `9.000` isn't a number")
 }
+
+test "a shift is from 0.25 to 24 hours, or else 1, and isn't a fact" {
+  (line, hundredths) = each(("", 1_00), ("shift_hours = 0.25", 25), ("shift_hours = 24", 24_00))
+  home = parse("earnings = 0\n{line}")
+  expect home.shift_hours == hundredths and home.facts.is_empty()
+}

@@ -62,6 +62,19 @@ test "a misspelling in the household's file is reported" with scenarios {
   })
 }
 
+test "any other length of shift is refused at its line, and no rule can use one" with scenarios {
+  hours = each("0", "0.24", "24.01", "yes", "$4", "7.125", "-4", "")
+  scenarios.run(main, autostart: false, () => {
+    write_file("home", "earnings = 800\nhourly_pay = 60\nshift_hours = {hours}")
+    write_file("rules", "benefit Grant\npays 5 * shift_hours")
+    expect complaint("home rules")
+      == "cliffs: home:3: `{hours}` isn't a number of hours from 0.25 to 24\n"
+
+    write_file("home", "earnings = 800\nshift_hours = 4")
+    expect complaint("home rules") == "cliffs: rules:2: a formula can't use `shift_hours`\n"
+  })
+}
+
 test "it says so if there's no terminal" with scenarios {
   scenarios.run(main, autostart: false, () => {
     write_file("home", "earnings = 0")
