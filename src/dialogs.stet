@@ -94,7 +94,9 @@ pub data Entry { typed: Text = "", was_refused: Bool = false }
 
 pub fn go_to_wage(edit entry: Entry, edit state: Viewer, columns: Columns) -> Bool {
   var is_done = false
-  ui.dialog("wage", "Go to weekly earnings of", () => {
+
+  // A narrower box would cover part of an amount behind it.
+  ui.dialog("wage", "Go to weekly earnings of", width: :percent(100), () => {
     if ui.text_input("amount", edit entry.typed) {
       if read_cents(entry.typed.trim()) is some(wage) and wage <= state.last_wage() {
         state.go_to(wage, columns)

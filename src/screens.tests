@@ -75,9 +75,25 @@ pub fn Screen.changes(self) -> List<(Text, Text, Int)> {
   })
 }
 
-// What's left of a line where there's only room for so many characters.
+// What's left of a line where there's only room for so many characters. No number is split.
 pub fn cut_to(room: Int, line: Str) -> Text {
-  if line.char_count() <= room { line } else { "{text_of(line.char_list()[..room - 1])}…" }
+  chars = line.char_list()
+  if chars.size <= room { return line }
+
+  var end = room - 1
+  while end > 0 and is_joined(chars, end) { end -= 1 }
+  "{text_of(chars[..end])}…"
+}
+
+// Whether the character at `at` carries on a number from the one before it.
+fn is_joined(chars: [Char], at: Int) -> Bool {
+  (before, next) = (chars[at - 1], chars[at])
+  match next {
+    '$' => before is '+' | '-'
+    '0'..='9' | '%' => before is '0'..='9' | '$' | ',' | '.' | '+' | '-'
+    ',' | '.' => before.is_digit() and chars.get(at + 1) is some('0'..='9')
+    else => false
+  }
 }
 
 // The lines of a dialog that fills the screen, without its border, its rules and its keys.
@@ -97,4 +113,12 @@ pub fn income_labels(text: Str) -> List<(Int, Text)> {
   }
 
   found
+}
+
+// The words that have a dollar sign, without what follows their last digit.
+pub fn amounts_in(text: Str) -> List<Text> {
+  plain = text.replace("│", " ").replace("…", " ")
+  plain.words()
+    .filter(word => word.has('$'))
+    .map(word => "{word.trim_end_chars(ascii_set(".,:)"))}")
 }

@@ -2,6 +2,7 @@
 import extra/term_ui as ui
 import extra/tui { Style }
 import ./causes
+import ./clip
 import ./drops { Drop }
 import ./money { dollars, signed_dollars }
 import ./scheme { Scheme }
@@ -80,7 +81,7 @@ pub fn parts(state: Viewer, look: Look, height: Size) {
   for row in part_rows(rules, income.parts, height - 3) {
     ui.row(gap: 1, () => {
       swatch(rules, row, look)
-      ui.label(row.text, style: Style { dim: row.cents == 0 }, width: :fill)
+      clip.label(row.text, Style { dim: row.cents == 0 })
       amount(dollars(row.cents), Style { dim: row.cents == 0 })
     })
   }
@@ -104,7 +105,7 @@ pub fn changes(state: Viewer, drop: Drop, look: Look, height: Size) {
       color: tui.Color = if row.cents < 0 { :red } else { :green }
       amount(signed_dollars(row.cents).pad_start(width), Style { color })
       swatch(rules, row, look)
-      ui.label(row.text, width: :fill)
+      clip.label(row.text)
     })
   }
 }

@@ -2,6 +2,7 @@
 import extra/term_ui as ui
 import extra/tui { Run, Style }
 import ./chart
+import ./clip
 import ./dialogs
 import ./drops { Kind }
 import ./stack { Cell, Look }
@@ -57,7 +58,7 @@ fn full_screen(edit app: App, columns: Size, rows: Size) {
   })
 
   comparison = story.comparison(app.viewer, room: columns - 2)  // after the mark and a space
-  ui.styled_text([run(chart.baseline_mark), Run { text: " {comparison}" }], wraps: false)
+  marked_line(chart.baseline_mark, comparison)
   ui.column(height: :fixed(change_rows + 2), () => selected_drop(app, change_rows))
   status_line(app)
   handle_keys(edit app, graph_columns)
@@ -85,7 +86,7 @@ fn title(app: App) {
 
   legend.extend([run(stack.loss_ink.solid(app.look)), Run { text: " worse off" }])
   ui.row(gap: 2, () => {
-    ui.label(app.viewer.home.name, style: Style { bold: true }, width: :fill)
+    clip.label(app.viewer.home.name, Style { bold: true })
     ui.styled_text(legend, wraps: false, width: :fit)
   })
 }
@@ -93,17 +94,17 @@ fn title(app: App) {
 fn selected_drop(app: App, change_rows: Size) {
   state = app.viewer
   drop = state.selected else return ui.text(story.without_selection(state))
-  headline = Run {
-    text: " {story.headline(state, drop)}. {story.cause(state, drop)}.",
-    style: Style { bold: true },
-  }
-
-  ui.styled_text([run(chart.mark_of(drop.kind)), headline], wraps: false)
-  ui.styled_text(
-    [run(chart.recovery_mark), Run { text: " {story.recovery(state, drop)}" }],
-    wraps: false,
-  )
+  headline = "{story.headline(state, drop)}. {story.cause(state, drop)}."
+  marked_line(chart.mark_of(drop.kind), headline, Style { bold: true })
+  marked_line(chart.recovery_mark, story.recovery(state, drop))
   tables.changes(state, drop, app.look, change_rows)
+}
+
+fn marked_line(mark: Cell, text: Str, style: Style = Style {}) {
+  ui.row(gap: 1, () => {
+    ui.label(mark.glyph, style: mark.style, width: :fixed(1))
+    clip.label(text, style)
+  })
 }
 
 fn status_line(app: App) {

@@ -5,7 +5,7 @@ import ./household { Household, HourlyPay }
 import ./model { money_text }
 import ./rules_file
 import ./samples { okafors, riverton, scheme_of }
-import ./screens { Screen, cents_in, dialog_lines, income_labels }
+import ./screens { Screen, amounts_in, cents_in, dialog_lines, income_labels }
 
 fn example() -> App { App { viewer: Viewer.new(okafors(), riverton()) } }
 
@@ -326,4 +326,34 @@ test "close-up income labels are whole above $10,000" {
   app = opened_on("", "benefit Grant; pays 50; stops above 12000")
   labels = income_labels(screen_of(app, "g12100\r{"+".repeat(20)}")).map(((_, label)) => label)
   expect labels == ["$12,100.12", "$12,100.04", "$12,099.96", "$12,099.88", "$12,099.80"]
+}
+
+test "at any width, each amount in the words is whole, even in a name or below zero" {
+  app = opened_on(
+    "name = The family whose rent is $1,234.50 a week; hourly_pay = 16",
+    "tax Fee of $2000.00; charges 2000; benefit Grant for the first of two children; pays 50;"
+      + "deducts Fee of $2000.00; stops above 1234.56",
+  )
+  for keys in ["", "nw"] {
+    whole = amounts_in(screen_of(app, keys, (240, 40)))
+    for width in 60..=120 {
+      // The graph's own labels depend on its size, so there only the words that are cut are read.
+      screen = screen_of(app, keys, (width, 40))
+      words = screen.words().filter(word => keys != "" or word.contains("…"))
+      expect amounts_in(words.join(" ")).all(amount => whole.has(amount))
+    }
+  }
+}
+
+test "at 60 columns, the recovery leaves out the amount that doesn't fit" {
+  expect screen_of(example(), "", (60, 18))
+    .lines()
+    .has("◆ Back to $840.96 at $545.18: $125.18 more pay than at …")
+}
+
+test "the box for g cuts no amount, in it or behind it" {
+  app = opened_on("", "benefit Grant; pays 50; stops above 12000")
+  (before, after) = (screen_of(app, "", (60, 18)), screen_of(app, "g", (60, 18)))
+  expect after.contains("such as 512.50.")
+  expect after.lines().all(row => before.lines().has(row) or not row.has('$'))
 }
