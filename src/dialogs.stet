@@ -31,42 +31,56 @@ const keys: List<(Text, Text)> = [
 ]
 
 pub fn help() -> Bool {
-  page(
-    "Keys and marks",
-    '?',
-    () => for (key, meaning) in keys {
-      ui.row(() => {
-        ui.label(key, style: bold, width: :fixed(9))
-        ui.text(meaning, width: :fill)
-      })
-    },
-  )
+  page("Keys and marks", '?', keys.size, at => ui.row(() => {
+    (key, meaning) = keys[at]
+    ui.label(key, style: bold, width: :fixed(9))
+    ui.text(meaning, width: :fill)
+  }))
 }
 
-// Everything that the main screen may have to cut short.
+// Everything that the main screen or the page of shifts may have to cut short.
 pub fn full_working(state: Viewer) -> Bool {
+  met = state.graph.on_the_way(state.baseline, state.cursor)
+  page("The working", 'w', met.size + 2, at => ui.column(() => {
+    if at == 0 {
+      week_at_cursor(state)
+    } else if met.get(at - 1) is some(drop) {
+      ui.text(story.headline_and_cause(state, drop))
+    } else {
+      selected_drop(state)
+    }
+  }))
+}
+
+// Its parts, and how they differ from the baseline's.
+fn week_at_cursor(state: Viewer) {
   rules = state.graph.curve.scheme
   income = rules.income_at(state.cursor)
   unused = working.unused_facts(rules, state.home)
-  page("The working", 'w', () => {
-    if not unused.is_empty() { ui.text("Not used by any rule: {unused.join(", ")}.") }
-    ui.text("A week at {dollars(state.cursor)}", style: bold)
-    for part, cents in income.parts {
-      figure(dollars(cents), "{rules.name_of(part)}: {working.explain(rules, income.parts, part)}")
-    }
+  if not unused.is_empty() { ui.text("Not used by any rule: {unused.join(", ")}.") }
+  ui.text("A week at {dollars(state.cursor)}", style: bold)
+  for part, cents in income.parts {
+    figure(dollars(cents), "{rules.name_of(part)}: {working.explain(rules, income.parts, part)}")
+  }
 
-    figure(dollars(income.total), "Take-home")
-    ui.text(story.comparison(state))
-    drop = state.selected else return
-    ui.separator()
-    ui.text(story.headline(state, drop), style: bold)
-    for change in causes.changes(rules, drop.from, drop.to) {
-      why = causes.reason(rules, drop, change.part)
-      figure(signed_dollars(change.cents), "{rules.name_of(change.part)} {why}")
-    }
+  figure(dollars(income.total), "Take-home")
+  ui.text(story.comparison(state))
+  for change in causes.changes(rules, state.baseline, state.cursor) {
+    figure(signed_dollars(change.cents), rules.name_of(change.part))
+  }
+}
 
-    ui.text(story.recovery(state, drop))
-  })
+fn selected_drop(state: Viewer) {
+  rules = state.graph.curve.scheme
+  drop = state.selected else return
+  ui.separator()
+  ui.text(story.headline(state, drop), style: bold)
+  for change in causes.changes(rules, drop.from, drop.to) {
+    why = causes.reason(rules, drop, change.part)
+    figure(signed_dollars(change.cents), "{rules.name_of(change.part)} {why}")
+  }
+
+  ui.text(story.recovery(state, drop))
 }
 
 fn figure(amount: Str, meaning: Str) {
@@ -76,11 +90,12 @@ fn figure(amount: Str, meaning: Str) {
   })
 }
 
-// A dialog to read, which the key that opened it closes again.
-fn page(title: Str, key: Char, contents: fn()) -> Bool {
+// A dialog to read, which the key that opened it closes again. Only the items in sight are
+// drawn, since an account can have thousands of cliffs.
+fn page(title: Str, key: Char, count: Size, item: fn(Size)) -> Bool {
   var is_done = false
   ui.dialog(title, title, width: :percent(100), height: :percent(100), () => {
-    ui.scroll("contents", contents)
+    ui.scroll_list("contents", count, item)
     ui.label("↑↓ scroll  Esc close", style: faint)
     if ui.is_pressed(:escape) or ui.is_pressed(:char(key)) or ui.is_pressed(:char('q')) {
       is_done = true

@@ -107,3 +107,23 @@ pub fn Graph.drops_between(self, low: Wage, high: Wage) -> (Size, Size) {
 
   (@drops.partition_point(drop => drop.to < low), @drops.partition_point(drop => drop.from < high))
 }
+
+// The cliffs and slopes that are met in going from one wage to another, lowest first.
+pub fn Graph.on_the_way(self, one: Wage, other: Wage) -> List<Drop> {
+  claim every drop in result { @drops.has(drop) and is_on_the_way(drop, one, other) }
+  claim every drop in @drops {
+    if is_on_the_way(drop, one, other) { result.has(drop) }
+  }
+
+  claim are_in_order(result)
+
+  if one == other { return [] }
+  (first, end) = @drops_between(min(one, other) + 1, max(one, other))
+  @drops[first..end].filter(drop => drop.kind != :dip)
+}
+
+// Whether it's a cliff or a slope that shares a cent or more with the stretch between two wages.
+pub spec fn is_on_the_way(drop: Drop, one: Int, other: Int) -> Bool {
+  overlap = min(drop.to, max(one, other)) - max(drop.from, min(one, other))
+  drop.kind is :cliff | :slope and overlap >= 1
+}

@@ -27,3 +27,20 @@ test "a slope is marked all along, and a cliff outranks it" {
   expect strip(mixed, 30_00, 30_09, 5) == "sssss"
   expect mixed.drops_between(45_01, 45_01) == (1, 2) and mixed.drops_between(0, 20_00) == (0, 0)
 }
+
+test "a drop is on the way if a cent of it is, in either direction" {
+  mixed = graph_of(
+    "benefit A\npays 60\nwithdraws 150% above 20\nrounds down to 0.01\n"
+      + "benefit B\npays 5\nstops above 45"
+  )
+  (low, high, starts) = each(
+    (0, 20_00, List<Wage>()),
+    (0, 20_01, [20_00]),
+    (30_00, 30_00, []),
+    (30_00, 30_01, [20_00]),
+    (45_00, 45_01, [45_00]),
+    (44_00, 46_00, [20_00, 45_00, 45_02]),
+  )
+  expect mixed.on_the_way(low, high).map(drop => drop.from) == starts
+  expect mixed.on_the_way(high, low) == mixed.on_the_way(low, high)
+}

@@ -405,9 +405,11 @@ fn Model.movement(self, drop: Drop, part: Int, from: Int, to: Int) -> Text {
   }
 }
 
-// The parts that change over a drop and by how much, with the largest loss first.
-pub fn Model.changes(self, drop: Drop) -> List<(Int, Int)> {
-  (before, after) = (@parts(drop.from), @parts(drop.to))
+pub fn Model.changes(self, drop: Drop) -> List<(Int, Int)> { @changes_between(drop.from, drop.to) }
+
+// The parts that change between two wages and by how much, with the largest loss first.
+pub fn Model.changes_between(self, from: Int, to: Int) -> List<(Int, Int)> {
+  (before, after) = (@parts(from), @parts(to))
   List
     .filled_by(before.size, part => (Int(part), after[part] - before[part]))
     .filter(((_, cents)) => cents != 0)

@@ -79,6 +79,19 @@ fn World.headline(self, drop: Drop) -> Text {
   "{names_for(drop.kind).1}: {money_text(@loss(drop))} lost {place}"
 }
 
+// There's only more than one right answer if the rule starts or stops more than once.
+fn World.headlines_with_cause(self, drop: Drop) -> List<Text> {
+  cause = @plain.main_cause(drop)
+  @plain.reasons(drop, cause).map(why => "{@headline(drop)}. {name_of(cause)} {why}.")
+}
+
+// The cliffs and slopes that have one of the cents between two wages.
+fn World.on_the_way(self, one: Int, other: Int) -> List<Drop> {
+  @drops.filter(drop => {
+    drop.kind != :dip and any cent in drop.from + 1..drop.to + 1 { (cent > one) != (cent > other) }
+  })
+}
+
 fn World.way_back(self, drop: Drop) -> Text {
   wage = @recovery(drop)
   "Back to {money_text(@totals[drop.from])} at {money_text(wage)}: {money_text(wage - drop.from)}"
@@ -174,9 +187,8 @@ fn expect_story(screen: Screen, world: World, state: Viewer) {
     return
   }
 
-  cause = world.plain.main_cause(drop)
-  opening = "{names_for(drop.kind).0} {world.headline(drop)}. {name_of(cause)}"
-  headlines = world.plain.reasons(drop, cause).map(why => cut_to(screen.width, "{opening} {why}."))
+  mark = names_for(drop.kind).0
+  headlines = world.headlines_with_cause(drop).map(line => cut_to(screen.width, "{mark} {line}"))
   expect headlines.has(headline)
   expect screen.row(screen.axis + 5) == cut_to(screen.width, "◆ {world.way_back(drop)}")
   expect_changes(screen, world, drop)
@@ -203,9 +215,10 @@ fn render(edit session: ui.Session, edit app: App) -> Text {
   session.render((edit provider) => with ui.View = edit provider { view.show(edit app) }).text()
 }
 
-// This is shown on a screen that's wide enough for none of it to wrap.
+// This is shown on a screen that's large enough for none of it to wrap or scroll.
 fn expect_working(edit app: App, world: World) {
-  var session = ui.Session.new((240, 24))
+  met = world.on_the_way(app.viewer.baseline, app.viewer.cursor)
+  var session = ui.Session.new((240, 30 + met.size))
   session.send_keys("w")
   (lines, state) = (dialog_lines(render(edit session, edit app)), app.viewer)
 
@@ -219,6 +232,15 @@ fn expect_working(edit app: App, world: World) {
 
   expected.push("{money_text(world.totals[state.cursor])} Take-home")
   expected.push(world.comparison(state.baseline, state.cursor))
+  for (part, cents) in world.plain.changes_between(state.baseline, state.cursor) {
+    expected.push("{signed(cents)} {name_of(part)}")
+  }
+
+  for drop in met {
+    told = world.headlines_with_cause(drop)
+    expected.push(told.first_where(line => lines.has(line)) else told[0])
+  }
+
   if state.selected is some(drop) {
     expected.push(world.headline(drop))
     for (part, cents) in world.plain.changes(drop) {

@@ -21,7 +21,11 @@ pub fn headline(state: Viewer, drop: Drop) -> Text {
   }
 }
 
-pub fn cause(state: Viewer, drop: Drop) -> Text {
+pub fn headline_and_cause(state: Viewer, drop: Drop) -> Text {
+  "{headline(state, drop)}. {cause(state, drop)}."
+}
+
+fn cause(state: Viewer, drop: Drop) -> Text {
   rules = state.graph.curve.scheme
   part = causes.main_cause(rules, drop)
   "{rules.name_of(part)} {causes.reason(rules, drop, part)}"

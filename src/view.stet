@@ -94,7 +94,7 @@ fn title(app: App) {
 fn selected_drop(app: App, change_rows: Size) {
   state = app.viewer
   drop = state.selected else return ui.text(story.without_selection(state))
-  headline = "{story.headline(state, drop)}. {story.cause(state, drop)}."
+  headline = story.headline_and_cause(state, drop)
   marked_line(chart.mark_of(drop.kind), headline, Style { bold: true })
   marked_line(chart.recovery_mark, story.recovery(state, drop))
   tables.changes(state, drop, app.look, change_rows)

@@ -6,13 +6,13 @@ import ./model { money_text }
 import ./rules_file
 import ./samples { okafors, riverton, scheme_of }
 import ./screens { Screen, amounts_in, cents_in, dialog_lines, income_labels }
+import ./sittings { Sitting, down }
 
 fn example() -> App { App { viewer: Viewer.new(okafors(), riverton()) } }
 
 fn screen_of(take opened: App, keys: Str, size: (Int, Int) = (80, 24)) -> Text {
-  var app = opened, session = ui.Session.new(size)
-  session.send_keys(keys, uses_alt: false)
-  session.render((edit provider) => with ui.View = edit provider { show(edit app) }).text()
+  var sitting = Sitting.new(opened, size)
+  sitting.press(keys)
 }
 
 // Returns the text on the screen after these keys are typed.
@@ -356,4 +356,32 @@ test "the box for g cuts no amount, in it or behind it" {
   (before, after) = (screen_of(app, "", (60, 18)), screen_of(app, "g", (60, 18)))
   expect after.contains("such as 512.50.")
   expect after.lines().all(row => before.lines().has(row) or not row.has('$'))
+}
+
+test "the full working has the cursor's account, under its better or worse off line" {
+  lines = dialog_lines(screen_of(example(), "g464\rw", (120, 36)))
+  total_at = lines.find("$790.37 Take-home") else panic("the working has the total")
+  expect lines[total_at + 1..][..10] == [
+    "From $400.00, +$64.00 of pay (4.0 h): $38.13 WORSE off",
+    "-$80.00 Family grant",
+    "-$14.00 School meals",
+    "-$7.68 Income tax",
+    "-$4.90 Payroll tax",
+    "+$1.60 Food aid",
+    "+$2.85 Rent aid",
+    "+$64.00 Earnings",
+    "Cliff: $78.00 lost at $420.01. Family grant stops above $420.00.",
+    "Cliff: $78.00 lost at $420.01",
+  ]
+}
+
+test "in the smallest window, ↓ reaches every line of the full working" {
+  var seen = Set<Text>(), sitting = Sitting.new(example(), (60, 18))
+  for count in 0..60 {
+    lines = dialog_lines(sitting.press(if count == 0 { "g1000\rw" } else { down }))
+    for line in lines { seen.extend(line.words().map(word => "{word}")) }
+  }
+
+  whole = dialog_lines(screen_of(example(), "g1000\rw", (240, 60))).join(" ")
+  expect whole.words().all(word => seen.has(word))
 }
