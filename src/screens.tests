@@ -122,3 +122,40 @@ pub fn amounts_in(text: Str) -> List<Text> {
     .filter(word => word.has('$'))
     .map(word => "{word.trim_end_chars(ascii_set(".,:)"))}")
 }
+
+// The page of shifts, with single spaces between the words of each line.
+pub data ShiftScreen {
+  summary: Text,
+  titles: Text,
+  rows: List<Text>,  // those in sight, without their marks
+  selected: Text,
+  below: List<Text>,  // all the lines that follow the rows, apart from the keys
+}
+
+pub fn ShiftScreen.new(text: Str) -> ShiftScreen {
+  lines = text.lines()
+    .map(line => line.words().list().join(" "))
+    .filter(line => line != "" and not line.starts_with("Shifts of") and not line.starts_with("↑↓"))
+  top = lines.find_where(line => line.starts_with("Count "))
+    else panic("there's no table in {text}")
+  marked = lines[top + 1..]
+  end = marked.find_where(line => not is_shift_row(unmarked(line))) else marked.size
+  selected =
+    marked.first_where(line => line.starts_with("▶")) else panic("none is selected in {text}")
+  ShiftScreen {
+    summary: lines[..top].join(" "),
+    titles: lines[top],
+    rows: marked[..end].map(line => unmarked(line)),
+    selected: unmarked(selected),
+    below: marked[end..],
+  }
+}
+
+fn unmarked(row: Str) -> Text {
+  row.trim_prefix("▶").trim_prefix("↑").trim_prefix("↓").trim()
+}
+
+fn is_shift_row(line: Str) -> Bool {
+  count = line.cut(' ').0
+  count == "now" or (count.get(0) is some('+' | '-') and count.to_int() is not none)
+}

@@ -16,3 +16,5 @@ pub fn Sitting.press(edit self, keys: Str) -> Text {
   @session.send_keys(keys, uses_alt: false)
   @session.render((edit provider) => with ui.View = edit provider { view.show(edit @app) }).text()
 }
+
+pub fn Sitting.has_quit(self) -> Bool { @session.has_quit() }

@@ -5,6 +5,7 @@ import ./chart
 import ./clip
 import ./dialogs
 import ./drops { Kind }
+import ./shift_page
 import ./stack { Cell, Look }
 import ./story
 import ./tables
@@ -23,7 +24,8 @@ pub data App {
   viewer: Viewer,
   look: Look = :patterns,
   dialog: Dialog? = none,
-  notice: Text = "",  // why the last key did nothing
+  shifts: shift_page.Page? = none,  // which is shown in place of the graph
+  notice: Text = "",                // why the last key did nothing
 }
 
 // This runs again after every key, so the state only changes inside a handler.
@@ -33,6 +35,8 @@ pub fn show(edit app: App) {
       ui.text(
         "The graph needs a window of {min_columns} columns by {min_rows} rows. Press q to quit."
       )
+    } else if edit app.shifts is some(page) {
+      if page.show(app.viewer, columns, rows) { app.shifts = none }
     } else {
       full_screen(edit app, columns, rows)
     }
@@ -113,7 +117,7 @@ fn status_line(app: App) {
   }
 
   ui.label(
-    "q quit  ? help  ←→ move  +- zoom  n p drops  Enter zoom to drop  0 overview",
+    "q quit  ? help  s shifts  ←→ move  +- zoom  n p drops  Enter zoom in  0 overview",
     style: Style { dim: true },
   )
 }
@@ -147,6 +151,7 @@ fn handle_keys(edit app: App, columns: Columns) {
 
   if ui.is_pressed(:char('c')) { app.viewer.compare_from_cursor() }
   if ui.is_pressed(:char('g')) { app.dialog = :wage(dialogs.Entry {}) }
+  if ui.is_pressed(:char('s')) { app.open_shifts() }
   if ui.is_pressed(:char('w')) { app.dialog = :working }
   if ui.is_pressed(:char('?')) { app.dialog = :help }
 }
@@ -157,4 +162,9 @@ fn App.visit_drop(edit self, heading: Heading, with_dips: Bool) {
   if @viewer.visit_drop(heading, with_dips) { return }
   kinds = if with_dips { "drop" } else { "cliff or slope" }
   @notice = "There's no {kinds} at {heading} earnings."
+}
+
+fn App.open_shifts(edit self) {
+  @shifts = shift_page.open(@viewer)
+  if @shifts is none { @notice = "Shifts need hourly_pay in the household's file." }
 }
