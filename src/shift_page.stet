@@ -1,14 +1,21 @@
 // The page of shifts. It takes the whole window, with no border, since a long summary needs it all.
 import extra/term_ui as ui
 import extra/tui { Run, Style }
+import ./chart
 import ./clip
+import ./drops { Drop }
 import ./money { dollars, signed_dollars }
 import ./scheme { Wage }
 import ./shifts { Row, Shift }
+import ./story
+import ./tables
 import ./viewer { Viewer }
 
 const bold = Style { bold: true }
 const faint = Style { dim: true }
+
+// A line for all the changes together, and one to count the drops.
+const least_account_height = 2
 
 type Hours = Decimal(2)
 
@@ -36,22 +43,77 @@ fn Page.draw(self, state: Viewer, width: Size, height: Size) {
   told = summary(@rows)
   is_cut_short = @shift.passes_range(state.graph.curve, state.baseline)
 
-  // The title, the columns' titles and the keys have a line each.
-  room = height - 3 - line_count(told, width) - if is_cut_short { 1 } else { 0 }
+  // The columns' titles always have a line. The two headings and the keys give way to the summary.
+  spare = height - line_count(told, width) - 1 - if is_cut_short { 1 } else { 0 }
+  has_headings = spare - 3 >= 1 + least_account_height
+  room = if has_headings { spare - 3 } else { spare }
+  table_height = min(@rows.size, room - @account_height(state, width, room))
 
-  clip.label(
-    "Shifts of {hours_text(@shift.hours)} h at {dollars(@shift.hourly_pay)} an hour,"
-      + " from ● {dollars(state.baseline)}",
-    faint,
-  )
+  (from, wage) = (dollars(state.baseline), @rows[@selected].wage)
+  if has_headings {
+    pay = dollars(@shift.hourly_pay)
+    clip.label("Shifts of {hours_text(@shift.hours)} h at {pay} an hour, from ● {from}", faint)
+  }
+
   ui.text(told, style: bold)
-  @draw_rows(state.baseline, width, min(@rows.size, room))
+  @draw_rows(state.baseline, width, table_height)
   if is_cut_short {
     ui.label("More shifts would pass {dollars(state.last_wage())}, where the graph ends.")
   }
 
+  if has_headings {
+    ui.label(
+      if wage == state.baseline {
+        "Nothing changes at {from}."
+      } else {
+        "What changes from {from} to {dollars(wage)}:"
+      },
+      style: bold,
+    )
+  }
+
+  draw_account(state, wage, width, room - table_height)
   ui.spacer()
-  ui.label("↑↓ select  Esc close", style: faint)
+  if has_headings { ui.label("↑↓ select  Esc close", style: faint) }
+}
+
+// How many of `room` lines to keep from the rows. That's enough for any row's account, up to half,
+// so the rows stay the same height whichever is selected.
+fn Page.account_height(self, state: Viewer, width: Size, room: Size) -> Size {
+  met = state.graph.on_the_way(@rows[0].wage, @rows[@rows.size - 1].wage)
+  needed = state.graph.curve.scheme.rules.size + 1 + drop_heights(state, met, width, room).sum()
+  max(min(needed, room / 2), least_account_height)
+}
+
+// The changes and then the drops, in at most `height` lines. Each can have half if both need more.
+fn draw_account(state: Viewer, wage: Wage, width: Size, height: Size) {
+  require height >= least_account_height
+
+  met = state.graph.on_the_way(state.baseline, wage)
+  heights = drop_heights(state, met, width, height)
+  used = tables.account(state, wage, max(height - heights.sum(), (height + 1) / 2))
+
+  var count = heights.size
+  while heights[..count].sum() + (if count < met.size { 1 } else { 0 }) > height - used {
+    count -= 1
+  }
+
+  for drop in met[..count] {
+    mark = chart.mark_of(drop.kind)
+    ui.row(gap: 1, () => {
+      ui.label(mark.glyph, style: mark.style, width: :fixed(1))
+      ui.text(story.headline_and_cause(state, drop), width: :fill)
+    })
+  }
+
+  if count < met.size {
+    ui.label("  {(met.size - count).with_noun("drop", "drops")} not shown here")
+  }
+}
+
+// How many lines each drop takes after its mark. No more than `room` of them could be shown.
+fn drop_heights(state: Viewer, met: [Drop], width: Size, room: Size) -> List<Size> {
+  met.first_items(room).map(drop => line_count(story.headline_and_cause(state, drop), width - 2))
 }
 
 fn line_count(text: Str, width: Size) -> Size { tui.wrap([Run { text }], width).size }

@@ -28,6 +28,8 @@ fn ends_of(page: ShiftScreen) -> Text {
   "{count_of(page.rows[0])} to {count_of(page.rows[page.rows.size - 1])}"
 }
 
+const first_cliff = "▼ Cliff: $78.00 lost at $420.01. Family grant stops above $420.00."
+
 test "the example's four-hour shifts are listed, with +1 selected" {
   var sitting = four_hour_shifts()
   page = sitting.page_after("s")
@@ -46,12 +48,50 @@ test "the example's four-hour shifts are listed, with +1 selected" {
   ]
 }
 
+test "the account of a row has its changes, largest loss first, and then its drops" {
+  var sitting = four_hour_shifts()
+  expect sitting.page_after("s").below == [
+    "What changes from $400.00 to $464.00:",
+    "-$80.00 Family grant",
+    "-$14.00 School meals",
+    "-$7.68 Income tax",
+    "-$4.90 Payroll tax",
+    "+$1.60 Food aid",
+    "+$2.85 Rent aid",
+    "+$64.00 Earnings",
+    first_cliff,
+  ]
+
+  expect sitting.page_after(up).below == ["Nothing changes at $400.00."]
+  expect sitting.page_after(down.repeat(8)).below.last_items(4) == [
+    "+$512.00 Earnings",
+    first_cliff,
+    "▽ Slope: $28.36 lost from $605.35 to $773.29. Rent aid tapers at 65%.",
+    "▼ Cliff: $114.00 lost at $900.01. Childcare aid stops above $900.00.",
+  ]
+}
+
+test "where room is short, changes are gathered and drops are counted" {
+  var sitting = four_hour_shifts((60, 18))
+  expect sitting.page_after("s{down.repeat(7)}").below == [
+    "What changes from $400.00 to $912.00:",
+    "-$168.50 Rent aid",
+    "-$114.00 Childcare aid",
+    "+$220.39 6 others",
+    "▼ Cliff: $78.00 lost at $420.01. Family grant stops above",
+    "$420.00.",
+    "2 drops not shown here",
+  ]
+}
+
 test "the rows count from the wage that's compared with" {
   var sitting = four_hour_shifts()
   page = sitting.page_after("g480\rcs{up}{up}")
   expect ends_of(page) == "-7 to +10" and page.summary == "Worse off with +7."
   expect page.selected == "-1 -4 $416.00 $838.47 +$38.12"
   expect page.rows[7] == "now 0 $480.00 $800.35 $0.00 less than -1"
+  expect page.below[1] == "-$64.00 Earnings"
+  expect page.below.last_items(2) == ["+$80.00 Family grant", first_cliff]
 }
 
 test "a row that ends at a limit keeps the benefit" {
@@ -70,6 +110,10 @@ test "a row that ends at a limit keeps the benefit" {
     "+4 +30 $466.30 $466.30 +$316.30 86%",
     "+5 +37.5 $557.87 $557.87 +$407.87 89%",
   ]
+
+  expect sitting.page_after(down).below[1..] == ["+$183.15 Earnings"]
+  expect sitting.page_after(down).below.last()
+    == "▼ Cliff: $49.99 lost at $283.16. Grant stops above $283.15."
 }
 
 test "gaining nothing isn't worse off, and a tie isn't less" {
@@ -150,4 +194,18 @@ test "in a narrow window the hours go, then the share, and then the take-home" {
     (width, 18),
   )
   expect sitting.page_after("s").titles == titles
+}
+
+test "the longest summary is whole in the smallest window, with a row and its account" {
+  // Each shift pays $1, and two in every three lose money.
+  var sitting = sitting_on(
+    "earnings = 0; hourly_pay = 4; shift_hours = 0.25",
+    "benefit Aid; pays 300; withdraws 100%; rounds down to 3",
+    (60, 18),
+  )
+  page = sitting.page_after("s")
+  spans = List.filled_by(53, at => "+{3 * at + 1} to +{3 * at + 2}")
+  expect page.summary == "Worse off with {spans.join(", ")}, +160."
+  expect page.selected.ends_with(" -$2.00 -200% WORSE off")
+  expect page.below == ["-$3.00 Aid", "+$1.00 Earnings"]
 }

@@ -1,11 +1,12 @@
-// The two lists of figures: the parts of the income at the cursor, and the changes over a drop.
+// The lists of figures: the parts of the income at the cursor, and the changes over a drop or a
+// shift.
 import extra/term_ui as ui
 import extra/tui { Style }
 import ./causes
 import ./clip
 import ./drops { Drop }
 import ./money { dollars, signed_dollars }
-import ./scheme { Scheme }
+import ./scheme { Scheme, Wage }
 import ./stack { Look }
 import ./viewer { Viewer }
 
@@ -71,6 +72,23 @@ fn change_rows(rules: Scheme, drop: Drop, room: Size) -> List<Row> {
   fit(rows, room)
 }
 
+fn account_rows(rules: Scheme, from: Wage, to: Wage, room: Size) -> List<Row> {
+  require room >= 1
+  claim result.size <= room
+  claim result.sum(row => row.cents) == rules.total_at(to) - rules.total_at(from)
+  claim every row in result {
+    if row.part is some(part) {
+      row.cents == rules.income_at(to).parts[part] - rules.income_at(from).parts[part]
+        and row.text == rules.name_of(part)
+    }
+  }
+
+  rows = causes.changes(rules, from, to)
+    .map(change => Row { part: change.part, text: rules.name_of(change.part), cents: change.cents })
+
+  fit(rows, room)
+}
+
 // The parts and their total, in `height` rows. This is also the key to the graph's colors.
 pub fn parts(state: Viewer, look: Look, height: Size) {
   require height >= 4
@@ -98,13 +116,26 @@ pub fn changes(state: Viewer, drop: Drop, look: Look, height: Size) {
   require height >= 1
 
   rules = state.graph.curve.scheme
-  rows = change_rows(rules, drop, height)
-  width = rows.map(row => signed_dollars(row.cents).size).max() else panic("a drop changes a part")
+  list_changes(change_rows(rules, drop, height), row => swatch(rules, row, look))
+}
+
+// The same between the baseline and `wage`, with no key to the graph. Returns how many rows it
+// took.
+pub fn account(state: Viewer, wage: Wage, height: Size) -> Size {
+  require height >= 1
+
+  rows = account_rows(state.graph.curve.scheme, state.baseline, wage, height)
+  list_changes(rows, _ => {})
+  rows.size
+}
+
+fn list_changes(rows: [Row], after_amount: fn(Row)) {
+  width = rows.map(row => signed_dollars(row.cents).size).max() else return
   for row in rows {
     ui.row(gap: 1, padding: (2, 0), () => {
       color: tui.Color = if row.cents < 0 { :red } else { :green }
       amount(signed_dollars(row.cents).pad_start(width), Style { color })
-      swatch(rules, row, look)
+      after_amount(row)
       clip.label(row.text)
     })
   }
