@@ -10,6 +10,7 @@ import ./shifts { Row, Shift }
 import ./story
 import ./tables
 import ./viewer { Viewer }
+import ./window { Columns }
 
 const bold = Style { bold: true }
 const faint = Style { dim: true }
@@ -30,9 +31,20 @@ pub fn open(state: Viewer) -> Page? {
   Page { shift, rows, selected }
 }
 
-// Returns true when the page should close.
-pub fn Page.show(edit self, state: Viewer, width: Size, height: Size) -> Bool {
+// Returns true when the page should close. `columns` is the width of the graph behind it.
+pub fn Page.show(
+  edit self,
+  edit state: Viewer,
+  width: Size,
+  height: Size,
+  columns: Columns,
+) -> Bool {
   @draw(state, width, height)
+
+  if ui.is_pressed(:enter) {
+    state.visit_shift(@rows[@selected].wage, columns)
+    return true
+  }
 
   if ui.is_pressed(:up) and @selected > 0 { @selected -= 1 }
   if ui.is_pressed(:down) and @selected < @rows.size - 1 { @selected += 1 }
@@ -74,7 +86,9 @@ fn Page.draw(self, state: Viewer, width: Size, height: Size) {
 
   draw_account(state, wage, width, room - table_height)
   ui.spacer()
-  if has_headings { ui.label("↑↓ select  Esc close", style: faint) }
+  if has_headings {
+    ui.label("↑↓ select  Enter show on the graph  Esc close", style: faint)
+  }
 }
 
 // How many of `room` lines to keep from the rows. That's enough for any row's account, up to half,

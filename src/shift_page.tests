@@ -209,3 +209,30 @@ test "the longest summary is whole in the smallest window, with a row and its ac
   expect page.selected.ends_with(" -$2.00 -200% WORSE off")
   expect page.below == ["-$3.00 Aid", "+$1.00 Earnings"]
 }
+
+test "Enter goes to a row's earnings, and selects the largest loss on the way" {
+  var sitting = four_hour_shifts()
+  far = sitting.press("s{down.repeat(7)}\r")
+  expect far.contains("A week at $912.00") and far.contains("▼ Cliff: $114.00 lost at $900.01")
+
+  near = sitting.press("s\r")
+  expect near.contains("A week at $464.00")
+  expect near.contains("● From $400.00, +$64.00 of pay (4.0 h): $38.13 WORSE off\n{first_cliff}")
+  expect sitting.press("w").contains("-$4.90 Payroll tax")
+}
+
+test "of equal losses Enter selects the lowest, in either direction" {
+  (earnings, keys) = each((100, "s\r"), (500, "s{up}{up}\r"))
+  var sitting = sitting_on(
+    "earnings = {earnings}; hourly_pay = 40; shift_hours = 10",
+    "benefit A; pays 50; stops above 200; {grant}",
+  )
+  expect sitting.press(keys).contains("Cliff: $49.99 lost at $200.01")
+}
+
+test "with no drop on the way, Enter acts like g" {
+  // The cliff at $420.01 isn't on the way to $416.00, but it's in the same column.
+  var by_row = example((80, 24)), by_wage = example((80, 24))
+  screen = by_row.press("nnns\r")
+  expect screen == by_wage.press("nnng416\r") and screen.contains(first_cliff)
+}

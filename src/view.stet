@@ -36,7 +36,7 @@ pub fn show(edit app: App) {
         "The graph needs a window of {min_columns} columns by {min_rows} rows. Press q to quit."
       )
     } else if edit app.shifts is some(page) {
-      if page.show(app.viewer, columns, rows) { app.shifts = none }
+      if page.show(edit app.viewer, columns, rows, graph_width(columns)) { app.shifts = none }
     } else {
       full_screen(edit app, columns, rows)
     }
@@ -45,10 +45,15 @@ pub fn show(edit app: App) {
   if ui.is_pressed(:char('q')) { ui.quit() }
 }
 
+fn parts_width(columns: Size) -> Size { (columns / 4).clamp(27, 44) }
+
+fn graph_width(columns: Size) -> Columns {
+  columns - parts_width(columns) - chart.gutter - chart.margin
+}
+
 fn full_screen(edit app: App, columns: Size, rows: Size) {
-  parts_width = (columns / 4).clamp(27, 44)
-  chart_width = columns - parts_width
-  graph_columns = chart_width - chart.gutter - chart.margin
+  chart_width = columns - parts_width(columns)
+  graph_columns = graph_width(columns)
   change_rows = (rows / 4 - 1).clamp(2, 8)
   chart_height = rows - single_rows - change_rows
 
@@ -58,7 +63,10 @@ fn full_screen(edit app: App, columns: Size, rows: Size) {
       width: :fixed(chart_width),
       (edit frame) => chart.draw(edit frame, app.viewer, app.look),
     )
-    ui.column(width: :fixed(parts_width), () => tables.parts(app.viewer, app.look, chart_height))
+    ui.column(
+      width: :fixed(parts_width(columns)),
+      () => tables.parts(app.viewer, app.look, chart_height),
+    )
   })
 
   comparison = story.comparison(app.viewer, room: columns - 2)  // after the mark and a space

@@ -1,7 +1,7 @@
 // What the adviser is looking at, and the ways to move around. This knows nothing of keys.
 import ./curve { Curve }
 import ./drops { Drop }
-import ./graph { Graph }
+import ./graph { Graph, is_on_the_way }
 import ./household { Household }
 import ./scheme { Scheme, Wage }
 import ./window { Columns, Window, around }
@@ -108,6 +108,28 @@ pub fn Viewer.go_to(edit self, wage: Wage, columns: Columns) {
   here = @graph.drops[first..end]
   worst = here.max_by(drop => (Int(drop.kind), drop.loss(@graph.curve))) else return
   if worst.kind != :dip or (here.size == 1 and not @is_inside_serious_loss()) { @selected = worst }
+}
+
+// Moves the cursor, and selects the largest loss on the way there from the baseline. If there's no
+// cliff or slope on the way, this is `go_to`.
+pub fn Viewer.visit_shift(edit self, wage: Wage, columns: Columns) {
+  require wage <= @last_wage()
+  claim @cursor == wage and @baseline == old @baseline
+
+  // No drop on the way loses more than the one that's selected, nor as much at a lower wage.
+  claim every other in @graph.drops {
+    if is_on_the_way(other, @baseline, wage) {
+      @selected is some(drop)
+        and is_on_the_way(drop, @baseline, wage)
+        and other.loss(@graph.curve) <= drop.loss(@graph.curve)
+        and (other.loss(@graph.curve) < drop.loss(@graph.curve) or drop.from <= other.from)
+    }
+  }
+
+  met = @graph.on_the_way(@baseline, wage)
+  worst = met.max_by(drop => drop.loss(@graph.curve)) else return @go_to(wage, columns)
+  @put_cursor(wage)
+  @selected = worst
 }
 
 fn Viewer.is_inside_serious_loss(self) -> Bool {
