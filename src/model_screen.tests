@@ -11,20 +11,20 @@ import ./view { App }
 import ./viewer { Viewer }
 import ./window { Window }
 
-type Width = Int where 60 <= it <= 160
-type Height = Int where 18 <= it <= 50
+pub type Width = Int where 60 <= it <= 160
+pub type Height = Int where 18 <= it <= 50
 type HourlyPay = Int where 1 <= it <= 20_00
 
 // What the model says there is to see.
-data World { plain: Model, totals: List<Int>, drops: List<Drop>, hourly_pay: Int? }
+pub data World { plain: Model, totals: List<Int>, drops: List<Drop>, hourly_pay: Int? }
 
-fn World.new(take plain: Model, range: Int, hourly_pay: Int?) -> World {
+pub fn World.new(take plain: Model, range: Int, hourly_pay: Int?) -> World {
   totals = plain.totals(range)
   found = plain.drops(totals)
   World { plain, totals, drops: found, hourly_pay }
 }
 
-fn World.loss(self, drop: Drop) -> Int { @totals[drop.from] - @totals[drop.to] }
+pub fn World.loss(self, drop: Drop) -> Int { @totals[drop.from] - @totals[drop.to] }
 
 fn World.recovery(self, drop: Drop) -> Int {
   var wage = drop.from + 1
@@ -39,7 +39,7 @@ fn World.hours(self, pay: Int) -> Text {
   " ({tenths / 10}.{tenths % 10} h)"
 }
 
-fn signed(cents: Int) -> Text {
+pub fn signed(cents: Int) -> Text {
   if cents > 0 { "+{money_text(cents)}" } else { money_text(cents) }
 }
 
@@ -67,7 +67,7 @@ fn World.comparison(self, baseline: Int, cursor: Int, room: Int = Int.max_value(
   line
 }
 
-table names_for(kind: Kind) -> (Char, Str) {
+pub table names_for(kind: Kind) -> (Char, Str) {
   :cliff => ('▼', "Cliff")
   :slope => ('▽', "Slope")
   :dip   => ('·', "Dip")
@@ -80,13 +80,13 @@ fn World.headline(self, drop: Drop) -> Text {
 }
 
 // There's only more than one right answer if the rule starts or stops more than once.
-fn World.headlines_with_cause(self, drop: Drop) -> List<Text> {
+pub fn World.headlines_with_cause(self, drop: Drop) -> List<Text> {
   cause = @plain.main_cause(drop)
   @plain.reasons(drop, cause).map(why => "{@headline(drop)}. {name_of(cause)} {why}.")
 }
 
 // The cliffs and slopes that have one of the cents between two wages.
-fn World.on_the_way(self, one: Int, other: Int) -> List<Drop> {
+pub fn World.on_the_way(self, one: Int, other: Int) -> List<Drop> {
   @drops.filter(drop => {
     drop.kind != :dip and any cent in drop.from + 1..drop.to + 1 { (cent > one) != (cent > other) }
   })
@@ -288,7 +288,7 @@ fn World.visited(self, key: Key, cursor: Int) -> Drop? {
 }
 
 // What's selected once the cursor has been moved to where it now is.
-fn World.met(self, selected: Drop?, now: Viewer, columns: Int) -> Drop? {
+pub fn World.met(self, selected: Drop?, now: Viewer, columns: Int) -> Drop? {
   column = column_of(now.cursor, now.shown, columns)
   here = @drops.filter(drop => {
     any wage in max(drop.from + 1, now.shown.first)..min(drop.to, now.shown.last) + 1 {
