@@ -116,6 +116,13 @@ fn draw_earnings_axis(edit frame: Frame, state: Viewer, plot: Plot) {
   frame.put(plot.left - 1, y, "└" + "─".repeat(plot.columns), faint)
   frame.put(0, y + 1, "earnings".pad_start(plot.left - 1), faint)
 
+  // A small loss may not fill a cell of its stack. This is a pattern even where there are colors.
+  for column, is_worse_off in state.graph.worse_off(plot.shown, plot.columns) {
+    if is_worse_off {
+      put(edit frame, plot.left + column, y, stack.loss_ink.solid(:patterns))
+    }
+  }
+
   // The labels are round amounts, as close together as the longest one allows.
   room = short_dollars(plot.shown.last.round_up(100)).size + 5
   spacing = round_step(plot.shown.size() * room * 2 / plot.columns)

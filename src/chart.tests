@@ -26,10 +26,18 @@ test "a cliff is drawn with its mark, its loss and its recovery" {
     "      $36│######░░████████████",
     "         │#####███████████████",
     "       $0│#███████████████████",
-    "         └▲─────────┬───◆─────",
+    "         └▲─────░░░░┬░░░◆─────",
     " earnings $0        $50",
     "all drops       ▼",
   ]
+}
+
+test "a loss is marked on the axis, in a pattern, for as long as it isn't recovered" {
+  // The fee makes dips, which aren't marked.
+  state = viewing("benefit Grant\npays 12\nstops above 30\ntax Fee\ntakes 5%\nrounds up to 1")
+  var frame = Frame.new((30 + margin, 10))
+  draw(edit frame, state, each(Look.all))
+  expect frame.text().lines()[7] == "         └▲─────░░◆─┬─────────"
 }
 
 test "a drop that's out of sight is still marked in the whole range" {
@@ -106,7 +114,7 @@ test "long labels move the whole graph over" {
     "$1,000,020│********************",
     "          │********************",
     "  $999,980│********************",
-    "          └▲─────────┬───◆─────",
+    "          └▲─────░░░░┬░░░◆─────",
     "  earnings $0        $50",
     "all drops        ▼",
   ]

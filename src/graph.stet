@@ -97,6 +97,41 @@ spec fn is_in_column(drop: Drop, shown: Window, column: Int, columns: Int) -> Bo
     and column * size <= (min(drop.to, shown.last) - shown.first) * columns
 }
 
+// For each column, whether its wage is after the start of a cliff or slope and before its recovery.
+pub fn Graph.worse_off(self, shown: Window, columns: Columns) -> List<Bool> {
+  require shown.last < @curve.totals.size
+  claim result.size == columns
+  claim every column in 0..columns {
+    result[column]
+      == any drop in @drops { is_felt(@curve.totals, drop, shown.wage_in(column, columns)) }
+  }
+
+  var found = List<Bool>(), next: Size = 0, felt_until: Int = 0
+  for column in 0..columns {
+    wage = shown.wage_in(column, columns)
+    while next < @drops.size and @drops[next].from < wage {
+      // One that starts before the last is recovered starts lower, so it's recovered no later.
+      drop = @drops[next]
+      if drop.kind != :dip and drop.from >= felt_until {
+        felt_until = @curve.recovery(drop.from) else @curve.totals.size
+      }
+
+      next += 1
+    }
+
+    found.push(wage < felt_until)
+  }
+
+  found
+}
+
+// Whether it's a cliff or a slope that has begun by this wage, and hasn't yet been recovered.
+spec fn is_felt(totals: [Int], drop: Drop, wage: Int) -> Bool {
+  drop.kind is :cliff | :slope
+    and drop.from < wage < totals.size
+    and every later in drop.from + 1..wage + 1 { totals[later] < totals[drop.from] }
+}
+
 // The positions in `drops` of those that fall at any wage from `low` to `high`, as (first, end).
 pub fn Graph.drops_between(self, low: Wage, high: Wage) -> (Size, Size) {
   require low <= high

@@ -102,6 +102,11 @@ fn column_of(wage: Int, shown: Window, columns: Int) -> Int {
   (wage - shown.first) * columns / (shown.last - shown.first + 1)
 }
 
+// The highest wage that isn't in a later column.
+fn wage_in(column: Int, shown: Window, columns: Int) -> Int {
+  shown.first + ((column + 1) * (shown.last - shown.first + 1) - 1) / columns
+}
+
 fn World.marks(self, shown: Window, columns: Int) -> List<Char> {
   var row = List.filled(columns, ' ')
   for kind in [Kind.dip, :slope, :cliff] {
@@ -125,13 +130,21 @@ fn expect_graph(screen: Screen, world: World, state: Viewer) {
   for (column, wage) in screen.wage_labels() { expect column == column_of(wage, shown, columns) }
 
   var axis = List.filled(columns, '─')
+  for drop in world.drops.filter(drop => drop.kind != :dip) {
+    end = world.recovery(drop)
+    for column in 0..columns {
+      if drop.from < wage_in(column, shown, columns) < end { axis[column] = '░' }
+    }
+  }
+
+  for (column, _) in screen.wage_labels() { axis[column] = '┬' }
   var pins = [(state.baseline, '●'), (state.cursor, '▲')].map(pin => (Int(pin.0), pin.1))
   if state.selected is some(drop) { pins.push((world.recovery(drop), '◆')) }
   for (wage, pin) in pins {
     if shown.first <= wage <= shown.last { axis[column_of(wage, shown, columns)] = pin }
   }
 
-  expect screen.graph_row(screen.axis).map(char => if char == '┬' { '─' } else { char }) == axis
+  expect screen.graph_row(screen.axis) == axis
 }
 
 // Each stack is as high as the total at its column's highest wage, to the nearest row. The loss is

@@ -385,3 +385,18 @@ test "in the smallest window, ↓ reaches every line of the full working" {
   whole = dialog_lines(screen_of(example(), "g1000\rw", (240, 60))).join(" ")
   expect whole.words().all(word => seen.has(word))
 }
+
+test "the example's earnings axis is marked from each cliff or slope to its recovery" {
+  screen = Screen.new(screen_of(example(), "", (120, 36)), 120)
+  axis = screen.graph_row(screen.axis)
+  for column, char in axis {
+    wage = ((column + 1) * 1200_01 - 1) / axis.size
+    is_worse_off = 420_00 < wage < 545_18 or 605_35 < wage < 874_15 or 900_00 < wage < 1049_49
+    if char is not '▲' | '◆' | '┬' {
+      expect char == if is_worse_off { '░' } else { '─' }
+    }
+  }
+
+  expect axis.has('▲') and axis.has('◆')
+  expect screen.wage_labels().all(((column, _)) => axis[column] is '┬' | '▲')
+}

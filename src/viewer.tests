@@ -83,4 +83,5 @@ test "it opens on just the start of a loss that's never recovered" {
   opened = small("tax A\ntakes 110% above 20\nrounds down to 0.01")
   expect opened.last_wage() == scheme.max_wage and opened.recovery() is none
   expect opened.shown == Window { first: 0, last: 100_00 }
+  expect opened.graph.worse_off(opened.shown, 10) == List.filled_by(10, column => column >= 2)
 }
