@@ -150,6 +150,9 @@ fn expect_graph(screen: Screen, world: World, state: Viewer) {
 // Each stack is as high as the total at its column's highest wage, to the nearest row. The loss is
 // shaded above it, up to the best total at any lower wage.
 fn expect_stacks(screen: Screen, world: World, shown: Window) {
+  is_hinted = any y in 1..screen.axis + 3 { screen.row(y).contains(" v shows every layer ") }
+  expect is_hinted == (screen.income_below(screen.axis - 1) > 0)
+
   row_height = screen.income_below(2) - screen.income_below(3)
   var wage: Int = shown.first, best = world.totals[..wage + 1].max() else panic("it has $0")
   for column in 0..screen.columns {

@@ -90,7 +90,7 @@ fn account_rows(rules: Scheme, from: Wage, to: Wage, room: Size) -> List<Row> {
 }
 
 // The parts and their total, in `height` rows. This is also the key to the graph's colors.
-pub fn parts(state: Viewer, look: Look, height: Size) {
+pub fn parts(state: Viewer, look: Look, height: Size, are_layers_hidden: Bool) {
   require height >= 4
 
   rules = state.graph.curve.scheme
@@ -104,10 +104,18 @@ pub fn parts(state: Viewer, look: Look, height: Size) {
     })
   }
 
-  ui.separator()
+  if are_layers_hidden { separator_saying("v shows every layer") } else { ui.separator() }
   ui.row(gap: 1, () => {
     ui.label("  Take-home", style: Style { bold: true }, width: :fill)
     amount(dollars(income.total), Style { bold: true })
+  })
+}
+
+// This takes no row from the graph or the lists, and a notice doesn't hide it.
+fn separator_saying(hint: Str) {
+  ui.canvas(height: :fixed(1), (edit frame) => {
+    frame.put(0, 0, "─".repeat(frame.columns), Style { dim: true })
+    frame.put(3, 0, " {hint} ", Style { color: :yellow, bold: true })
   })
 }
 

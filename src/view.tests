@@ -400,3 +400,14 @@ test "the example's earnings axis is marked from each cliff or slope to its reco
   expect axis.has('▲') and axis.has('◆')
   expect screen.wage_labels().all(((column, _)) => axis[column] is '┬' | '▲')
 }
+
+test "while the income axis starts above $0, it says that v shows every layer" {
+  var sitting = Sitting.new(example(), each((120, 36), (60, 18)))
+
+  // The p only gives a notice.
+  for (keys, is_said) in [("", false), ("n\r", true), ("p", true), ("v", false)] {
+    screen = sitting.press(keys)
+    expect screen.contains(" v shows every layer ") == is_said
+    expect screen.words().has("v") == is_said
+  }
+}
