@@ -63,6 +63,13 @@ pub fn Row.share_kept(self, baseline: Wage) -> Int? {
 pub fn better_earlier(listed: [Row], at: Size) -> Row? {
   require at < listed.size
   claim (result is none) == every row in listed[..at] { row.total <= listed[at].total }
+  claim if result is some(best) {
+    any place in 0..at {
+      listed[place] == best
+        and every row in listed[..place] { row.total < best.total }
+        and every row in listed[place..at] { row.total <= best.total }
+    }
+  }
 
   best = try listed[..at].max_by(row => row.total)
   if best.total > listed[at].total { best } else { none }
