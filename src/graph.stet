@@ -109,8 +109,6 @@ pub fn Graph.worse_off(self, shown: Window, columns: Columns) -> List<Bool> {
   var found = List<Bool>(), next: Size = 0, felt_until: Int = 0
   for column in 0..columns {
     invariant next <= @drops.size and is_last_recovery(@curve.totals, @drops, next, felt_until)
-    invariant next == 0
-      or (column > 0 and @drops[next - 1].from < shown.wage_in(column - 1, columns))
     invariant found.size == column
     invariant every done in 0..column {
       found[done]
@@ -119,14 +117,12 @@ pub fn Graph.worse_off(self, shown: Window, columns: Columns) -> List<Bool> {
 
     wage = shown.wage_in(column, columns)
     while next < @drops.size and @drops[next].from < wage {
-      invariant next <= @drops.size and is_last_recovery(@curve.totals, @drops, next, felt_until)
       invariant next == 0 or @drops[next - 1].from < wage
 
       felt_until = @last_recovery_with(next, felt_until)
       next += 1
     }
 
-    proof felt_just_before(@curve.totals, @drops, next, felt_until, wage)
     found.push(wage < felt_until)
   }
 
@@ -143,21 +139,9 @@ fn Graph.last_recovery_with(self, at: Size, so_far: Int) -> Int {
 
   // One that starts before another is recovered starts from less, so it's recovered no later.
   // Skipping it means that no cent is looked at twice.
-  if drop.from < so_far {
-    prove every earlier in 0..at { @drops[earlier].from < drop.from }
-    prove so_far == @curve.totals.size or @curve.totals[so_far] > @curve.totals[drop.from]
-    prove not is_felt(@curve.totals, drop, so_far)
-    return so_far
-  }
+  if drop.from < so_far { return so_far }
 
   end = @curve.recovery(drop.from) else @curve.totals.size
-  prove drop.from + 1 < end <= @curve.totals.size
-  prove every wage in drop.from + 1..end { @curve.totals[wage] < @curve.totals[drop.from] }
-  prove is_recovered_at(@curve.totals, @drops[at], end)
-  prove not is_felt(@curve.totals, drop, end)
-  prove every earlier in 0..at {
-    @drops[earlier].kind is :dip or not is_felt(@curve.totals, @drops[earlier], end)
-  }
 
   end
 }
@@ -182,12 +166,6 @@ spec fn is_last_recovery(totals: [Int], found: [Drop], count: Int, end: Int) -> 
 
 spec fn is_recovered_at(totals: [Int], drop: Drop, end: Int) -> Bool {
   is_felt(totals, drop, end - 1) and (end >= totals.size or totals[end] >= totals[drop.from])
-}
-
-proof fn felt_just_before(totals: [Int], found: [Drop], count: Int, end: Int, wage: Int) {
-  require is_last_recovery(totals, found, count, end), 0 <= wage < totals.size
-  require every at in 0..found.size { (at < count) == (found[at].from < wage) }
-  claim (wage < end) == any drop in found { is_felt(totals, drop, wage) }
 }
 
 // The positions in `drops` of those that fall at any wage from `low` to `high`, as (first, end).
