@@ -35,11 +35,12 @@ fn Plot.x_of(self, wage: Wage) -> Int? {
   if @shown.has(wage) { @left + @shown.column_of(wage, @columns) } else { none }
 }
 
-pub fn draw(edit frame: Frame, state: Viewer, look: Look) {
+// Returns whether the income axis starts above $0, which can hide the lower layers.
+pub fn draw(edit frame: Frame, state: Viewer, look: Look) -> Bool {
   // The layout may offer any size, even none, while the terminal is being resized.
-  columns = Columns.of(frame.columns - gutter - margin) else return
-  rows = stack_rows(frame.rows)
-  if rows < 2 { return }
+  columns = Columns.of(frame.columns - gutter - margin) else return false
+  rows = frame.rows - 1 - rows_below
+  if rows < 2 { return false }
 
   scale = income_scale(state, rows)
   labels = List.filled_by(rows, row => income_label(scale, row))
@@ -50,13 +51,7 @@ pub fn draw(edit frame: Frame, state: Viewer, look: Look) {
   draw_stacks(edit frame, state, plot, scale, look)
   draw_earnings_axis(edit frame, state, plot)
   draw_whole_range(edit frame, state, plot)
-}
-
-fn stack_rows(height: Int) -> Int { height - 1 - rows_below }
-
-// Whether the income axis of a chart this tall starts above $0, which only a close-up's can.
-pub fn starts_above_zero(state: Viewer, height: Int) -> Bool {
-  state.is_close_up and income_scale(state, stack_rows(height)).bottom > 0
+  scale.bottom > 0
 }
 
 fn income_scale(state: Viewer, rows: Int) -> Scale {

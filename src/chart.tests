@@ -11,7 +11,7 @@ fn viewing(rules: Str) -> Viewer {
 
 fn drawn(state: Viewer, size: (Int, Int) = (30 + margin, 10)) -> Text {
   var frame = Frame.new(size)
-  draw(edit frame, state, :patterns)
+  _ = draw(edit frame, state, :patterns)
   frame.text()
 }
 
@@ -36,7 +36,7 @@ test "a loss is marked on the axis, in a pattern, for as long as it isn't recove
   // The fee makes dips, which aren't marked.
   state = viewing("benefit Grant\npays 12\nstops above 30\ntax Fee\ntakes 5%\nrounds up to 1")
   var frame = Frame.new((30 + margin, 10))
-  draw(edit frame, state, each(Look.all))
+  _ = draw(edit frame, state, each(Look.all))
   expect frame.text().lines()[7] == "         └▲─────░░◆─┬─────────"
 }
 
@@ -58,7 +58,7 @@ test "it can be drawn at any size, and with totals below zero" {
 // The columns of the graph that are lit up in one row.
 fn lit(state: Viewer, row: Size) -> List<Int> {
   var frame = Frame.new((30 + margin, 10)), found = List<Int>(), column = -gutter
-  draw(edit frame, state, :patterns)
+  _ = draw(edit frame, state, :patterns)
   for run in frame.runs()[row] {
     for _ in run.text.chars {
       if run.style.reverse { found.push(column) }

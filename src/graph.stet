@@ -106,9 +106,11 @@ pub fn Graph.worse_off(self, shown: Window, columns: Columns) -> List<Bool> {
       == any drop in @drops { is_felt(@curve.totals, drop, shown.wage_in(column, columns)) }
   }
 
+  // A loss that's never recovered is only followed to the edge of the window.
+  totals = @curve.totals[..shown.last + 1]
   var found = List<Bool>(), next: Size = 0, felt_until: Int = 0
   for column in 0..columns {
-    invariant next <= @drops.size and is_last_recovery(@curve.totals, @drops, next, felt_until)
+    invariant next <= @drops.size and is_last_recovery(totals, @drops, next, felt_until)
     invariant found.size == column
     invariant every done in 0..column {
       found[done]
@@ -119,10 +121,15 @@ pub fn Graph.worse_off(self, shown: Window, columns: Columns) -> List<Bool> {
     while next < @drops.size and @drops[next].from < wage {
       invariant next == 0 or @drops[next - 1].from < wage
 
-      felt_until = @last_recovery_with(next, felt_until)
+      felt_until = last_recovery_with(totals, @drops, next, felt_until)
       next += 1
     }
 
+    prove every drop in @drops {
+      is_felt(totals, drop, wage) == is_felt(@curve.totals, drop, wage)
+    }
+
+    prove (wage < felt_until) == any drop in @drops { is_felt(totals, drop, wage) }
     found.push(wage < felt_until)
   }
 
@@ -130,19 +137,19 @@ pub fn Graph.worse_off(self, shown: Window, columns: Columns) -> List<Bool> {
 }
 
 // The highest recovery so far, once the drop at `at` is taken in too.
-fn Graph.last_recovery_with(self, at: Size, so_far: Int) -> Int {
-  proved require at < @drops.size and is_last_recovery(@curve.totals, @drops, at, so_far)
-  claim is_last_recovery(@curve.totals, @drops, at + 1, result)
-
-  drop = @drops[at]
-  if drop.kind is :dip { return so_far }
+fn last_recovery_with(totals: [Int], found: [Drop], at: Size, so_far: Int) -> Int {
+  proved require at < found.size and is_last_recovery(totals, found, at, so_far)
+  proved require falls_at(totals, found[at].from + 1)
+  proved require every earlier in 0..at { found[earlier].from < found[at].from }
+  claim is_last_recovery(totals, found, at + 1, result)
 
   // One that starts before another is recovered starts from less, so it's recovered no later.
   // Skipping it means that no cent is looked at twice.
-  if drop.from < so_far { return so_far }
+  drop = found[at]
+  if drop.kind is :dip or drop.from < so_far { return so_far }
 
-  end = @curve.recovery(drop.from) else @curve.totals.size
-
+  var end = drop.from + 2
+  while end < totals.size and totals[end] < totals[drop.from] { end += 1 }
   end
 }
 

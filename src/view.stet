@@ -56,14 +56,14 @@ fn full_screen(edit app: App, columns: Size, rows: Size) {
   graph_columns = graph_width(columns)
   change_rows = (rows / 4 - 1).clamp(2, 8)
   chart_height = rows - single_rows - change_rows
-  are_layers_hidden = chart.starts_above_zero(app.viewer, chart_height)
 
   title(app)
   ui.row(height: :fixed(chart_height), gap: 0, () => {
-    ui.canvas(
-      width: :fixed(chart_width),
-      (edit frame) => chart.draw(edit frame, app.viewer, app.look),
-    )
+    var are_layers_hidden = false
+    ui.canvas(width: :fixed(chart_width), (edit frame) => {
+      are_layers_hidden = chart.draw(edit frame, app.viewer, app.look)
+    })
+
     ui.column(
       width: :fixed(parts_width(columns)),
       () => tables.parts(app.viewer, app.look, chart_height, are_layers_hidden),
