@@ -17,12 +17,14 @@ The example's rules are made up. Press `n` and then Enter to zoom in on its firs
        +$7.99 █ Food aid counts Family grant as income
        +$8.00 █ Rent aid counts Family grant as income
 
-To see whether four more hours are worth it, type `g`, `464` and Enter.
+To see which extra shifts are worth it, press `s`.
 
 ## The screen
 
 Pay after tax is the bottom layer and each benefit lies on it, so the top of the stack is the total.
 Drops are marked above the graph, and again in a strip below it that always has the whole range.
+The earnings axis is shaded, ░, from each cliff or slope to its recovery. In a close-up the income
+axis may start above the lower layers, and the screen then says that `v` shows them all.
 
 The range is at least $2,000 a week, and goes on until the rules stop changing. Its end is sought a
 dollar at a time, so above $2,000 a benefit that comes and goes between two whole dollars can be
@@ -44,7 +46,26 @@ missed. Within the range, every cent is looked at.
 | `0` or Esc | Go back to the overview. |
 | `v` | Start the income axis at $0, or fit it to the totals. |
 | `c` | Compare other wages with the cursor's, ●, in place of the household's own. |
+| `s` | Open the page of shifts. |
 | `w`, `?`, `q` | Show the working in full, list the keys, or quit. |
+
+## Shifts
+
+`s` lists more and fewer shifts than at ●, up to 40 hours each way. It needs `hourly_pay`. These are
+some of the example's rows, with `shift_hours = 4`:
+
+    Worse off with +1, +8 to +9.
+     Count  Hours   Earnings  Take-home      Gain  Kept  Note
+       now      0    $400.00    $828.50     $0.00
+    ▶   +1     +4    $464.00    $790.37   -$38.13  -60%  WORSE off
+        +2     +8    $528.00    $830.26    +$1.76    1%
+        +3    +12    $592.00    $865.94   +$37.44   19%
+        +4    +16    $656.00    $861.04   +$32.54   12%  less than +3
+
+Below them is the *account* of the selected row: each part that differs from ●, and each cliff or
+slope on the way. ↑ and ↓ select, and Esc, `s` or `q` closes the page. Enter moves the cursor to the
+row's earnings, and selects the largest drop on the way. If the account didn't fit, `w` then has all
+of it.
 
 ## The two files
 
@@ -137,6 +158,18 @@ For any rules once they've been read, and in any calculation that doesn't overfl
   real one, and none is selected only if there's no cliff or slope. Going from drop to drop skips
   none. Zooming in on a drop shows its start, its end and any recovery, and going to the recovery
   works whenever there is one.
+- **The rows of shifts** are in order, and are just those within 40 hours and the range. Each has the
+  earnings that its hours give, rounded once, the graph's take-home there, and the gain over ●. The
+  earlier row that's picked for a note is the best, and the earliest on a tie. The share that's kept,
+  and when to say that more shifts would pass the range, are only tested.
+- **The summary** is made from spans that take in every listed extra shift that loses money, and no
+  other count. That neighbors are always joined is only tested.
+- **An account's** changes add up to its gain, even when some are gathered. The drops that are picked
+  for it are exactly the cliffs and slopes on the way, lowest first. If there are any, Enter selects
+  the largest loss, and the lowest on a tie. It never moves ●. Passing on the selected row's wage,
+  and counting the drops that don't fit, are only tested.
+- **The earnings axis.** The columns that are picked to be shaded are exactly those whose wage is
+  after the start of a cliff or slope, and before any recovery.
 
 The proofs stop at these values, and say nothing of the words and cells on the screen.
 
@@ -158,6 +191,8 @@ to four rules with amounts of a few dollars:
 - The screen after generated keys, from 60 by 18 to 160 by 50: the range and what it opens on, where
   each key leads, the marks that are and aren't there, each stack's height, every figure and
   sentence about the income or the drop, and the full working.
+- The page of shifts, for generated pay, shifts and windows: the summary, each row in sight, the
+  account, and where Enter leads.
 
 Apart from the model, generated cases check that:
 
@@ -165,10 +200,12 @@ Apart from the model, generated cases check that:
 - A rule that changes at a cliff, and applies on both sides, names all that starts or stops in its
   counted income.
 - The amount by which you're better or worse off is whole, in windows from 60 by 18 up.
+- A line that's too long is never cut inside an amount.
 - No income label is cut, and none is left out within $100,000 of zero.
 - A fact is listed as unused just when the rules can be read without it.
 
 Formulas are compared with their generated terms. Generated lines check that `up to`, percentages
 and rates that share a start are either honored or refused, and that a cap or crossed limits are
 refused just when they name no fact. Other mistakes in the files, colors, which layer a cell shows,
-and a loss that's never recovered have only examples.
+which columns of shifts go in a narrow window, and a loss that's never recovered have only
+examples.
