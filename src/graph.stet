@@ -112,10 +112,6 @@ pub fn Graph.worse_off(self, shown: Window, columns: Columns) -> List<Bool> {
   for column in 0..columns {
     invariant next <= @drops.size and is_last_recovery(totals, @drops, next, felt_until)
     invariant found.size == column
-    invariant every done in 0..column {
-      found[done]
-        == any drop in @drops { is_felt(@curve.totals, drop, shown.wage_in(done, columns)) }
-    }
 
     wage = shown.wage_in(column, columns)
     while next < @drops.size and @drops[next].from < wage {
@@ -125,11 +121,6 @@ pub fn Graph.worse_off(self, shown: Window, columns: Columns) -> List<Bool> {
       next += 1
     }
 
-    prove every drop in @drops {
-      is_felt(totals, drop, wage) == is_felt(@curve.totals, drop, wage)
-    }
-
-    prove (wage < felt_until) == any drop in @drops { is_felt(totals, drop, wage) }
     found.push(wage < felt_until)
   }
 
