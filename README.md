@@ -158,16 +158,16 @@ For any rules once they've been read, and in any calculation that doesn't overfl
   real one, and none is selected only if there's no cliff or slope. Going from drop to drop skips
   none. Zooming in on a drop shows its start, its end and any recovery, and going to the recovery
   works whenever there is one.
-- **The rows of shifts** are in order, and are just those within 40 hours and the range. Each has the
-  earnings that its hours give, rounded once, the graph's take-home there, and the gain over ●. The
-  earlier row that's picked for a note is the best, and the earliest on a tie. The share that's kept,
-  and when to say that more shifts would pass the range, are only tested.
+- **The rows of shifts** are in order, and are just those within 40 hours and the range. Each has
+  the earnings that its hours give, rounded once, the graph's take-home there, and the gain over ●.
+  The earlier row that's picked for a note is the best, and the earliest on a tie. The share that's
+  kept, and when to say that more shifts would pass the range, are only tested.
 - **The summary** is made from spans that take in every listed extra shift that loses money, and no
   other count. That neighbors are always joined is only tested.
-- **An account's** changes add up to its gain, even when some are gathered. The drops that are picked
-  for it are exactly the cliffs and slopes on the way, lowest first. If there are any, Enter selects
-  the largest loss, and the lowest on a tie. It never moves ●. Passing on the selected row's wage,
-  and counting the drops that don't fit, are only tested.
+- **An account's** changes add up to its gain, even when some are gathered. The drops that are
+  picked for it are exactly the cliffs and slopes on the way, lowest first. If there are any, Enter
+  selects the largest loss, and the lowest on a tie. It never moves ●. Passing on the selected row's
+  wage, and counting the drops that don't fit, are only tested.
 - **The earnings axis.** The columns that are picked to be shaded are exactly those whose wage is
   after the start of a cliff or slope, and before any recovery.
 
