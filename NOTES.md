@@ -1,10 +1,10 @@
 # Notes
 
 ## Open questions about the spec
-None.
+- A month's parts, each to its nearest cent, can miss its take-home, which would break rule 1. So a tax or a benefit is sometimes shown a cent from what a calculator gives, as is set out below. Would you rather have a row for the rounding?
 
 ## Rules that must always hold
-1. The parts of my income add up to my total, to the cent.
+1. The parts of my income add up to my total, to the cent, by the week and by the month.
 2. Each tax and benefit is what its rule says, rounded the way that rule says.
 3. Wherever a cent more pay leaves me with less, the graph has a mark, at every zoom.
 4. I'm never warned of a drop that isn't there.
@@ -20,6 +20,8 @@ None.
 14. The summary names every listed extra shift that leaves me worse off, and no other.
 15. At every window size that's allowed, the summary, and each row's count, gain and note, are whole.
 16. A line is never cut inside an amount.
+17. `m` changes no weekly figure, and pressing it twice gives back the same screen.
+18. By the month I'm better off, worse off or no better off exactly when I am by the week.
 
 ## Other rules that a user would notice
 - A cent lost to rounding is a drop. Such a *dip* gets a fainter mark than a cliff, and keys of its own.
@@ -39,12 +41,17 @@ None.
 - The rates come in the order that the drop meets them, so backwards if the counted income falls. 0% isn't named, nor is a rate all through whose part of the drop the benefit, before rounding, stays at nothing. The same rate isn't said twice running, and the verb changes between building and tapering.
 - Where drops share a column, a cliff's mark comes before a slope's, and a slope's before a dip's. A column shows the income at its highest wage.
 - A label on the income axis is never cut. For a long one the graph moves up to two columns to the right, at the same width. One that still doesn't fit, which is $100,000 or more above or below zero, is left out.
-- The earnings axis has ░ under each column whose wage is after the start of a cliff or slope and before its recovery, if any. It's the same with or without colors. A tick, ●, ▲ or ◆ is drawn over it.
+- The earnings axis has ░ under each column whose wage is after the start of a cliff or slope and before its recovery, if any. It's in the red of ▼, and is the same with or without colors. A tick, ●, ▲ or ◆ is drawn over it.
 - Whenever the income axis starts above $0, the list beside the graph says "v shows every layer", on the line above its total.
 - Where a line would be cut inside an amount, a rate or any other number, all of that number is left out.
 - Going back to the overview shows the whole range if the cursor is beyond the overview.
 - The extra pay that recovers a loss is counted from the last wage before the drop. Hours are rounded up to a tenth.
-- If the better or worse off line doesn't fit, it leaves out "of pay", then the hours, then the change in pay, until it does. The full working has it whole.
+- If the better or worse off line doesn't fit, it leaves out "of pay", then the hours, then the change in pay, until it does. The full working has it whole, by the week.
+- It opens by the week. `m`, on the main screen alone, switches the list beside the graph and the better or worse off line between the week and the month. The wages, pay and hours in them stay weekly.
+- A month's take-home is the week's times 52/12, to the nearest cent. The amount better or worse off a month is the difference between two such take-homes.
+- A month's parts are each the week's times 52/12, to the nearest cent. If those don't add up to the take-home, as few as possible are rounded the other way, from the last rule upward. The earnings never are, nor is a part that comes to whole cents.
+- A notice lasts until the next key other than `m`, so that two presses give back the same screen.
+- The keys at the foot of the main screen end with "m month", or "m week", if the window is wide enough for them all.
 - A recovery counts even if a later drop takes it away again.
 - Moving the cursor onto a mark selects that drop. A dip is only selected that way if it's alone in its column, and the cursor isn't between the selected cliff or slope and its recovery.
 - `shift_hours` is a plain number from 0.25 to 24, so `$4` is refused. It's 1 if it isn't given, and isn't a fact.
