@@ -3,6 +3,7 @@ import ./causes
 import ./drops { Drop }
 import ./household { Household }
 import ./money { dollars, signed_dollars }
+import ./period { Period }
 import ./viewer { Viewer }
 
 // What's lost, and where.
@@ -55,18 +56,20 @@ pub fn without_selection(state: Viewer) -> Text {
 }
 
 // Whether the cursor's earnings are worth having, next to the baseline. To fit in `room` columns
-// it says less about the pay, and never less of the verdict.
-pub fn comparison(state: Viewer, room: Int = Int.max_value()) -> Text {
+// it says less about the pay, and never less of the verdict. Only the verdict is for `period`.
+pub fn comparison(state: Viewer, period: Period = :week, room: Int = Int.max_value()) -> Text {
   totals = state.graph.curve.totals
-  (pay, gain) = (state.cursor - state.baseline, totals[state.cursor] - totals[state.baseline])
+  pay = state.cursor - state.baseline
   if pay == 0 {
     return "Earning {dollars(state.cursor)} now. Move the cursor to compare."
   }
 
+  gain = period.gain(totals[state.baseline], totals[state.cursor])
+  how_often = if period is :month { " a month" } else { "" }
   verdict = match gain.sign() {
-    1 => "{dollars(gain)} better off"
+    1 => "{dollars(gain)} better off{how_often}"
     0 => "no better off"
-    else => "{dollars(-gain)} WORSE off"
+    else => "{dollars(-gain)} WORSE off{how_often}"
   }
 
   from = "From {dollars(state.baseline)}"

@@ -34,7 +34,7 @@ test "the cursor is compared with the household's earnings" {
 test "with less room, the comparison drops `of pay`, then the hours, then the change in pay" {
   var state = at_cliff(Household { earnings: 9_00, hourly_pay: 11_00 })
   state.go_to(20_00, 72)
-  expect [52, 51, 45, 44, 37, 36].map(room => comparison(state, room)) == [
+  expect [52, 51, 45, 44, 37, 36].map(room => comparison(state, :week, room)) == [
     "From $9.00, +$11.00 of pay (1.0 h): $6.00 better off",
     "From $9.00, +$11.00 (1.0 h): $6.00 better off",
     "From $9.00, +$11.00 (1.0 h): $6.00 better off",

@@ -6,6 +6,7 @@ import ./causes
 import ./clip
 import ./drops { Drop }
 import ./money { dollars, signed_dollars }
+import ./period { Period }
 import ./scheme { Scheme, Wage }
 import ./stack { Look }
 import ./viewer { Viewer }
@@ -90,13 +91,18 @@ fn account_rows(rules: Scheme, from: Wage, to: Wage, room: Size) -> List<Row> {
 }
 
 // The parts and their total, in `height` rows. This is also the key to the graph's colors.
-pub fn parts(state: Viewer, look: Look, height: Size, are_layers_hidden: Bool) {
+pub fn parts(state: Viewer, period: Period, look: Look, height: Size, are_layers_hidden: Bool) {
   require height >= 4
 
   rules = state.graph.curve.scheme
   income = rules.income_at(state.cursor)
-  ui.label("▲ A week at {dollars(state.cursor)}", style: Style { bold: true })
-  for row in part_rows(rules, income.parts, height - 3) {
+  heading = match period {
+    :week => "▲ A week at {dollars(state.cursor)}"
+    :month => "▲ A month at {dollars(state.cursor)}/wk"
+  }
+
+  ui.label(heading, style: Style { bold: true })
+  for row in part_rows(rules, period.parts(income.parts), height - 3) {
     ui.row(gap: 1, () => {
       swatch(rules, row, look)
       clip.label(row.text, Style { dim: row.cents == 0 })
@@ -107,7 +113,7 @@ pub fn parts(state: Viewer, look: Look, height: Size, are_layers_hidden: Bool) {
   if are_layers_hidden { separator_saying("v shows every layer") } else { ui.separator() }
   ui.row(gap: 1, () => {
     ui.label("  Take-home", style: Style { bold: true }, width: :fill)
-    amount(dollars(income.total), Style { bold: true })
+    amount(dollars(period.amount(income.total)), Style { bold: true })
   })
 }
 

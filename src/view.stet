@@ -5,6 +5,7 @@ import ./chart
 import ./clip
 import ./dialogs
 import ./drops { Kind }
+import ./period { Period }
 import ./shift_page
 import ./stack { Cell, Look }
 import ./story
@@ -23,6 +24,7 @@ pub type Dialog = help | working | wage(dialogs.Entry)
 pub data App {
   viewer: Viewer,
   look: Look = :patterns,
+  period: Period = :week,  // for the list of parts and the comparison
   dialog: Dialog? = none,
   shifts: shift_page.Page? = none,  // which is shown in place of the graph
   notice: Text = "",                // why the last key did nothing
@@ -66,11 +68,11 @@ fn full_screen(edit app: App, columns: Size, rows: Size) {
 
     ui.column(
       width: :fixed(parts_width(columns)),
-      () => tables.parts(app.viewer, app.look, chart_height, are_layers_hidden),
+      () => tables.parts(app.viewer, app.period, app.look, chart_height, are_layers_hidden),
     )
   })
 
-  comparison = story.comparison(app.viewer, room: columns - 2)  // after the mark and a space
+  comparison = story.comparison(app.viewer, app.period, room: columns - 2)  // after the mark
   marked_line(chart.baseline_mark, comparison)
   ui.column(height: :fixed(change_rows + 2), () => selected_drop(app, change_rows))
   status_line(app)
@@ -132,8 +134,9 @@ fn status_line(app: App) {
 }
 
 fn handle_keys(edit app: App, columns: Columns) {
-  ui.intercept_keys(_ => {
-    app.notice.clear()
+  // A notice outlasts m, so that pressing that twice gives back the same screen.
+  ui.intercept_keys(event => {
+    if event is not :key(:char('m'), :plain) { app.notice.clear() }
     false
   })
 
@@ -159,6 +162,7 @@ fn handle_keys(edit app: App, columns: Columns) {
   }
 
   if ui.is_pressed(:char('c')) { app.viewer.compare_from_cursor() }
+  if ui.is_pressed(:char('m')) { app.period = app.period.other() }
   if ui.is_pressed(:char('g')) { app.dialog = :wage(dialogs.Entry {}) }
   if ui.is_pressed(:char('s')) { app.open_shifts() }
   if ui.is_pressed(:char('w')) { app.dialog = :working }
