@@ -56,6 +56,26 @@ pub fn money_text(cents: Int) -> Text {
   "{if cents < 0 { "-" } else { "" }}${(size / 100).with_commas()}.{(size % 100).zero_pad(2)}"
 }
 
+// 52/12 of a week's amount, to the nearest cent.
+pub fn monthly(cents: Int) -> Int {
+  whole = cents.abs() * 52 / 12
+  cents.sign() * if cents.abs() * 52 % 12 > 6 { whole + 1 } else { whole }
+}
+
+// While the parts miss the total, the last one that can move a cent toward it, and still be within
+// a cent of its exact amount, does so.
+pub fn monthly_parts(weekly: [Int]) -> List<Int> {
+  var parts = weekly.map(cents => monthly(cents))
+  while parts.sum() != monthly(weekly.sum()) {
+    cent = if parts.sum() < monthly(weekly.sum()) { 1 } else { -1 }
+    errors = List.filled_by(parts.size, part => 12 * (parts[part] + cent) - 52 * weekly[part])
+    last = errors.find_last_where(error => error.abs() < 12) else panic("one was rounded")
+    parts[last] += cent
+  }
+
+  parts
+}
+
 pub fn name_of(part: Int) -> Text {
   if part == 0 { "Earnings" } else { "R{part}" }
 }

@@ -4,7 +4,7 @@ import ./curve { Curve }
 import ./drops { Drop, Kind }
 import ./graph { Graph }
 import ./household { Household }
-import ./model { Amount, Model, Sketches, money_text, name_of }
+import ./model { Amount, Model, Sketches, money_text, monthly, monthly_parts, name_of }
 import ./samples { okafors, scheme_of }
 import ./screens { Fill, Screen, cut_to, dialog_lines }
 import ./view { App }
@@ -43,16 +43,24 @@ pub fn signed(cents: Int) -> Text {
   if cents > 0 { "+{money_text(cents)}" } else { money_text(cents) }
 }
 
-fn World.comparison(self, baseline: Int, cursor: Int, room: Int = Int.max_value()) -> Text {
+fn World.comparison(
+  self,
+  baseline: Int,
+  cursor: Int,
+  is_monthly: Bool = false,
+  room: Int = Int.max_value(),
+) -> Text {
   if cursor == baseline {
     return "Earning {money_text(cursor)} now. Move the cursor to compare."
   }
 
   (had, has) = (@totals[baseline], @totals[cursor])
+  gap = money_text((if is_monthly { monthly(has) - monthly(had) } else { has - had }).abs())
+  ending = if is_monthly { "off a month" } else { "off" }
   verdict = if has > had {
-    "{money_text(has - had)} better off"
+    "{gap} better {ending}"
   } else if has < had {
-    "{money_text(had - has)} WORSE off"
+    "{gap} WORSE {ending}"
   } else {
     "no better off"
   }
@@ -179,14 +187,21 @@ fn expect_stacks(screen: Screen, world: World, shown: Window) {
   }
 }
 
-fn expect_parts(screen: Screen, world: World, cursor: Int) {
-  var rows: List<Text> = ["A week at {money_text(cursor)}"]
-  for part, cents in world.plain.parts(cursor) { rows.push("{name_of(part)} {money_text(cents)}") }
-  expect screen.parts() == rows + ["Take-home {money_text(world.totals[cursor])}"]
+fn expect_parts(screen: Screen, world: World, cursor: Int, is_monthly: Bool) {
+  var heading = "A week at {money_text(cursor)}"
+  var parts = world.plain.parts(cursor), total = world.totals[cursor]
+  if is_monthly {
+    heading = "A month at {money_text(cursor)}/wk"
+    (parts, total) = (monthly_parts(parts), monthly(total))
+  }
+
+  var rows: List<Text> = [heading]
+  for part, cents in parts { rows.push("{name_of(part)} {money_text(cents)}") }
+  expect screen.parts() == rows + ["Take-home {money_text(total)}"]
 }
 
-fn expect_story(screen: Screen, world: World, state: Viewer) {
-  comparison = world.comparison(state.baseline, state.cursor, room: screen.width - 2)
+fn expect_story(screen: Screen, world: World, state: Viewer, is_monthly: Bool) {
+  comparison = world.comparison(state.baseline, state.cursor, is_monthly, room: screen.width - 2)
   expect screen.row(screen.axis + 3) == "● {comparison}"
 
   headline = screen.row(screen.axis + 4)
@@ -283,7 +298,9 @@ table Key         | typed: Str {
   overview        | "0"
   close_up        | "v"
   compare         | "c"
+  month           | "m"
   working         | "ww"
+  month_in_help   | "?m?"
   go_to           | "g1.5\r"
   right           | "\x1b[C"
   left            | "\x1b[D"
@@ -380,15 +397,17 @@ fn expect_opening(state: Viewer, world: World, earnings: Int) {
 fn expect_visit(take opened: Viewer, world: World, visit: Visit) {
   expect_opening(opened, world, opened.home.earnings)
   var app = App { viewer: opened }, session = ui.Session.new(visit.size)
+  var is_monthly = false
   for key in visit.keys {
+    if key is :month { is_monthly = not is_monthly }
     was = app.viewer
     session.send_keys(key.typed)
     screen = Screen.new(render(edit session, edit app), visit.size.0)
     expect_key(key, was, app.viewer, world, screen.columns)
     expect_graph(screen, world, app.viewer)
     expect_stacks(screen, world, app.viewer.shown)
-    expect_parts(screen, world, app.viewer.cursor)
-    expect_story(screen, world, app.viewer)
+    expect_parts(screen, world, app.viewer.cursor, is_monthly)
+    expect_story(screen, world, app.viewer, is_monthly)
   }
 
   expect_working(edit app, world)

@@ -2,7 +2,7 @@
 import ./curve { Curve }
 import ./graph { Graph }
 import ./household { Household, HourlyPay }
-import ./model { money_text }
+import ./model { money_text, monthly }
 import ./rules_file
 import ./samples { okafors, riverton, scheme_of }
 import ./screens { Screen, amounts_in, cents_in, dialog_lines, income_labels }
@@ -41,10 +41,11 @@ test "the parts at the cursor are listed with their total" {
 test "with more parts than rows, those that are listed still add up to the total" {
   fees = List.filled_by(14, at => "tax Fee {at}\ncharges {at % 5}.0{at % 5}").join("\n")
   app = App { viewer: Viewer.new(okafors(), scheme_of(fees)) }
+  (keys, total) = each(("", 373_74), ("m", 1619_54))
   for height in 18..=32 {
-    rows = Screen.new(screen_of(app, "", (60, height)), 60).parts()
+    rows = Screen.new(screen_of(app, keys, (60, height)), 60).parts()
     amounts = rows[1..rows.size - 1].map(row => cents_in(row.cut_last(' ').1 else ""))
-    expect rows.last() == "Take-home $373.74" and amounts.sum() == 373_74
+    expect rows.last() == "Take-home {money_text(total)}" and amounts.sum() == total
   }
 }
 
@@ -272,12 +273,23 @@ test "in any window, the verdict is whole, however long the figures" (
     Viewer.of(Household { earnings, hourly_pay }, Graph.new(Curve.new(scheme_of(rules), 1100_00)))
   viewer.go_to(wage, 20)
 
-  gain = wage - earnings + if wage < earnings { grant.cents() } else { -grant.cents() }
-  way = if gain < 0 { "WORSE" } else { "better" }
-  verdict = ": {if gain == 0 { "no" } else { money_text(gain.abs()) }} {way} off"
-  for (width, height) in [(60, 18), (60 + Int(extra.0), 18 + Int(extra.1))] {
-    rows = screen_of(App { viewer }, "", (width, height))
-    expect rows.lines().any(row => row.starts_with("● From ") and row.ends_with(verdict))
+  had = earnings + if earnings < wage { grant.cents() } else { 0 }
+  has = wage + if wage < earnings { grant.cents() } else { 0 }
+  way = if has < had { "WORSE" } else { "better" }
+  for (keys, gain, ending) in [
+    ("", has - had, ""),
+    ("m", monthly(has) - monthly(had), " a month"),
+  ] {
+    verdict = if has == had {
+      ": no better off"
+    } else {
+      ": {money_text(gain.abs())} {way} off{ending}"
+    }
+
+    for (width, height) in [(60, 18), (60 + Int(extra.0), 18 + Int(extra.1))] {
+      rows = screen_of(App { viewer }, keys, (width, height))
+      expect rows.lines().any(row => row.starts_with("● From ") and row.ends_with(verdict))
+    }
   }
 }
 
