@@ -22,6 +22,7 @@ const keys: List<(Text, Text)> = [
   ("0 Esc", "Go back to the overview."),
   ("v", "Start the income axis at $0, or fit it to the totals."),
   ("c", "Compare other wages with the cursor's, ●."),
+  ("m", "Show take-home by the month, or by the week again."),
   ("s", "List what more or fewer shifts would bring, from ●."),
   ("w", "Show the working in full."),
   ("▼ cliff", "A rule starts or stops, and the loss comes all at once."),

@@ -75,7 +75,7 @@ fn full_screen(edit app: App, columns: Size, rows: Size) {
   comparison = story.comparison(app.viewer, app.period, room: columns - 2)  // after the mark
   marked_line(chart.baseline_mark, comparison)
   ui.column(height: :fixed(change_rows + 2), () => selected_drop(app, change_rows))
-  status_line(app)
+  status_line(app, columns)
   handle_keys(edit app, graph_columns)
   open_dialog(edit app, graph_columns)
 }
@@ -122,15 +122,15 @@ fn marked_line(mark: Cell, text: Str, style: Style = Style {}) {
   })
 }
 
-fn status_line(app: App) {
+fn status_line(app: App, columns: Size) {
   if not app.notice.is_empty() {
     return ui.label(app.notice, style: Style { color: :yellow, bold: true })
   }
 
-  ui.label(
-    "q quit  ? help  s shifts  ←→ move  +- zoom  n p drops  Enter zoom in  0 overview",
-    style: Style { dim: true },
-  )
+  keys = "q quit  ? help  s shifts  ←→ move  +- zoom  n p drops  Enter zoom in  0 overview"
+  with_period = "{keys}  m {app.period.other()}"
+  has_room = with_period.char_count() <= columns
+  ui.label(if has_room { with_period } else { keys }, style: Style { dim: true })
 }
 
 fn handle_keys(edit app: App, columns: Columns) {

@@ -541,3 +541,15 @@ test "in the smallest window, a month's heading is whole at the highest wages" {
     expect rows.any(row => row.ends_with("Take-home {total}"))
   }
 }
+
+test "m is listed in the help, and on the main screen if it cuts no other key" {
+  expect dialog_lines(screen_after("?")).has("m Show take-home by the month, or by the week again.")
+
+  (keys, width, ending) = each(
+    ("", 80, "0 overview"),
+    ("", 88, "0 overview"),
+    ("", 89, "0 overview  m month"),
+    ("m", 89, "0 overview  m week"),
+  )
+  expect screen_of(example(), keys, (width, 24)).trim_end().ends_with(ending)
+}
