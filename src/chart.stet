@@ -119,10 +119,9 @@ fn draw_earnings_axis(edit frame: Frame, state: Viewer, plot: Plot) {
   frame.put(0, y + 1, "earnings".pad_start(plot.left - 1), faint)
 
   // A small loss may not fill a cell of its stack. This is a pattern even where there are colors.
+  shading = Cell { ..stack.loss_ink.solid(:patterns), style: mark_of(:cliff).style }
   for column, is_worse_off in state.graph.worse_off(plot.shown, plot.columns) {
-    if is_worse_off {
-      put(edit frame, plot.left + column, y, stack.loss_ink.solid(:patterns))
-    }
+    if is_worse_off { put(edit frame, plot.left + column, y, shading) }
   }
 
   // The labels are round amounts, as close together as the longest one allows.

@@ -40,6 +40,18 @@ test "a loss is marked on the axis, in a pattern, for as long as it isn't recove
   expect frame.text().lines()[7] == "         └▲─────░░◆─┬─────────"
 }
 
+test "the axis is shaded in the red of a cliff's mark" {
+  var frame = Frame.new((30 + margin, 10))
+  _ = draw(edit frame, viewing(grant), each(Look.all))
+  rows = frame.runs()
+  cliff = rows[0].first_where(run => run.text.contains("▼")) else panic("there's a cliff")
+  shaded = rows[7].filter(run => run.text.contains("░"))
+  expect cliff.style.color == :red and not shaded.is_empty()
+
+  // The mark is also lit up, as the selected drop.
+  expect shaded.all(run => run.style == Style { ..cliff.style, reverse: false })
+}
+
 test "a drop that's out of sight is still marked in the whole range" {
   var state = viewing(grant)
   state.go_to(90_00, 20)
