@@ -21,6 +21,7 @@ pub fn Period.amount(self, weekly: Int) -> Int {
 // The difference between two weekly totals, as each is shown for this period.
 pub fn Period.gain(self, from: Int, to: Int) -> Int {
   claim result == @amount(to) - @amount(from)
+  claim if self is :week { result == to - from } else { -12 < 12 * result - 52 * (to - from) < 12 }
 
   // Rounding never changes whether someone is better off.
   claim (result > 0) == (to > from) and (result < 0) == (to < from)
@@ -44,6 +45,19 @@ pub fn Period.parts(self, weekly: [Int]) -> List<Int> {
   var shown = weekly.map(cents => @amount(cents))
   var missing = @amount(weekly.sum()) - shown.sum()
   for part in reverse earnings_part + 1..weekly.size {
+    invariant shown.size == weekly.size and shown.sum() + missing == @amount(weekly.sum())
+    invariant every at in 0..part { shown[at] == @amount(weekly[at]) }
+    invariant if self is :week { missing == 0 }
+
+    // The parts that are left were rounded far enough to make up what's missing.
+    invariant if self is :month and missing > 0 {
+      12 * missing <= 52 * weekly[..part].sum() - 12 * shown[..part].sum() + 4
+    }
+
+    invariant if self is :month and missing < 0 {
+      12 * missing >= 52 * weekly[..part].sum() - 12 * shown[..part].sum() - 4
+    }
+
     rounded_off = weekly[part] * Period.week.in_a_year - shown[part] * @in_a_year
     cent = missing.sign()
     if rounded_off.sign() == cent {
