@@ -53,6 +53,7 @@ fn main() {
     ("nnn", "Childcare aid stops above $900.00"),
     ("s", "Worse off with +2 to +7, +32 to +36."),
     ("\r", "A week at $416.00"),
+    ("m", "A month at $416.00/wk"),
   ])
 
   // The largest range: this loss is never recovered, so all ten million cents are worked out.
@@ -60,6 +61,8 @@ fn main() {
     ("", "Cliff: $78.00 lost at $420.01"),
     ("nnnn", "No wage up to $100,000.00 restores"),
     ("g100000\r", "A week at $100,000.00"),
+    ("m", "A month at $100,000.00/wk"),
+    ("m", "A week at $100,000.00"),
     ("++++++++++++++++++++", "-$29,984.40│"),
     ("s", "What changes from $400.00 to $416.00"),
     ("scs", "More shifts would pass $100,000.00, where the graph ends."),
