@@ -46,8 +46,20 @@ missed. Within the range, every cent is looked at.
 | `0` or Esc | Go back to the overview. |
 | `v` | Start the income axis at $0, or fit it to the totals. |
 | `c` | Compare other wages with the cursor's, ●, in place of the household's own. |
+| `m` | Show take-home by the month, or by the week again. |
 | `s` | Open the page of shifts. |
 | `w`, `?`, `q` | Show the working in full, list the keys, or quit. |
+
+## By the month
+
+`m` switches the list beside the graph, and the better or worse off line, to a month, which is 52/12
+of a week. Everything else stays weekly, and so do the wages, pay and hours in that line:
+
+    ● From $400.00, +$200.00 of pay (12.5 h): $171.73 better off a month
+
+The take-home and the earnings are to the nearest cent. So is each tax and benefit, unless the list
+then wouldn't add up. In that case, as few as possible are rounded the other way, from the last
+upward, so one may be a cent from what a calculator gives.
 
 ## Shifts
 
@@ -126,6 +138,10 @@ For any rules once they've been read, and in any calculation that doesn't overfl
   up to the total, to the cent, and so do the rows that are listed when some have to be gathered
   into one. Each of the other rows has its own part's amount. A stack's lowest layer is the pay
   after tax, and its top is the total.
+- **A month's** take-home and earnings are the week's times 52/12, to the nearest cent. Its parts
+  add up to its take-home, and each is less than a cent from its exact amount. The month's gain is
+  above, below or at zero exactly when the week's is. Which parts are rounded the other way, and
+  passing on the week's figures, are only tested.
 - **The drops.** Each cent in the range that lowers the total is in exactly one drop, and the drops
   are in order. All through a drop the total is lower than at its start, and it's lowest at the end.
   If the next cent lowers it again, that's because one of the two drops is a cliff.
@@ -190,7 +206,7 @@ to four rules with amounts of a few dollars:
 - Each part at every cent, and each drop with its kind, main cause, changes and reasons.
 - The screen after generated keys, from 60 by 18 to 160 by 50: the range and what it opens on, where
   each key leads, the marks that are and aren't there, each stack's height, every figure and
-  sentence about the income or the drop, and the full working.
+  sentence about the income or the drop, by the week and the month, and the full working.
 - The page of shifts, for generated pay, shifts and windows: the summary, each row in sight, the
   account, and where Enter leads.
 
@@ -199,7 +215,9 @@ Apart from the model, generated cases check that:
 - Rounding alone makes no slope, and a rule that's doing nothing changes no drop.
 - A rule that changes at a cliff, and applies on both sides, names all that starts or stops in its
   counted income.
-- The amount by which you're better or worse off is whole, in windows from 60 by 18 up.
+- The amount by which you're better or worse off, a week or a month, is whole in windows from 60 by
+  18 up.
+- No more of a month's parts leave their nearest cent than have to.
 - A line that's too long is never cut inside an amount.
 - No income label is cut, and none is left out within $100,000 of zero.
 - A fact is listed as unused just when the rules can be read without it.
@@ -207,5 +225,5 @@ Apart from the model, generated cases check that:
 Formulas are compared with their generated terms. Generated lines check that `up to`, percentages
 and rates that share a start are either honored or refused, and that a cap or crossed limits are
 refused just when they name no fact. Other mistakes in the files, colors, which layer a cell shows,
-which columns of shifts go in a narrow window, and a loss that's never recovered have only
-examples.
+which columns of shifts go in a narrow window, a loss that's never recovered, and that `m` twice
+gives back the same screen have only examples.
