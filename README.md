@@ -132,62 +132,71 @@ side of `up to` has to name a fact, so `pays 50 up to 420` is refused. But `pays
 
 ## What's proved
 
-For any rules once they've been read, and in any calculation that doesn't overflow and stop:
+The proofs are about the calculations, for any rules, unless a sum overflows and stops the program.
+The steps on either side of them are only tested:
 
-- **The sums.** Each tax and benefit is what its rule says, with its stated rounding. The parts add
-  up to the total, to the cent, and so do the rows that are listed when some have to be gathered
-  into one. Each of the other rows has its own part's amount. A stack's lowest layer is the pay
-  after tax, and its top is the total.
+- **Before:** reading the two files. That includes working out each AMOUNT and `only if` from the
+  household's facts.
+- **After:** giving each calculation the right wages and amounts, such as the cursor's or ●'s, and
+  putting its answer into words and onto the screen.
+
+These are proved:
+
+- **The sums.** Each tax and benefit is what its rule says, with its stated rounding, and the parts
+  add up to the total, to the cent. A list still adds up when some rows are gathered into one, as in
+  "2 others", and each other row has its own part's amount. A stack's lowest layer is the pay after
+  tax, and its top is the total.
 - **A month's** take-home and earnings are the week's times 52/12, to the nearest cent. Its parts
-  add up to its take-home, and each is less than a cent from its exact amount. The month's gain is
-  above, below or at zero exactly when the week's is. Which parts are rounded the other way, and
-  passing on the week's figures, are only tested.
+  add up to its take-home, and each is less than a cent from its exact amount. You're better off,
+  worse off or no better off by the month exactly when you are by the week. Which parts are rounded
+  the other way is only tested.
 - **The drops.** Each cent in the range that lowers the total is in exactly one drop, and the drops
   are in order. All through a drop the total is lower than at its start, and it's lowest at the end.
-  If the next cent lowers it again, that's because one of the two drops is a cliff.
+  An unbroken fall is only split into two drops at a cliff. The figure that's given as a drop's
+  loss, as in "$78.00 lost", is only tested.
 - **Their kinds.** A cliff is exactly a cent that lowers the total while some rule starts or stops
   with money in it, and none is hidden inside another drop. Any other drop is a dip if it loses no
-  more than the allowance for rounding, and otherwise a slope. The size of that allowance, and how
-  far a slope is followed through small rises, are only tested.
+  more than an allowance for rounding, and otherwise a slope. The size of that allowance, and how
+  far a slope is followed through small rises, are only tested. Rules that round to many dollars
+  make the allowance large, so a dip isn't always small.
 - **The marks.** At any zoom and width, each cent in view that lowers the total has a mark in its
-  column. A column is only marked where there's a drop, and with the gravest kind that's in it.
+  column. A column is only marked where there's a drop. A cliff's mark comes before a slope's, and a
+  slope's before a dip's.
 - **The recovery point** is the first higher wage that restores the earlier total. If none is given,
-  there's none up to $100,000 a week.
-- **The changes** that are listed for a drop add up to its loss. Each part that changes is there
-  once, with its own amount, and the largest loss is first.
-- **The main cause** is a rule, and either has the largest loss or starts or stops at a cliff. It's
-  never one that gains money while nothing that depends on it changes. Which of those rules is
-  picked is only tested.
-- **The rates.** Between any two amounts of a rule's counted income, each rate that's picked takes
-  or adds money on at least one cent, before rounding, and none that does is left out. The two
-  wages that they're taken at are the drop's ends, or where the rule starts or stops within it.
-  Passing on the counted incomes at those wages is only tested.
-- **What's named at a cliff.** Each tax that starts or stops with money in it is picked to be named
-  by the rules that deduct it, and none that stays the same is. Which other taxes are picked, and
-  putting their names in a reason, are only tested.
-- **The range** reaches $2,000 and twice the household's earnings, unless it stops at $100,000. It
-  also reaches a quarter past the last whole dollar at which the rules are at a different stage than
-  at $100,000. What counts as a stage is only tested. Only whole dollars are looked at for this, so a
-  rule that comes to nothing at all of them may not extend the range. Nothing is proved of drops
-  beyond the range.
-- **Moving around** never changes the figures, and keeps the cursor in view. The selected drop is a
-  real one, and none is selected only if there's no cliff or slope. Going from drop to drop skips
-  none. Zooming in on a drop shows its start, its end and any recovery, and going to the recovery
-  works whenever there is one.
+  there's none up to $100,000 a week. The extra pay and hours that it takes are only tested.
+- **The changes** that are listed for a drop add up to the fall in the total. Each part that changes
+  is there once, with its own amount, and the largest loss is first.
+- **The main cause** is a rule that either has the largest loss, or starts or stops at a cliff. A
+  rule that gains money is only blamed if another that depends on it changes too. Which is picked,
+  when several could be, is only tested.
+- **The rates** that explain a rule's change are exactly those that take or add money, before
+  rounding, between its counted incomes at the drop's start and end. So if that income turns back on
+  the way, a rate that it only met in passing isn't given. For a rule that starts or stops within
+  the drop, only the stretch where it applies counts.
+- **The taxes named at a cliff.** A reason can name a tax, as in "deducts Income tax". The list that
+  it draws on has each tax that starts or stops there with money in it, and none that stays the
+  same. Which reasons name them is only tested.
+- **The range** reaches $2,000, twice the household's earnings, and a quarter past the last whole
+  dollar before the rules stop changing, unless it ends at $100,000 first. Telling whether a rule
+  has started, stopped or changed its rate is only tested. A benefit that comes and goes between two
+  whole dollars may not extend the range, and nothing is proved of drops beyond it.
+- **Moving around** never changes the income at any wage, or the drops, and keeps the cursor in
+  view. The selected drop is a real one, and there's always one if there's any cliff or slope. Going
+  from drop to drop skips none. Zooming in on a drop shows its start, its end and any recovery, and
+  going to the recovery works whenever there is one.
 - **The rows of shifts** are in order, and are just those within 40 hours and the range. Each has
   the earnings that its hours give, rounded once, the graph's take-home there, and the gain over ●.
-  The earlier row that's picked for a note is the best, and the earliest on a tie. The share that's
-  kept, and when to say that more shifts would pass the range, are only tested.
-- **The summary** is made from spans that take in every listed extra shift that loses money, and no
-  other count. That neighbors are always joined is only tested.
-- **An account's** changes add up to its gain, even when some are gathered. The drops that are
-  picked for it are exactly the cliffs and slopes on the way, lowest first. If there are any, Enter
-  selects the largest loss, and the lowest on a tie. It never moves ●. Passing on the selected row's
-  wage, and counting the drops that don't fit, are only tested.
-- **The earnings axis.** The columns that are picked to be shaded are exactly those whose wage is
-  after the start of a cliff or slope, and before any recovery.
-
-The proofs stop at these values, and say nothing of the words and cells on the screen.
+  A note such as "less than +3" names the earlier row that takes home most, and the earliest on a
+  tie. The share that's kept, and when to say that more shifts would pass the range, are only
+  tested.
+- **The summary** of shifts covers every listed extra shift that loses money, and no other. That
+  neighbors are always joined, as in "+8 to +9", is only tested.
+- **An account's** changes add up to its gain, even when some are gathered. Its drops are exactly
+  the cliffs and slopes on the way, lowest first. If there are any, Enter selects the one whose loss
+  is given as largest, and the lowest on a tie. It never moves ●. Counting the drops that don't fit
+  is only tested.
+- **The earnings axis.** The columns to be shaded are exactly those whose wage is after the start of
+  a cliff or slope, and before its recovery, if it has one.
 
 ## What's checked as it runs
 
