@@ -1,7 +1,9 @@
-import ./samples { okafors, riverton, riverton_rules, scheme_of }
+import ./samples { okafors, riverton, riverton_rules, scheme_of, visitor }
 
-fn mistake_in(file: Str) -> Text {
-  _ = parse(file, okafors()) catch found { return "{found.line}: {found.message}" }
+fn mistake_in(file: Str) -> Text { mistake_for(okafors(), file) }
+
+fn mistake_for(home: Household, file: Str) -> Text {
+  _ = parse(file, home) catch found { return "{found.line}: {found.message}" }
   "no mistake"
 }
 
@@ -229,4 +231,16 @@ test "an amount with three places is refused, but not a percentage" {
   line = each("stops above", "only if savings <", "withdraws 5% above", "rounds down to")
   expect mistake_in("{grant}\n{line} 1.500").starts_with("3: ")
   expect mistake_in("{grant}\nwithdraws 1.500%\nrounds down to 0.01") == "no mistake"
+}
+
+test "a range that's written with a hyphen is refused" {
+  lines = each(
+    "only if age = 18-64\npays 60",
+    "only if age = 18 - 64\npays 60",
+    "starts at 160-900\npays 60",
+    "withdraws 10% above 100-500\npays 60",
+    "pays 30 * children up to 40-60",
+  )
+  mistake = mistake_for(visitor(), "benefit Grant\n{lines}\nstops above 300\nrounds down to 1")
+  expect mistake.starts_with("2: ") and mistake.contains("range")
 }

@@ -15,3 +15,10 @@ pub fn scheme_of(rules: Str) -> Scheme {
 }
 
 pub fn riverton() -> Scheme { scheme_of(riverton_rules) }
+
+// A household with an age, which earns a little less than $300.
+pub fn visitor() -> household.Household {
+  household.parse("earnings = 280\nhourly_pay = 16\nchildren = 2\nage = 30") catch _ {
+    panic("this household is valid")
+  }
+}

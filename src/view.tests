@@ -4,7 +4,7 @@ import ./graph { Graph }
 import ./household { Household, HourlyPay }
 import ./model { money_text, monthly }
 import ./rules_file
-import ./samples { okafors, riverton, scheme_of }
+import ./samples { okafors, riverton, scheme_of, visitor }
 import ./screens { Screen, amounts_in, cents_in, dialog_lines, income_labels }
 import ./sittings { Sitting, down }
 
@@ -552,4 +552,23 @@ test "m is listed in the help, and on the main screen if it cuts no other key" {
     ("m", 89, "0 overview  m week"),
   )
   expect screen_of(example(), keys, (width, 24)).trim_end().ends_with(ending)
+}
+
+const usual = (110, 30)
+
+// A semicolon in `rules` stands for a new line.
+fn opened_for(home: Household, rules: Str) -> App {
+  App { viewer: Viewer.new(home, rules_file.parse(rules.replace(";", "\n"), home)) }
+}
+
+fn visitor_screen(rules: Str, keys: Str = "") -> Text {
+  screen_of(opened_for(visitor(), rules), keys, usual)
+}
+
+test "a subtraction is accepted if it names a fact, or doesn't go below zero" {
+  ages = "only if age >= 18; only if age <= 64"
+  expect visitor_screen("benefit Grant; {ages}; pays 60; stops above 400 - 100")
+    .contains("Cliff: $59.99 lost at $300.01")
+  expect parts_after(opened_for(visitor(), "benefit Grant; pays 50 - 30 * children"), "", usual)
+    .has("Grant $0.00")
 }
