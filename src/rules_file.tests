@@ -244,3 +244,44 @@ test "a range that's written with a hyphen is refused" {
   mistake = mistake_for(visitor(), "benefit Grant\n{lines}\nstops above 300\nrounds down to 1")
   expect mistake.starts_with("2: ") and mistake.contains("range")
 }
+
+// Each ? is a place where an amount can stand.
+const places: List<Text> = [
+  "benefit A\npays ?",
+  "tax A\ncharges ?",
+  "benefit A\npays ? up to rent",
+  "benefit A\npays rent up to ?",
+  "tax A\nstarts at ?\ncharges 1",
+  "tax A\nstops above ?\ncharges 1",
+  "tax A\nstops above rent up to ?\ncharges 1",
+  "tax A\ntakes 5% above ?",
+  "benefit A\nadds 5% above ?",
+  "benefit A\nwithdraws 5% above ?\npays 1",
+  "tax A\nonly if ?\ncharges 1",
+  "tax A\nonly if rent = ?\ncharges 1",
+  "tax A\nonly if ? <= rent\ncharges 1",
+  "tax A\nonly if 0 > ?\ncharges 1",
+]
+
+test "wherever an amount stands, it's refused just when it names no fact and is below zero" (
+  first: (Start, Form),
+  second: Start,
+  is_spaced: Bool,
+) {
+  hyphen = if is_spaced { " - " } else { "-" }
+  for (taken, has_fact) in [
+    ("{second}", false),
+    ("${second}.00", false),
+    ("{second}*adults", true),
+  ] {
+    amount = "{in_form(first.0, first.1)}{hyphen}{taken}"
+    for place in places {
+      mistake = mistake_in("{place.replace("?", amount)}\nrounds down to 0.01")
+      if first.0 >= second or first.1 is :with_fact or has_fact {
+        expect mistake == "no mistake"
+      } else {
+        expect mistake.starts_with("2: ") and mistake.contains("range")
+      }
+    }
+  }
+}
