@@ -65,6 +65,7 @@
 - A threshold has to come to whole cents, and a rule's rates have to be in rising order of where they start. Two can't start at the same plain amount or the same formula. If different formulas meet, as they may for one household, the later rate applies.
 - Where a rule or a rate starts can't be capped, with `up to` or any other spelling. A start such as "$50 a child, but at most $200" takes two rules with `only if`.
 - In a condition, or where a rate starts, `up to` is refused with or without a fact. The advice is a sign such as `<=`, or a further rate of 0%, and not `stops above`, which would end the whole rule.
+- An amount that names no fact and comes to less than zero is refused as a range with a hyphen, even if it's the whole of a condition, as in `only if 18-64`.
 - A `starts at` that's above its rule's `stops above` is refused if neither names a fact, at the later of the two lines. If one does, the rule is accepted, and never applies to that household.
 - Rules' names are matched without regard to ASCII case, and facts' names exactly. A fact that a rule uses has to be in the household's file, even if it's 0.
 - A fact is used if any rule names it, even one that doesn't apply. The full working lists the others in the order of the household's file, and has no such line if there are none.

@@ -118,7 +118,7 @@ The rules file has a heading for each tax or benefit, and then its lines:
 | `deducts NAMES` | Taxes that are taken off its counted income. |
 | `starts at AMOUNT`, `stops above AMOUNT` | It's zero if the counted income is below the one, or above the other. |
 | `only with NAME` | It's zero whenever that rule is. |
-| `only if CONDITION` | It's zero unless a fact is above 0, or a comparison holds, such as `savings < 5000`. The signs are `<`, `<=`, `=`, `>=` and `>`. Each side is written like an AMOUNT, but can be below zero. |
+| `only if CONDITION` | It's zero unless a fact is above 0, or a comparison holds, such as `savings < 5000`. The signs are `<`, `<=`, `=`, `>=` and `>`. Each side is written like an AMOUNT, but a fact can take it below zero. |
 | `rounds DIRECTION to STEP` | How its amount is rounded: `down`, `up`, `half up` or `half even`. A rule with a rate, or a fraction of a cent, has to say. |
 
 An AMOUNT is made of numbers, percentages and facts, with `+`, `-` and `*` (or `of`), and is never
@@ -129,6 +129,11 @@ Anywhere else it would read like a range, and is refused. A rule can only name r
 **`up to` never limits earnings.** To end a benefit at $420 of income, write `stops above 420`. One
 side of `up to` has to name a fact, so `pays 50 up to 420` is refused. But `pays 25 * children up to
 420` is accepted, and is paid at every wage.
+
+**A hyphen always subtracts.** For an age from 18 to 64, write `only if age >= 18` and
+`only if age <= 64`. An amount that names no fact and comes to less than zero, such as `18-64`, is
+refused, even as one side of a comparison or of `up to`. No other range is caught: `64-18` is 46, and
+`18-pension_age` is a subtraction too.
 
 ## What's proved
 

@@ -17,7 +17,8 @@ table Comparison | sign: Str | if_less: Bool | if_equal: Bool | if_more: Bool {
   equal          | "="       | false         | true           | false
 }
 
-// Works out a sum of products, or the smaller of two in `A up to B`. A sum below zero is zero.
+// Works out a sum of products, or the smaller of two in `A up to B`. A sum that the household's
+// facts take below zero is zero.
 pub fn evaluate(formula: Str, home: Household) -> Unrounded {
   (uncapped, cap) = formula.cut_text(" up to ")
   value = amount(uncapped, home)
@@ -59,7 +60,8 @@ pub fn start(formula: Str, home: Household, to_end_it: Str) -> Cents {
   threshold(formula, home)
 }
 
-// A condition compares two sums, which can be below zero. A sum by itself holds if it's above zero.
+// A condition compares two sums, which facts can take below zero. A sum by itself holds if it's
+// above zero.
 pub fn holds(condition: Str, home: Household) -> Bool {
   if condition.contains(" up to ") {
     fail Problem { message: "`up to` can't be in a condition: use a sign such as `<=`" }
@@ -85,6 +87,13 @@ fn sum(formula: Str, home: Household) -> i128 {
     for at, term in group.split('-').list() {
       value = product(term, home)
       if at == 0 { total += value } else { total -= value }
+    }
+  }
+
+  // Nobody has a use for a plain amount below zero, so `18-64` was meant as a range.
+  if total < 0 and facts_in(formula).is_empty() {
+    fail Problem {
+      message: "`{formula.trim()}` is less than zero: a range can't be written with a hyphen",
     }
   }
 

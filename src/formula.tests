@@ -67,8 +67,22 @@ fn written(terms: Sum) -> (Text, Int) {
   (text, total)
 }
 
+// A sum can only be below zero if it names a fact, so this adds one that changes nothing.
+const plus_nothing: Text = " + 0 * children"
+
+fn allowed(terms: Sum) -> (Text, Int) {
+  (text, total) = written(terms)
+  (if total < 0 { text + plus_nothing } else { text }, total)
+}
+
+test "a sum is refused just when it names no fact and is below zero" (terms: Sum) {
+  (text, total) = written(terms)
+  has_fact = text.contains("children") or text.contains("rent")
+  expect problem_with(text).contains("range") == (total < 0 and not has_fact)
+}
+
 test "a formula comes to what its terms do, and is compared exactly" (left: Sum, right: Sum) {
-  ((a, a_value), (b, b_value)) = (written(left), written(right))
+  ((a, a_value), (b, b_value)) = (allowed(left), allowed(right))
   expect evaluate(a, home()) == max(a_value, 0) * 10_000
   capped = "{a} up to {b}"
   if capped.contains("children") or capped.contains("rent") {
@@ -88,7 +102,8 @@ test "a side of a comparison can be below zero" {
 }
 
 test "moving a term across the sign doesn't change a comparison" (a: Sum, b: Sum, moved: Term) {
-  (left, right, term) = (written(a).0, written(b).0, written_term(moved).0)
+  (left, right) = (written(a).0 + plus_nothing, written(b).0 + plus_nothing)
+  term = written_term(moved).0
   for sign in ["<", "<=", "=", ">=", ">"] {
     expect holds("{left} - {term} {sign} {right}", home())
       == holds("{left} {sign} {right} + {term}", home())
