@@ -572,3 +572,21 @@ test "a subtraction is accepted if it names a fact, or doesn't go below zero" {
   expect parts_after(opened_for(visitor(), "benefit Grant; pays 50 - 30 * children"), "", usual)
     .has("Grant $0.00")
 }
+
+const coarse_grant = "benefit Grant; pays 100; withdraws 20% above 300; rounds down to"
+
+test "a step of rounding that loses $5.00 or more is a slope" {
+  told = "Slope: $24.99 lost at $300.01. Grant tapers at 20%, rounded down to $25.00."
+  expect visitor_screen("{coarse_grant} 25", each("", "s{down}")).contains(told)
+  expect visitor_screen("{coarse_grant} 25", "n").contains("A week at $300.01")
+  expect visitor_screen("{coarse_grant} 5.01").contains("Slope: $5.00 lost at $324.06")
+  expect visitor_screen("{coarse_grant} 5").contains("only 20 small dips")
+}
+
+test "a steep taper isn't put down to another rule's coarse rounding" {
+  screen = visitor_screen(
+    "benefit Grant; pays 100; withdraws 1% above 100; rounds up to 10;"
+      + "benefit Aid; pays 54; withdraws 120% above 300; rounds down to 0.01"
+  )
+  expect screen.contains("Slope: $9.00 lost from $300.00 to $344.96. Aid tapers at 120%.")
+}
