@@ -14,6 +14,10 @@ pub type Graph { pub readonly curve: Curve, pub readonly drops: List<Drop> }
     is_real(@curve.totals, drop) and ends_lowest(@curve.totals, drop)
   }
   claim are_in_order(@drops)
+  // Dips are skipped and played down, so none loses $5.00 or more.
+  claim every drop in @drops {
+    drop.kind != :dip or @curve.totals[drop.from] - @curve.totals[drop.to] < 5_00
+  }
 
 pub fn Graph.new(take totals: Curve) -> Graph {
   claim identical(result.curve, old totals) and result.drops == drops.find(old totals)

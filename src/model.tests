@@ -45,10 +45,11 @@ const plus_nothing: Text = " + children - {children}"
 
 // A part is the earnings, at 0, or what a rule adds, so the rule for a part is at `part - 1`.
 // `shift` is added to each of the sketches' thresholds, to move what happens up the range.
-pub type Model { sketches: List<Sketch>, shift: Int, exact_amounts: List<List<Int>> }
+// `grain` multiplies each of their steps of rounding.
+pub type Model { sketches: List<Sketch>, shift: Int, grain: Int, exact_amounts: List<List<Int>> }
 
-pub fn Model.new(sketches: [Sketch], shift: Int = 0) -> Model {
-  Model { sketches, shift, exact_amounts: sketches.map(sketch => exact_amounts(sketch)) }
+pub fn Model.new(sketches: [Sketch], shift: Int = 0, grain: Int = 1) -> Model {
+  Model { sketches, shift, grain, exact_amounts: sketches.map(sketch => exact_amounts(sketch)) }
 }
 
 pub fn money_text(cents: Int) -> Text {
@@ -129,7 +130,7 @@ pub fn Model.file(self) -> Text {
     }
 
     if not sketch.bends.is_empty() { lines.push("{down} 0% above {@threshold(rates_end)}") }
-    lines.push("rounds {rounding_text(sketch)}")
+    lines.push("rounds {@rounding_text(part)}")
     if sketch.starts_at is some(cents) {
       // A rule can only start above where it stops through a fact.
       nothing = if cents > (sketch.stops_above else cents) { plus_nothing } else { "" }
@@ -149,8 +150,10 @@ pub fn Model.file(self) -> Text {
   lines.join("\n")
 }
 
-fn rounding_text(sketch: Sketch) -> Text {
-  "{sketch.direction.name.replace("_", " ")} to {money_text(sketch.step)}"
+fn Model.step(self, part: Int) -> Int { @sketches[part - 1].step * @grain }
+
+fn Model.rounding_text(self, part: Int) -> Text {
+  "{@sketches[part - 1].direction.name.replace("_", " ")} to {money_text(@step(part))}"
 }
 
 // The percentage of one cent of counted income that's added to the amount.
@@ -209,7 +212,7 @@ fn Model.amount(self, part: Int, parts: [Int]) -> Int {
   }
 
   exact = @exact_amount(part, @income(part, parts))
-  (exact.mul_div(1, sketch.step * 100, mode) else panic("it's small")) * sketch.step
+  (exact.mul_div(1, @step(part) * 100, mode) else panic("it's small")) * @step(part)
 }
 
 pub fn Model.parts(self, wage: Int) -> List<Int> {
@@ -283,9 +286,7 @@ fn Model.rounding(self, from: Int, to: Int) -> Int {
       .filter(rate => rate > 0 and not @is_tax(part))
       .map(rate => (rate * @counted_by(part).sum(other => shares[other]) + 99) / 100)
 
-    shares.push(
-      if met.is_empty() { 0 } else { @sketches[part - 1].step + (passed_on.max() else 0) }
-    )
+    shares.push(if met.is_empty() { 0 } else { @step(part) + (passed_on.max() else 0) })
   }
 
   shares.sum()
@@ -311,10 +312,11 @@ pub fn Model.drops(self, totals: [Int]) -> List<Drop> {
     }
 
     to = from + (totals[from..end].find(lowest) else panic("it was met"))
+    loss = totals[from] - lowest
     found.push(Drop {
       from,
       to,
-      kind: if totals[from] - lowest > @rounding(from, to) { :slope } else { :dip },
+      kind: if loss >= 5_00 or loss > @rounding(from, to) { :slope } else { :dip },
     })
   }
 
@@ -415,8 +417,11 @@ fn Model.movement(self, drop: Drop, part: Int, from: Int, to: Int) -> Text {
   }))
 
   rates = @rates(part, from, to)
+  rounded = "{rates}, rounded {@rounding_text(part)}"
   match drop.kind {
-    :dip => "{rates}, rounded {rounding_text(@sketches[part - 1])}"
+    :dip => rounded
+    :slope if @step(part) > 1_00 and benefits == "" => rounded
+    :slope if @step(part) > 1_00 => "{rounded}, counting {benefits}"
     :cliff if taxes != "" and benefits == "" => "deducts {taxes}"
     :cliff if taxes != "" => "counts {benefits} as income, and deducts {taxes}"
     _ if benefits == "" => rates
@@ -482,7 +487,7 @@ pub fn Model.working(self, part: Int, wage: Int) -> Text {
       rounding = if exact == 100 * parts[part].abs() {
         ""
       } else {
-        ", rounded {rounding_text(sketch)}"
+        ", rounded {@rounding_text(part)}"
       }
 
       outcome = "Comes to {money_text(exact / 100)}{fraction}{rounding}."

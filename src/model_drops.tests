@@ -32,6 +32,23 @@ test "every drop is explained with the model's cause, changes and reasons" (sket
   expect_explanations(Model.new(sketches))
 }
 
+test "rules that round to dollars have the model's drops and reasons" (sketches: Sketches) {
+  // The steps are then from $0.25 to $6.25. The last rule makes slopes common.
+  steep = Sketch {
+    ..sketches[0],
+    is_tax: true,
+    bends: [Bend { above: 1_00, percent: 150, builds_up: false }],
+    counting: :earnings,
+    step: 1,
+  }
+
+  for all in [copy sketches[..], sketches + [steep]] {
+    plain = Model.new(all, grain: 25)
+    expect drops.find(Curve.new(scheme_of(plain.file()), 5_00)) == plain.drops(plain.totals(5_00))
+    expect_explanations(plain)
+  }
+}
+
 // Sketches seldom deduct a tax at a cliff by chance. This puts a fee that starts at $2 and one that
 // stops there above them, and gives each a rate on all that's above it.
 fn deducting(sketches: Sketches) -> Model {
