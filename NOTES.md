@@ -22,6 +22,7 @@
 16. A line is never cut inside an amount.
 17. `m` changes no weekly figure, and pressing it twice gives back the same screen.
 18. By the month I'm better off, worse off or no better off exactly when I am by the week.
+19. A drop that loses $5.00 or more is never called a dip.
 
 ## Other rules that a user would notice
 - A cent lost to rounding is a drop. Such a *dip* gets a fainter mark than a cliff, and keys of its own.
@@ -31,13 +32,13 @@
 - The range is at least $2,000, twice the household's earnings, and a quarter past the last wage at which a rule starts, stops or changes its rate. That wage is looked for a dollar at a time, so a rule that comes and goes between two whole dollars doesn't extend it. The range is rounded up to $100, and then goes on until every loss is recovered, or to $100,000.
 - It opens zoomed to the cliffs and slopes, with the first one above the household's earnings selected, or else the last below.
 - A slope runs from the last wage before the fall to its lowest total, through any small rises that rounding makes. A cliff in the middle splits it in two.
-- A cliff is a cent that lowers the total while a rule starts or stops with money in it. Any other drop is a dip if it loses no more than rounding could: one step of each rule that applies at either end and has a rate that moves money between them. A benefit that builds there adds its highest rate's share of the rounding in what it counts. A slope is followed through a rise of up to that much, taken from its start to the top of the rise.
+- A cliff is a cent that lowers the total while a rule starts or stops with money in it. Any other drop is a dip if it loses under $5.00, and no more than rounding could: one step of each rule that applies at either end and has a rate that moves money between them. A benefit that builds there adds its highest rate's share of the rounding in what it counts. A slope is followed through a rise of up to what rounding could make, even if that's $5.00 or more, taken from its start to the top of the rise.
 - A drop's main cause is the rule that loses most. At a cliff, the rules that cross a threshold of their own come first, but one that gains money is only blamed if a loss follows from it, through the rules that count or need it.
 - A drop's explanation names each rate that applies to at least one cent of the counted income between the drop's start and its end, and no other. So where a counted income turns back, only the rates between its start and end values are named. That goes for the headline, the list of changes and the full working, apart from the next two cases.
 - A rule that starts or stops during a drop is only said to if that moves money. Its rates are those of the stretch over which it applies, and the two are told in order, as in "tapers at 4%, then stops above $250.00". If it starts or stops more than once, one of those is told.
 - At a cliff, a rule that counts a benefit which changes there is said to count it, and one that deducts a tax which changes there is said to deduct it, in place of its rates. A tax whose own reason there is only its rates is left out. With both, it "counts A, B as income, and deducts C, D", with the names in the order of the rule's lines.
 - A rule that a deducted tax starts or stops doesn't name that tax. It "stops below $280.00 of counted income", and the tax has a row of its own.
-- On a slope, a rule's rates are followed by the changing benefits that it counts, and no tax is named. In a dip they're followed by its rounding.
+- On a slope, a rule's rates are followed by its rounding, if that's to more than $1, and then by the changing benefits that it counts. No tax is named. In a dip they're followed by its rounding alone, however fine.
 - The rates come in the order that the drop meets them, so backwards if the counted income falls. 0% isn't named, nor is a rate all through whose part of the drop the benefit, before rounding, stays at nothing. The same rate isn't said twice running, and the verb changes between building and tapering.
 - Where drops share a column, a cliff's mark comes before a slope's, and a slope's before a dip's. A column shows the income at its highest wage.
 - A label on the income axis is never cut. For a long one the graph moves up to two columns to the right, at the same width. One that still doesn't fit, which is $100,000 or more above or below zero, is left out.

@@ -33,8 +33,12 @@ missed. Within the range, every cent is looked at.
 | Mark | Meaning |
 |-|-|
 | ▼ cliff | A rule starts or stops, and the loss comes all at once. |
-| ▽ slope | The rules take more than all of each extra dollar. |
-| · dip | A loss that's no larger than the rules' rounding. |
+| ▽ slope | The rules take more than all of each extra dollar, or their rounding takes $5.00 or more. |
+| · dip | A loss under $5.00 that's no larger than the rules' rounding. |
+
+`n`, the shading and the accounts of shifts pass over dips, and a dip can lose as much as $4.99. Under
+that limit, a steep taper's loss can still be called a dip, if any rule at work there rounds by as
+much. `N` finds them all.
 
 | Key | Action |
 |-|-|
@@ -160,10 +164,10 @@ These are proved:
   An unbroken fall is only split into two drops at a cliff. The figure that's given as a drop's
   loss, as in "$78.00 lost", is only tested.
 - **Their kinds.** A cliff is exactly a cent that lowers the total while some rule starts or stops
-  with money in it, and none is hidden inside another drop. Any other drop is a dip if it loses no
-  more than an allowance for rounding, and otherwise a slope. The size of that allowance, and how
-  far a slope is followed through small rises, are only tested. Rules that round to many dollars
-  make the allowance large, so a dip isn't always small.
+  with money in it, and none is hidden inside another drop. Any other drop is a dip if it loses
+  under $5.00 and no more than an allowance for rounding, and otherwise a slope. So a drop that loses
+  $5.00 or more is never a dip. The size of that allowance, and how far a slope is followed through
+  small rises, are only tested.
 - **The marks.** At any zoom and width, each cent in view that lowers the total has a mark in its
   column. A column is only marked where there's a drop. A cliff's mark comes before a slope's, and a
   slope's before a dip's.
@@ -226,7 +230,7 @@ to four rules with amounts of a few dollars:
 
 Apart from the model, generated cases check that:
 
-- Rounding alone makes no slope, and a rule that's doing nothing changes no drop.
+- Rounding to a dollar makes no slope out of gentle rates, and a rule that's doing nothing changes no drop.
 - A rule that changes at a cliff, and applies on both sides, names all that starts or stops in its
   counted income.
 - The amount by which you're better or worse off, a week or a month, is whole in windows from 60 by

@@ -187,9 +187,13 @@ fn why_it_moves(rules: Scheme, changed: Rule, drop: Drop, before: [Int], after: 
     panic("only a rate changes a rule that doesn't start or stop")
   }
 
-  words = describe_rates(changed, rates)
-  if drop.kind is :dip { return "{words}, rounded {changed.rounding.describe()}" }
-  if moved.is_empty() { words } else { "{words}, counting {names(rules, moved)}" }
+  var words = describe_rates(changed, rates)
+  if drop.kind is :dip or (drop.kind is :slope and changed.rounding.step > 1_00) {
+    words.add(", rounded {changed.rounding.describe()}")
+  }
+
+  if drop.kind != :dip and not moved.is_empty() { words.add(", counting {names(rules, moved)}") }
+  words
 }
 
 // For each part, whether a rule that counts or deducts it names it in place of its own rates. A tax

@@ -130,6 +130,14 @@ test "a counted income that falls meets the higher rates first" {
     == "takes 3%, then 2%, then 1%, counting A"
 }
 
+test "on a slope, a rounding to more than $1 comes between the rates and what's counted" {
+  told = ["1", "1.01"].map(step => {
+    last_reason("{steep}; tax T; counts A; takes 10%; rounds up to {step}")
+  })
+
+  expect told == ["takes 10%, counting A", "takes 10%, rounded up to $1.01, counting A"]
+}
+
 test "a rate that gives back all that it took isn't named" {
   // Over the slope, C goes from $5 up to $10 and down to $2.
   hump = "benefit C; pays 5; adds 50%; withdraws 80% above 10; rounds down to 0.01"

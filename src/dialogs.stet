@@ -26,8 +26,11 @@ const keys: List<(Text, Text)> = [
   ("s", "List what more or fewer shifts would bring, from ●."),
   ("w", "Show the working in full."),
   ("▼ cliff", "A rule starts or stops, and the loss comes all at once."),
-  ("▽ slope", "The rules take more than all of each extra dollar."),
-  ("· dip", "A loss that's no larger than the rules' rounding."),
+  (
+    "▽ slope",
+    "The rules take more than all of each extra dollar, or their rounding takes $5.00 or more.",
+  ),
+  ("· dip", "A loss under $5.00 that's no larger than the rules' rounding."),
   ("░ axis", "Worse off than before a cliff or slope, until its recovery."),
   ("Layers", "Pay after tax is at the bottom, and each benefit lies on it."),
   ("Strip", "Below the graph are all drops, with the part in view lit up."),

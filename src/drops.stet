@@ -4,10 +4,13 @@ import ./money { max_cents, million }
 import ./rule { Rule, applies }
 import ./scheme { Scheme, Wage }
 
+// However coarsely the rules round, a greater loss than this is never a dip.
+const largest_dip = 4_99
+
 // These are in order of importance.
 pub type Kind =
-  | dip    // a loss no larger than the rules' rounding
-  | slope  // a gradual loss, where the rules take more than all of each extra dollar
+  | dip    // a small loss, no larger than the rules' rounding
+  | slope  // any other loss to the rules' rates, as where they take more than each extra dollar
   | cliff  // a loss over one cent, where a rule starts or stops
 
 // The total is at its earlier level at `from`, and at its lowest at `to`.
@@ -58,11 +61,12 @@ pub fn find(curve: Curve) -> List<Drop> {
     }
   }
 
-  // Of the rest, a dip is exactly one that loses no more than the rounding.
+  // Of the rest, a dip is exactly one that loses under $5.00, and no more than the rounding.
   claim every drop in result {
     loss = curve.totals[drop.from] - curve.totals[drop.to]
     drop.kind is :cliff
-      or (drop.kind is :dip) == (loss <= rounding_noise(curve.scheme, drop.from, drop.to))
+      or (drop.kind is :dip)
+        == (loss < 5_00 and loss <= rounding_noise(curve.scheme, drop.from, drop.to))
   }
 
   // A drop isn't cut short: the total only goes on falling if one of the two is a cliff.
@@ -94,7 +98,7 @@ fn drop_from(curve: Curve, from: Wage) -> Drop {
   claim result.kind is :cliff
     or (result.kind is :dip)
       == (curve.totals[from] - curve.totals[result.to]
-        <= rounding_noise(curve.scheme, from, result.to))
+        <= min(rounding_noise(curve.scheme, from, result.to), largest_dip))
   claim if falls_at(curve.totals, result.to + 1) {
     result.kind is :cliff or is_cliff(curve, result.to + 1)
   }
@@ -112,8 +116,9 @@ fn drop_from(curve: Curve, from: Wage) -> Drop {
     if totals[wage] < totals[lowest] { lowest = wage }
   }
 
-  is_rounding = totals[from] - totals[lowest] <= rounding_noise(curve.scheme, from, lowest)
-  Drop { from, to: lowest, kind: if is_rounding { :dip } else { :slope } }
+  loss = totals[from] - totals[lowest]
+  is_dip = loss <= min(rounding_noise(curve.scheme, from, lowest), largest_dip)
+  Drop { from, to: lowest, kind: if is_dip { :dip } else { :slope } }
 }
 
 fn is_cliff(curve: Curve, wage: Wage) -> Bool {

@@ -98,9 +98,13 @@ test "rules that leave some of each dollar make only dips, however they round" (
 test "the largest rounding can be passed on without overflowing" {
   tenfold = "adds 1000%\nrounds down to 0.01"
   chain = "benefit B\ndeducts T\n{tenfold}\nbenefit C\ncounts B\n{tenfold}\nbenefit D\ncounts C\n{tenfold}"
+
+  // The chain adds $11.10 for each cent of pay, so these lose $8.89 and $3.89.
+  (fee, kind) =
+    each(("takes 50%\nrounds down to 20", Kind.slope), ("takes 37.5%\nrounds down to 15", Kind.dip))
   found = drops_in(
     "tax T\ntakes 1%\nrounds down to 800000000\n{chain}\ntax U\ntakes 1%\nrounds down to 20"
-      + "\ntax V\ntakes 50%\nrounds down to 20"
+      + "\ntax V\n{fee}"
   )
-  expect found == [Drop { from: 39_99, to: 40_00, kind: :dip }]
+  expect found == [Drop { from: 39_99, to: 40_00, kind }]
 }
