@@ -590,3 +590,31 @@ test "a steep taper isn't put down to another rule's coarse rounding" {
   )
   expect screen.contains("Slope: $9.00 lost from $300.00 to $344.96. Aid tapers at 120%.")
 }
+
+const grant_and_meals = "benefit Grant; pays 60; stops above 300; benefit Meals; pays 200"
+
+test "a recovery that a later cliff or slope takes away says how long it lasts" {
+  (ending, until) = each(
+    ("stops above 360.50", ", until $360.50"),
+    ("stops above 360", ", until $360.00"),
+    ("stops above 559.98", ", until $559.98"),
+    ("stops above 559.99", ""),
+    ("withdraws 200% above 400; rounds down to 0.01", ", until $440.00"),
+  )
+  expect visitor_screen("{grant_and_meals}; {ending}")
+    .lines()
+    .has("◆ Back to $560.00 at $360.00{until}: $60.00 more pay than at $300.00 (3.8 h).")
+}
+
+test "the example's first two recoveries end at $900.00, and leave out their figure to fit" {
+  whole = "Back to $840.96 at $545.18, until $900.00: $125.18 more pay than at $420.00 (7.9 h)."
+  expect screen_of(example(), "", usual).lines().has("◆ {whole}")
+  expect dialog_lines(screen_of(example(), "w", (60, 50))).join(" ").ends_with(whole)
+
+  (keys, line) = each(
+    ("", "Back at $545.18, until $900.00: $125.18 more pay than at $420.00 (7.9 h)."),
+    ("nn", "Back at $874.15, until $900.00: $268.80 more pay than at $605.35 (16.8 h)."),
+    ("nnn", "Back to $876.86 at $1,049.49: $149.49 more pay than at $900.00 (9.4 h)."),
+  )
+  expect screen_after(keys).lines().has("◆ {line}")
+}
