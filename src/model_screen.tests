@@ -4,9 +4,12 @@ import ./curve { Curve }
 import ./drops { Drop, Kind }
 import ./graph { Graph }
 import ./household { Household }
-import ./model { Amount, Model, Sketches, money_text, monthly, monthly_parts, name_of }
+import ./model {
+  Amount, Bend, Model, Sketch, Sketches, money_text, monthly, monthly_parts, name_of,
+}
 import ./samples { okafors, scheme_of }
 import ./screens { Fill, Screen, cut_to, dialog_lines }
+import ./story
 import ./view { App }
 import ./viewer { Viewer }
 import ./window { Window }
@@ -100,10 +103,19 @@ pub fn World.on_the_way(self, one: Int, other: Int) -> List<Drop> {
   })
 }
 
-fn World.way_back(self, drop: Drop) -> Text {
-  wage = @recovery(drop)
-  "Back to {money_text(@totals[drop.from])} at {money_text(wage)}: {money_text(wage - drop.from)}"
-    + " more pay than at {money_text(drop.from)}{@hours(wage - drop.from)}."
+fn World.way_back(self, drop: Drop, room: Int = Int.max_value()) -> Text {
+  (wage, figure) = (@recovery(drop), @totals[drop.from])
+  restored = "to {money_text(figure)} at {money_text(wage)}"
+  cost = "{money_text(wage - drop.from)} more pay than at {money_text(drop.from)}"
+    + "{@hours(wage - drop.from)}."
+
+  for later in wage + 1..@totals.size {
+    if @totals[later] >= figure or @on_the_way(later - 1, later).is_empty() { continue }
+    line = "Back {restored}, until {money_text(later - 1)}: {cost}"
+    return if line.size <= room { line } else { line.replace("to {money_text(figure)} ", "") }
+  }
+
+  "Back {restored}: {cost}"
 }
 
 fn column_of(wage: Int, shown: Window, columns: Int) -> Int {
@@ -221,7 +233,8 @@ fn expect_story(screen: Screen, world: World, state: Viewer, is_monthly: Bool) {
   mark = names_for(drop.kind).0
   headlines = world.headlines_with_cause(drop).map(line => cut_to(screen.width, "{mark} {line}"))
   expect headlines.has(headline)
-  expect screen.row(screen.axis + 5) == cut_to(screen.width, "◆ {world.way_back(drop)}")
+  way_back = world.way_back(drop, room: screen.width - 2)
+  expect screen.row(screen.axis + 5) == cut_to(screen.width, "◆ {way_back}")
   expect_changes(screen, world, drop)
 }
 
@@ -423,6 +436,32 @@ test "whatever keys are pressed, the screen agrees with the model" (
   world = World.new(Model.new(sketches), 5_00, hourly_pay)
   graph = Graph.new(Curve.new(scheme_of(world.plain.file()), 5_00))
   expect_visit(Viewer.of(Household { ..okafors(), earnings, hourly_pay }, graph), world, visit)
+}
+
+// Sketches seldom have one drop after another by chance, so this adds a cliff and a slope.
+test "every drop's recovery has the model's `until`, or none" (
+  sketches: Sketches,
+  grant: Amount,
+  limit: Amount,
+  taper_from: Amount,
+) {
+  cliff = Sketch {
+    ..sketches[0],
+    is_tax: false,
+    base: grant,
+    bends: [],
+    starts_at: none,
+    stops_above: limit,
+    counting: :earnings,
+    needs: none,
+    most_children: none,
+  }
+
+  taper = Bend { above: taper_from, percent: 150, builds_up: false }
+  slope = Sketch { ..cliff, bends: [taper], stops_above: none }
+  world = World.new(Model.new(sketches + [cliff, slope]), 5_00, none)
+  state = Viewer.of(Household {}, Graph.new(Curve.new(scheme_of(world.plain.file()), 5_00)))
+  for drop in world.drops { expect story.recovery(state, drop) == world.way_back(drop) }
 }
 
 // The range first grows past $2,000 for a rule that changes above $1,600, or pay above $1,000.
