@@ -23,6 +23,7 @@
 17. `m` changes no weekly figure, and pressing it twice gives back the same screen.
 18. By the month I'm better off, worse off or no better off exactly when I am by the week.
 19. A drop that loses $5.00 or more is never called a dip.
+20. I'm told "until" exactly when a later cliff or slope takes my recovery away.
 
 ## Other rules that a user would notice
 - A cent lost to rounding is a drop. Such a *dip* gets a fainter mark than a cliff, and keys of its own.
@@ -53,7 +54,8 @@
 - A month's parts are each the week's times 52/12, to the nearest cent. If those don't add up to the take-home, as few as possible are rounded the other way, from the last rule upward. The earnings never are, nor is a part that comes to whole cents.
 - A notice lasts until the next key other than `m`, so that two presses give back the same screen.
 - The keys at the foot of the main screen end with "m month", or "m week", if the window is wide enough for them all.
-- A recovery counts even if a later drop takes it away again.
+- A recovery counts even if a later drop takes it away again. Its "until" is a cent before the first wage, within a later cliff or slope, whose total is below the restored one. A drop's start isn't within it, so if a dip has already taken the total below, "until" is that start. A dip's own recovery can have an "until" too.
+- If a line with "until" doesn't fit, it leaves out "to" and the restored total, and only then is it cut. The full working has it whole.
 - Moving the cursor onto a mark selects that drop. A dip is only selected that way if it's alone in its column, and the cursor isn't between the selected cliff or slope and its recovery.
 - `shift_hours` is a plain number from 0.25 to 24, so `$4` is refused. It's 1 if it isn't given, and isn't a fact.
 - The rows of shifts count from ●, as far as fits in 40 hours each way. A row's hours times the hourly pay is rounded down to the cent once, and then added or taken away. Rows below $0 or beyond the range are left out, and the page says so of the second kind.

@@ -10,12 +10,15 @@ recovers the loss.
 The example's rules are made up. Press `n` and then Enter to zoom in on its first cliff:
 
     ▼ Cliff: $78.00 lost at $420.01. Family grant stops above $420.00.
-    ◆ Back to $840.96 at $545.18: $125.18 more pay than at $420.00 (7.9 h).
+    ◆ Back to $840.96 at $545.18, until $900.00: $125.18 more pay than at $420.00 (7.9 h).
       -$80.00 █ Family grant stops above $420.00
       -$14.00 █ School meals stops with Family grant
        +$0.01 █ Earnings are higher
        +$7.99 █ Food aid counts Family grant as income
        +$8.00 █ Rent aid counts Family grant as income
+
+"Until" means that a later cliff or slope takes the total below $840.96 again, a cent after $900.00.
+Dips don't count.
 
 To see which extra shifts are worth it, press `s`.
 
@@ -173,6 +176,8 @@ These are proved:
   slope's before a dip's.
 - **The recovery point** is the first higher wage that restores the earlier total. If none is given,
   there's none up to $100,000 a week. The extra pay and hours that it takes are only tested.
+- **A recovery lasts until** a cent before the first higher wage that's within a cliff or slope and
+  has a total below the restored one. If no such end is given, there's no such wage in the range.
 - **The changes** that are listed for a drop add up to the fall in the total. Each part that changes
   is there once, with its own amount, and the largest loss is first.
 - **The main cause** is a rule that either has the largest loss, or starts or stops at a cliff. A

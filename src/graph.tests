@@ -44,3 +44,13 @@ test "a drop is on the way if a cent of it is, in either direction" {
   expect mixed.on_the_way(low, high).map(drop => drop.from) == starts
   expect mixed.on_the_way(high, low) == mixed.on_the_way(low, high)
 }
+
+test "a dip doesn't end a recovery, but a cliff does before the dip is made up" {
+  // The total is back to $15.00 at $15.00, and dips by $2.99 at $16.00.
+  rules = "benefit A\npays 5\nstops above 10\ntax Fee\ntakes 100% above 13\ntakes 0% above 16"
+  dipping = "{rules}\nrounds down to 3"
+  expect graph_of(dipping).lasts_until(15_00, 15_00) is none
+
+  // This adds a dollar to each of those totals.
+  expect graph_of("{dipping}\nbenefit B\npays 1\nstops above 17").lasts_until(16_00, 15_00) == 17_00
+}

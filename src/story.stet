@@ -32,16 +32,22 @@ fn cause(state: Viewer, drop: Drop) -> Text {
   "{rules.name_of(part)} {causes.reason(rules, drop, part)}"
 }
 
-// How much more pay than at the drop's start restores the total.
-pub fn recovery(state: Viewer, drop: Drop) -> Text {
+// How much more pay than at the drop's start restores the total, and for how long. To fit in `room`
+// columns, a recovery that doesn't last leaves out the total.
+pub fn recovery(state: Viewer, drop: Drop, room: Int = Int.max_value()) -> Text {
   totals = state.graph.curve
-  earlier = dollars(totals.totals[drop.from])
+  earlier = totals.totals[drop.from]
   wage = totals.recovery(drop.from)
-    else return "No wage up to {dollars(totals.last_wage())} restores {earlier}."
+    else return "No wage up to {dollars(totals.last_wage())} restores {dollars(earlier)}."
 
   extra = wage - drop.from
-  "Back to {earlier} at {dollars(wage)}: {dollars(extra)} more pay than at {dollars(drop.from)}"
-    + "{hours(state.home, extra)}."
+  cost = "{dollars(extra)} more pay than at {dollars(drop.from)}{hours(state.home, extra)}."
+  last = state.graph.lasts_until(earlier, wage)
+    else return "Back to {dollars(earlier)} at {dollars(wage)}: {cost}"
+
+  rest = "at {dollars(wage)}, until {dollars(last)}: {cost}"
+  whole = "Back to {dollars(earlier)} {rest}"
+  if whole.size <= room { whole } else { "Back {rest}" }
 }
 
 // What to say while no drop is selected, which means that there's no cliff or slope.

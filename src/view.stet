@@ -72,9 +72,9 @@ fn full_screen(edit app: App, columns: Size, rows: Size) {
     )
   })
 
-  comparison = story.comparison(app.viewer, app.period, room: columns - 2)  // after the mark
-  marked_line(chart.baseline_mark, comparison)
-  ui.column(height: :fixed(change_rows + 2), () => selected_drop(app, change_rows))
+  room = columns - 2  // after a mark
+  marked_line(chart.baseline_mark, story.comparison(app.viewer, app.period, room))
+  ui.column(height: :fixed(change_rows + 2), () => selected_drop(app, room, change_rows))
   status_line(app, columns)
   handle_keys(edit app, graph_columns)
   open_dialog(edit app, graph_columns)
@@ -106,12 +106,12 @@ fn title(app: App) {
   })
 }
 
-fn selected_drop(app: App, change_rows: Size) {
+fn selected_drop(app: App, room: Int, change_rows: Size) {
   state = app.viewer
   drop = state.selected else return ui.text(story.without_selection(state))
   headline = story.headline_and_cause(state, drop)
   marked_line(chart.mark_of(drop.kind), headline, Style { bold: true })
-  marked_line(chart.recovery_mark, story.recovery(state, drop))
+  marked_line(chart.recovery_mark, story.recovery(state, drop, room))
   tables.changes(state, drop, app.look, change_rows)
 }
 

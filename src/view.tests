@@ -299,7 +299,7 @@ test "the full working begins with the facts that no rule uses, if there are any
     "benefit Grant; only if children; pays 50% of rent",
   )
   expect dialog_lines(screen_of(app, "w"))[0] == "Not used by any rule: partner_pay, hourly_rate."
-  expect dialog_lines(screen_after("w"))[0] == "A week at $400.00"
+  expect dialog_lines(screen_of(example(), "w", usual))[0] == "A week at $400.00"
 }
 
 // These include parts of each other, a rule's name, and words of the rules file.
@@ -358,9 +358,11 @@ test "at any width, each amount in the words is whole, even in a name or below z
 }
 
 test "at 60 columns, the recovery leaves out the amount that doesn't fit" {
-  expect screen_of(example(), "", (60, 18))
-    .lines()
-    .has("◆ Back to $840.96 at $545.18: $125.18 more pay than at …")
+  (keys, line) = each(
+    ("", "Back at $545.18, until $900.00: $125.18 more pay than at …"),
+    ("nnn", "Back to $876.86 at $1,049.49: $149.49 more pay than at …"),
+  )
+  expect screen_of(example(), keys, (60, 18)).lines().has("◆ {line}")
 }
 
 test "the box for g cuts no amount, in it or behind it" {
