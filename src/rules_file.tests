@@ -285,3 +285,27 @@ test "wherever an amount stands, it's refused just when it names no fact and is 
     }
   }
 }
+
+// A steep rate, and then a gentle one at line 4.
+fn two_rates(first: Str, second: Str) -> Text {
+  "benefit Aid\npays 100\nwithdraws 150% above {first}\nwithdraws 20% above {second}"
+    + "\nrounds down to 0.01"
+}
+
+test "a start that's repeated in another spelling is refused" {
+  (first, second) = each(
+    ("150 * children", "150*children"),
+    ("150 * children", "$150.00 * children"),
+    ("150 * children", "children * 150"),
+    ("100 + 100 * children", "100 * children + 100"),
+    ("300", "200 + 100"),
+    ("50% of rent", "rent * 0.5"),
+  )
+  expect mistake_in(two_rates(first, second))
+    == "4: this rate starts where the one before it does, and would replace it"
+}
+
+test "a start that's repeated is refused even with another rate that meets it in between" {
+  expect mistake_in(two_rates("150 * children", "300\nwithdraws 30% above 150 * children"))
+    .starts_with("5: this rate starts where")
+}

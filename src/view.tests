@@ -620,3 +620,9 @@ test "the example's first two recoveries end at $900.00, and leave out their fig
   )
   expect screen_after(keys).lines().has("◆ {line}")
 }
+
+test "where different formulas meet, the later rate applies" {
+  start = each("300", "100 + 100 * children", "3 * 50 * children")
+  rates = "withdraws 150% above 150 * children; withdraws 20% above {start}"
+  expect visitor_screen("benefit Aid; pays 100; {rates}; rounds down to 0.01").contains("No drops")
+}
