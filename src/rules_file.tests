@@ -309,3 +309,82 @@ test "a start that's repeated is refused even with another rate that meets it in
   expect mistake_in(two_rates("150 * children", "300\nwithdraws 30% above 150 * children"))
     .starts_with("5: this rate starts where")
 }
+
+// There's one adult and one child at school, so different formulas of these often meet.
+table Atom | halves: Int | usual: Str        | other: Str {
+  half     | 1           | "0.5"             | "$0.50"
+  one      | 2           | "1"               | "100%"
+  two      | 4           | "2"               | "$02.0"
+  adults   | 2           | "adults"          | "adults"
+  pupils   | 2           | "school_children" | "school_children"
+}
+
+type Atoms = List<Atom> where 1 <= it.size <= 2
+data Product { is_taken: Bool, atoms: Atoms }
+type Products = List<Product> where it.size <= 3
+
+// Both spellings add 40, which keeps the sum above zero.
+fn spelled(terms: [Product]) -> Text {
+  "40"
+    + terms
+      .map(term => {
+        "{if term.is_taken { " - " } else { " + " }}{term.atoms.map(atom => atom.usual).join(" * ")}"
+      })
+      .join("")
+}
+
+// The terms and their factors are backwards, and each number and sign is written another way.
+fn respelled(terms: [Product]) -> Text {
+  "$40.00"
+    + terms.reversed()
+      .map(term => {
+        // A percentage has to be of something.
+        is_bare = term.atoms.all(atom => atom is :one)
+        words = term.atoms.reversed().map(atom => if is_bare { "1.00" } else { atom.other })
+        "{if term.is_taken { "-" } else { "+" }}{words.join(" of ")}"
+      })
+      .join("")
+}
+
+fn quarters(terms: [Product]) -> Int {
+  terms.sum(term => {
+    size = term.atoms[0].halves * (term.atoms.get(1)?.halves else 2)
+    if term.is_taken { -size } else { size }
+  })
+}
+
+fn is_same_term(a: Product, b: Product) -> Bool {
+  a.is_taken == b.is_taken and (a.atoms == b.atoms or a.atoms == b.atoms.reversed())
+}
+
+fn expect_two_starts(first: [Product], second: [Product]) {
+  both = first + second
+  has_fact = both.any(term => term.atoms.has(:adults) or term.atoms.has(:pupils))
+  has_same_terms = both.all(term => {
+    first.count(other => is_same_term(term, other))
+      == second.count(other => is_same_term(term, other))
+  })
+
+  expected = if quarters(second) < quarters(first) {
+    "4: this rate starts below"
+  } else if has_same_terms or (not has_fact and quarters(second) == quarters(first)) {
+    "4: this rate starts where"
+  } else {
+    "no mistake"
+  }
+
+  for start in [spelled(second), respelled(second)] {
+    expect mistake_in(two_rates(spelled(first), start)).starts_with(expected)
+  }
+}
+
+test "two starts that meet are refused just when they're the same, however they're spelled" (
+  first: Products,
+  second: Products,
+) {
+  expect_two_starts(first, second)
+  expect_two_starts(first, first)
+  expect_two_starts(first + second, second + first)
+  expect_two_starts(first + second, first + second + second)
+  expect_two_starts(first, first.map(term => Product { ..term, is_taken: not term.is_taken }))
+}
