@@ -142,6 +142,12 @@ side of `up to` has to name a fact, so `pays 50 up to 420` is refused. But `pays
 refused, even as one side of a comparison or of `up to`. No other range is caught: `64-18` is 46, and
 `18-pension_age` is a subtraction too.
 
+**A rule's rates rise in order of where they start,** and two can't have the same start. Starts are
+the same if they differ only in spacing, `$` signs, `of` for `*`, how a number is written, or the order
+of terms and factors. So are two that name no fact and come to the same amount. Any others that meet
+are accepted, and the later rate then replaces the earlier with no warning. That goes for
+`150 * children` and `300` with two children, and even for `150 * children` and `3 * 50 * children`.
+
 ## What's proved
 
 The proofs are about the calculations, for any rules, unless a sum overflows and stops the program.

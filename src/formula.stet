@@ -25,7 +25,7 @@ pub fn evaluate(formula: Str, home: Household) -> Unrounded {
   most = amount(cap else return value, home)
 
   // Between plain amounts a cap is of no use, so its writer may have meant a limit on earnings.
-  if facts_in(formula).is_empty() {
+  if is_plain(formula) {
     fail Problem {
       message: "`up to` needs a fact on one side: a limit on income is written with `stops above`",
     }
@@ -39,6 +39,9 @@ pub fn facts_in(formula: Str) -> List<Text> {
   factors = formula.replace(" up to ", "*").replace(" of ", "*")
   factors.split_in(signs).map(word => "{word.trim()}").filter(word => is_fact_name(word))
 }
+
+// Whether it names no fact, and so is the same for every household.
+pub fn is_plain(formula: Str) -> Bool { facts_in(formula).is_empty() }
 
 // A threshold has no stated rounding, so it has to come to whole cents by itself.
 pub fn threshold(formula: Str, home: Household) -> Cents {
@@ -77,21 +80,43 @@ pub fn holds(condition: Str, home: Household) -> Bool {
   sum(condition, home) > 0
 }
 
+// Whether two sums differ only in how they're spelled, and in the order of their terms and factors.
+pub fn is_same(formula: Str, other: Str) -> Bool { standard_form(formula) == standard_form(other) }
+
+fn standard_form(formula: Str) -> List<(Int, List<Text>)> {
+  terms_of(formula)
+    .map(((sign, term)) => {
+      (sign, factors_of(term).map(word => number(word).map(value => "{value}") else word).sorted())
+    })
+    .sorted()
+}
+
+// Each comes with its sign, which is 1 or -1.
+fn terms_of(formula: Str) -> List<(Int, Text)> {
+  var terms = List<(Int, Text)>()
+  for group in formula.split('+') {
+    for at, term in group.split('-').list() {
+      terms.push((if at == 0 { 1 } else { -1 }, term))
+    }
+  }
+
+  terms
+}
+
+fn factors_of(term: Str) -> List<Text> {
+  term.replace(" of ", "*").split('*').map(word => "{word.trim()}")
+}
+
 fn amount(formula: Str, home: Household) -> Unrounded {
   Unrounded.of(max(sum(formula, home), 0)) else fail too_large(formula)
 }
 
 fn sum(formula: Str, home: Household) -> i128 {
   var total = i128(0)
-  for group in formula.split('+') {
-    for at, term in group.split('-').list() {
-      value = product(term, home)
-      if at == 0 { total += value } else { total -= value }
-    }
-  }
+  for (sign, term) in terms_of(formula) { total += sign * product(term, home) }
 
   // Nobody has a use for a plain amount below zero, so `18-64` was meant as a range.
-  if total < 0 and facts_in(formula).is_empty() {
+  if total < 0 and is_plain(formula) {
     fail Problem {
       message: "`{formula.trim()}` is less than zero: a range can't be written with a hyphen",
     }
@@ -102,9 +127,9 @@ fn sum(formula: Str, home: Household) -> i128 {
 
 fn product(term: Str, home: Household) -> Unrounded {
   var value: Unrounded = one
-  factors = term.replace(" of ", "*")
-  for word in factors.split('*') {
-    scaled = i128(value) * factor(word.trim(), home)
+  factors = factors_of(term)
+  for word in factors {
+    scaled = i128(value) * factor(word, home)
     if scaled % one != 0 {
       fail Problem { message: "`{term.trim()}` has too many decimal places" }
     }
@@ -112,7 +137,7 @@ fn product(term: Str, home: Household) -> Unrounded {
     value = Unrounded.of(scaled / one) else fail too_large(term)
   }
 
-  if factors.split('*').all(word => read_rate(word.trim()) is not none) {
+  if factors.all(word => read_rate(word) is not none) {
     fail Problem {
       message: "`{term.trim()}` has to be a percentage of something, as in `5% of rent`",
     }
@@ -122,10 +147,14 @@ fn product(term: Str, home: Household) -> Unrounded {
 }
 
 fn factor(word: Str, home: Household) -> Int {
-  if read_cents(word) is some(cents) { return cents * million }
-  if read_rate(word) is some(rate) { return rate * 100 }
+  if number(word) is some(value) { return value }
   if home.facts.get(word) is some(hundredths) { return hundredths * million }
   fail Problem { message: why_unknown(word) }
+}
+
+// An amount or a percentage, in the units of an Unrounded.
+fn number(word: Str) -> Int? {
+  if read_cents(word) is some(cents) { cents * million } else { (try read_rate(word)) * 100 }
 }
 
 fn why_unknown(word: Str) -> Text {

@@ -27,7 +27,7 @@ type Draft {
   rule: Rule,
   deducted: List<Size> = [],
   seen: List<Clause> = [],
-  last_start: Text = "",          // where the latest rate starts, as it was written
+  last_starts: List<Text> = [],   // the latest rate's start as written, after any that meet it
   has_plain_limits: Bool = true,  // whether `starts at` and `stops above` name no fact
 }
 
@@ -126,7 +126,7 @@ fn Draft.read_line(edit self, text: Str, earlier: Scheme, home: Household) {
 
 // Limits that name a fact can cross for one household with no mistake in the file.
 fn Draft.check_limits(edit self, latest: Str) {
-  if not formula.facts_in(latest).is_empty() { @has_plain_limits = false }
+  if not formula.is_plain(latest) { @has_plain_limits = false }
   (some(least), some(most)) = (@rule.starts_at, @rule.stops_above) else return
   if @has_plain_limits and least > most {
     fail Problem { message: "`starts at` is above `stops above`, so this rule would never apply" }
@@ -149,7 +149,8 @@ fn Draft.add_band(edit self, text: Str, sign: Int, home: Household) {
       fail Problem { message: "this rate starts below the one before it" }
     }
 
-    if is_repeat(start, @last_start) {
+    if from != before.from { @last_starts.clear() }
+    if @last_starts.any(met => is_repeat(start, met)) {
       fail Problem {
         message: "this rate starts where the one before it does, and would replace it",
       }
@@ -160,13 +161,13 @@ fn Draft.add_band(edit self, text: Str, sign: Int, home: Household) {
 
   @rule.bands.push(Band { from, rate: sign * rate })
   @rule.facts += formula.facts_in(start)
-  @last_start = start
+  @last_starts.push(start)
 }
 
-// Whether two starts are the same amount or the same formula. Different formulas can meet for one
-// household with no mistake in the file, as `0` and `50 * children` do.
-fn is_repeat(start: Str, last_start: Str) -> Bool {
-  start == last_start or (read_cents(start) is some(cents) and read_cents(last_start) == cents)
+// Whether two starts that meet are the same plain amount or the same formula. Different formulas
+// can meet for one household with no mistake in the file, as `0` and `50 * children` do.
+fn is_repeat(start: Str, met: Str) -> Bool {
+  (formula.is_plain(start) and formula.is_plain(met)) or formula.is_same(start, met)
 }
 
 fn read_parts(names: Str, earlier: Scheme, are_taxes: Bool) -> List<Size> {
