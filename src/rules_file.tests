@@ -388,3 +388,12 @@ test "two starts that meet are refused just when they're the same, however they'
   expect_two_starts(first + second, first + second + second)
   expect_two_starts(first, first.map(term => Product { ..term, is_taken: not term.is_taken }))
 }
+
+test "rates that are out of order are refused if the rule applies, or neither names a fact" {
+  large = household.parse("earnings = 400\nchildren = 7")
+  aid = two_rates("50 * children", "300")
+  expect mistake_for(large, aid) == "4: this rate starts below the one before it"
+
+  plain = aid.replace("50 * children", "350").replace("Aid", "Aid\nonly if children <= 4")
+  expect mistake_for(large, plain) == "5: this rate starts below the one before it"
+}

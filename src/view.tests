@@ -626,3 +626,13 @@ test "where different formulas meet, the later rate applies" {
   rates = "withdraws 150% above 150 * children; withdraws 20% above {start}"
   expect visitor_screen("benefit Aid; pays 100; {rates}; rounds down to 0.01").contains("No drops")
 }
+
+test "a rule for smaller families doesn't stop a large one's graph" {
+  (only_if, rates) = ("only if children <= 4", "withdraws 45% above 300; rounds down to 0.01")
+  aid = "pays 100; withdraws 10% above 50 * children; {rates}"
+  large = "benefit Large aid; only if children > 4; pays 100; withdraws 10% above 200; {rates}"
+  lines = each("{only_if}; {aid}", "{aid}; {only_if}")
+  app = opened_for(household.parse("earnings = 400\nchildren = 7"), "benefit Aid; {lines}; {large}")
+  expect parts_after(app, "", usual)[2..] == ["Aid $0.00", "Large aid $45.00", "Take-home $445.00"]
+  expect dialog_lines(screen_of(app, "w", usual)).has("$0.00 Aid: Only if children <= 4.")
+}
