@@ -397,3 +397,51 @@ test "rates that are out of order are refused if the rule applies, or neither na
   plain = aid.replace("50 * children", "350").replace("Aid", "Aid\nonly if children <= 4")
   expect mistake_for(large, plain) == "5: this rate starts below the one before it"
 }
+
+type Place = Int where 0 <= it <= 4
+
+// The rule with this line put among its others.
+fn with_line(lines: [Text], place: Place, line: Str) -> Text {
+  "tax A\n{lines[..place].join("\n")}\n{line}\n{lines[place..].join("\n")}".replace("\n\n", "\n")
+}
+
+test "a rule for other households is only let off the order of rates that name a fact" (
+  starts: [(Start, Form); 3],
+  place: Place,
+  is_for_us: Bool,
+) {
+  var lines = List.filled_by(3, at => "takes 10% above {in_form(starts[at].0, starts[at].1)}")
+  lines.push("rounds down to 0.01")
+  file = with_line(lines, place, "only if children <= {if is_for_us { 2 } else { 1 }}")
+
+  for at in 1..3 {
+    ((before, before_form), (start, form)) = (starts[at - 1], starts[at])
+    are_plain = before_form != :with_fact and form != :with_fact
+    is_repeat = any earlier in 0..at {
+      (starts[earlier].1 is :with_fact) == (form is :with_fact)
+        and every between in earlier..at { starts[between].0 == start }
+    }
+
+    if is_repeat or (start < before and (is_for_us or are_plain)) {
+      line = at + if place <= at { 3 } else { 2 }
+      expect mistake_in(file).starts_with("{line}: this rate starts")
+      return
+    }
+  }
+
+  expect (scheme_of(file).total_at(100_00) == 100_00) == not is_for_us
+
+  // That's not passed on to the next rule, and no other mistake is let off.
+  next = "{file}\n{two_rates("rent", "1")}"
+  expect mistake_in(next) == "10: this rate starts below the one before it"
+  for slip in ["takes 5% above pets", "takes 5% above 1% of 0.01", "only if pets", "pays 5"] {
+    expect mistake_in("{file}\n{slip}").starts_with("7: ")
+  }
+
+  expect mistake_in(file.replace("rounds down to 0.01", "")).contains("its rounding")
+}
+
+test "the first mistake is the one that's reported, even before a wrong `only if`" {
+  later = each("only if pets", "gives 5", "only if adults")
+  expect mistake_in("{two_rates("rent", "1")}\n{later}").starts_with("4: ")
+}
