@@ -66,6 +66,7 @@
 - In a narrow window the rows lose their hours, share, take-home and earnings, in that order. In a short one, the account gathers changes and counts the drops that it leaves out. If the summary needs the room, the page's headings and its list of keys go.
 - A rate can be at most 1000%, with four decimal places. Rules whose parts could add up to more than a billion dollars a week are refused.
 - A threshold has to come to whole cents, and a rule's rates have to be in rising order of where they start. Two can't start at the same plain amount or the same formula, even with other rates that meet them in between. `50%` and `0.5` are the same number. If different formulas meet, as they may for one household, the later rate applies.
+- In a rule with an `only if` that fails, wherever that line stands, a rate that starts below the one before it is only refused if neither start names a fact. Its other mistakes are refused as in any rule. Depending on such a rule by `only with` doesn't excuse another.
 - Where a rule or a rate starts can't be capped, with `up to` or any other spelling. A start such as "$50 a child, but at most $200" takes two rules with `only if`.
 - In a condition, or where a rate starts, `up to` is refused with or without a fact. The advice is a sign such as `<=`, or a further rate of 0%, and not `stops above`, which would end the whole rule.
 - An amount that names no fact and comes to less than zero is refused as a range with a hyphen, even if it's the whole of a condition, as in `only if 18-64`.

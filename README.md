@@ -147,6 +147,8 @@ the same if they differ only in spacing, `$` signs, `of` for `*`, how a number i
 of terms and factors. So are two that name no fact and come to the same amount. Any others that meet
 are accepted, and the later rate then replaces the earlier with no warning. That goes for
 `150 * children` and `300` with two children, and even for `150 * children` and `3 * 50 * children`.
+If a rule's `only if` fails, a rate can start below the one before it, so long as either start names a
+fact.
 
 ## What's proved
 

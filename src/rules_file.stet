@@ -25,6 +25,7 @@ table Clause  | words: Str    | repeats: Bool | is_formula: Bool | only_in: Kind
 
 type Draft {
   rule: Rule,
+  is_for_others: Bool,  // whether an `only if` fails, even one that's yet to be read
   deducted: List<Size> = [],
   seen: List<Clause> = [],
   last_starts: List<Text> = [],   // the latest rate's start as written, after any that meet it
@@ -64,7 +65,7 @@ fn add_rule(edit earlier: Scheme, section: [Line], home: Household) {
   }
 
   at_line(first, () => check_name(blank.name, earlier))
-  var draft = Draft { rule: blank }
+  var draft = Draft { rule: blank, is_for_others: section.any(line => rules_out(line, home)) }
   for line in section[1..] {
     at_line(line, () => draft.read_line(line.text, earlier, home))
   }
@@ -75,6 +76,13 @@ fn add_rule(edit earlier: Scheme, section: [Line], home: Household) {
       fail Problem { message: "with this rule, the parts could come to more than a billion" }
     }
   })
+}
+
+// Whether this line is an `only if` that fails. A mistake in it is reported when its turn comes.
+fn rules_out(line: Line, home: Household) -> Bool {
+  condition = line.text.strip_prefix("{Clause.only_if.words} ") else return false
+  holds = formula.holds(condition, home) catch Problem(_) { return false }
+  not holds
 }
 
 fn check_name(name: Str, earlier: Scheme) {
@@ -145,7 +153,10 @@ fn Draft.add_band(edit self, text: Str, sign: Int, home: Household) {
   start = after else "0"
   from = formula.start(start, home, to_end_it: "another rate, such as 0%, above its end")
   if edit @rule.bands.last() is some(before) {
-    if from < before.from {
+    // Facts may put the rates out of order for a household that the rule isn't meant for. Such a
+    // rule never applies, so its bands are never worked out.
+    are_plain = formula.is_plain(start) and formula.is_plain(@last_starts[@last_starts.size - 1])
+    if from < before.from and (are_plain or not @is_for_others) {
       fail Problem { message: "this rate starts below the one before it" }
     }
 

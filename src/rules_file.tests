@@ -400,11 +400,6 @@ test "rates that are out of order are refused if the rule applies, or neither na
 
 type Place = Int where 0 <= it <= 4
 
-// The rule with this line put among its others.
-fn with_line(lines: [Text], place: Place, line: Str) -> Text {
-  "tax A\n{lines[..place].join("\n")}\n{line}\n{lines[place..].join("\n")}".replace("\n\n", "\n")
-}
-
 test "a rule for other households is only let off the order of rates that name a fact" (
   starts: [(Start, Form); 3],
   place: Place,
@@ -412,7 +407,8 @@ test "a rule for other households is only let off the order of rates that name a
 ) {
   var lines = List.filled_by(3, at => "takes 10% above {in_form(starts[at].0, starts[at].1)}")
   lines.push("rounds down to 0.01")
-  file = with_line(lines, place, "only if children <= {if is_for_us { 2 } else { 1 }}")
+  lines.insert(place, "only if children <= {if is_for_us { 2 } else { 1 }}")
+  file = "tax A\n{lines.join("\n")}"
 
   for at in 1..3 {
     ((before, before_form), (start, form)) = (starts[at - 1], starts[at])
