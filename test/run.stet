@@ -68,4 +68,14 @@ fn main() {
     ("scs", "More shifts would pass $100,000.00, where the graph ends."),
     ("\r", "A week at $100,000.00"),
   ])
+
+  // The same range, with a slope every 52 cents, each of which ends the recovery before it.
+  levy = "tax Levy\ntakes 1000%\nrounds down to 5.20\nstops above 99000"
+  play("benefit Match\nadds 1000%\nrounds down to 0.01\n{levy}", [
+    ("", "Slope: $5.09 lost at $400.40. Levy takes 1000%, rounded down to $5.20."),
+    ("g90000\rn", "Back at $90,000.51, until $90,000.55"),
+    ("w", "The working"),
+    ("ws", "26 drops not shown here"),
+    ("\r", "A week at $416.00"),
+  ])
 }
