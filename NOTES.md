@@ -1,7 +1,7 @@
 # Notes
 
 ## Open questions about the spec
-- A month's parts, each to its nearest cent, can miss its take-home, which would break rule 1. So a tax or a benefit is sometimes shown a cent from what a calculator gives, as is set out below. Would you rather have a row for the rounding?
+- "Until" only knows the cliffs and slopes in the range. A tax that rounds to more than $5 can make slopes at every wage, so a recovery at the very end of the range can be told as lasting when the next slope, off the graph, would take it away. Should it look beyond the range?
 
 ## Rules that must always hold
 1. The parts of my income add up to my total, to the cent, by the week and by the month.
@@ -28,13 +28,14 @@
 ## Other rules that a user would notice
 - A cent lost to rounding is a drop. Such a *dip* gets a fainter mark than a cliff, and keys of its own.
 - A rule's rounding applies once, to its final weekly amount. Other rules count the rounded amount.
+- A benefit's rates are all summed before it's kept from going below zero.
 - A rule only counts rules above it in the file, so two can't count each other.
 - The range comes from the rules: every cent from $0 until they stop changing and every loss is recovered. It ends by $100,000 a week.
 - The range is at least $2,000, twice the household's earnings, and a quarter past the last wage at which a rule starts, stops or changes its rate. That wage is looked for a dollar at a time, so a rule that comes and goes between two whole dollars doesn't extend it. The range is rounded up to $100, and then goes on until every loss is recovered, or to $100,000.
 - It opens zoomed to the cliffs and slopes, with the first one above the household's earnings selected, or else the last below.
 - A slope runs from the last wage before the fall to its lowest total, through any small rises that rounding makes. A cliff in the middle splits it in two.
 - A cliff is a cent that lowers the total while a rule starts or stops with money in it. Any other drop is a dip if it loses under $5.00, and no more than rounding could: one step of each rule that applies at either end and has a rate that moves money between them. A benefit that builds there adds its highest rate's share of the rounding in what it counts. A slope is followed through a rise of up to what rounding could make, even if that's $5.00 or more, taken from its start to the top of the rise.
-- A drop's main cause is the rule that loses most. At a cliff, the rules that cross a threshold of their own come first, but one that gains money is only blamed if a loss follows from it, through the rules that count or need it.
+- A drop's main cause is the rule that loses most. At a cliff, the rules that cross a threshold of their own come first, but one that gains money is only blamed if a loss follows from it, through the rules that count or need it. So a cliff can be blamed on a rule that only crosses its threshold because another starts or stops.
 - A drop's explanation names each rate that applies to at least one cent of the counted income between the drop's start and its end, and no other. So where a counted income turns back, only the rates between its start and end values are named. That goes for the headline, the list of changes and the full working, apart from the next two cases.
 - A rule that starts or stops during a drop is only said to if that moves money. Its rates are those of the stretch over which it applies, and the two are told in order, as in "tapers at 4%, then stops above $250.00". If it starts or stops more than once, one of those is told.
 - At a cliff, a rule that counts a benefit which changes there is said to count it, and one that deducts a tax which changes there is said to deduct it, in place of its rates. A tax whose own reason there is only its rates is left out. With both, it "counts A, B as income, and deducts C, D", with the names in the order of the rule's lines.
@@ -51,7 +52,7 @@
 - If the better or worse off line doesn't fit, it leaves out "of pay", then the hours, then the change in pay, until it does. The full working has it whole, by the week.
 - It opens by the week. `m`, on the main screen alone, switches the list beside the graph and the better or worse off line between the week and the month. The wages, pay and hours in them stay weekly.
 - A month's take-home is the week's times 52/12, to the nearest cent. The amount better or worse off a month is the difference between two such take-homes.
-- A month's parts are each the week's times 52/12, to the nearest cent. If those don't add up to the take-home, as few as possible are rounded the other way, from the last rule upward. The earnings never are, nor is a part that comes to whole cents.
+- A month's parts are each the week's times 52/12, to the nearest cent. If those don't add up to the take-home, as few as possible are rounded the other way, from the last rule upward. The earnings never are, nor is a part that comes to whole cents. There's no row for the rounding.
 - A notice lasts until the next key other than `m`, so that two presses give back the same screen.
 - The keys at the foot of the main screen end with "m month", or "m week", if the window is wide enough for them all.
 - A recovery counts even if a later drop takes it away again. Its "until" is a cent before the first wage, within a later cliff or slope, whose total is below the restored one. A drop's start isn't within it, so if a dip has already taken the total below, "until" is that start. A dip's own recovery can have an "until" too.
@@ -68,10 +69,12 @@
 - A threshold has to come to whole cents, and a rule's rates have to be in rising order of where they start. Two can't start at the same plain amount or the same formula, even with other rates that meet them in between. `50%` and `0.5` are the same number. If different formulas meet, as they may for one household, the later rate applies.
 - In a rule with an `only if` that fails, wherever that line stands, a rate that starts below the one before it is only refused if neither start names a fact. Its other mistakes are refused as in any rule. Depending on such a rule by `only with` doesn't excuse another.
 - Where a rule or a rate starts can't be capped, with `up to` or any other spelling. A start such as "$50 a child, but at most $200" takes two rules with `only if`.
+- After `pays`, `charges` or `stops above`, `up to` with a fact is always a cap, and never a limit on earnings.
 - In a condition, or where a rate starts, `up to` is refused with or without a fact. The advice is a sign such as `<=`, or a further rate of 0%, and not `stops above`, which would end the whole rule.
 - An amount that names no fact and comes to less than zero is refused as a range with a hyphen, even if it's the whole of a condition, as in `only if 18-64`.
 - A `starts at` that's above its rule's `stops above` is refused if neither names a fact, at the later of the two lines. If one does, the rule is accepted, and never applies to that household.
 - Rules' names are matched without regard to ASCII case, and facts' names exactly. A fact that a rule uses has to be in the household's file, even if it's 0.
 - A fact is used if any rule names it, even one that doesn't apply. The full working lists the others in the order of the household's file, and has no such line if there are none.
 - A mistake in a file is reported with its line, and the program exits with 1. It reads the two files once, and writes nothing.
+- The benefits' colors repeat from the ninth.
 - The window has to be at least 60 columns by 18 rows. With fewer than 256 colors, the layers are drawn in patterns.

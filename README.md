@@ -18,7 +18,7 @@ The example's rules are made up. Press `n` and then Enter to zoom in on its firs
        +$8.00 █ Rent aid counts Family grant as income
 
 "Until" means that a later cliff or slope takes the total below $840.96 again, a cent after $900.00.
-Dips don't count.
+Dips don't count, and nor does anything beyond the graph's range.
 
 To see which extra shifts are worth it, press `s`.
 
@@ -120,7 +120,7 @@ The rules file has a heading for each tax or benefit, and then its lines:
 | Line | Meaning |
 |-|-|
 | `pays AMOUNT`, or for a tax `charges AMOUNT` | The amount before any rate. |
-| `withdraws RATE above AMOUNT`, `adds …`, or for a tax `takes …` | A rate on the counted income, from that amount (or from 0, with no `above`) to where the rule's next rate starts. A benefit never goes below zero. |
+| `withdraws RATE above AMOUNT`, `adds …`, or for a tax `takes …` | A rate on the counted income, from that amount (or from 0, with no `above`) to where the rule's next rate starts. A benefit never goes below zero, but its rates are all summed first. |
 | `counts NAMES` | The earnings and benefits that are its counted income. Without this, it's the earnings. |
 | `deducts NAMES` | Taxes that are taken off its counted income. |
 | `starts at AMOUNT`, `stops above AMOUNT` | It's zero if the counted income is below the one, or above the other. |
@@ -132,6 +132,10 @@ An AMOUNT is made of numbers, percentages and facts, with `+`, `-` and `*` (or `
 below zero. A percentage has to be of something, so `100 + 10%` is refused. After `pays`, `charges`
 or `stops above`, `A up to B` is the smaller of the two, so `70% of rent up to 200` is at most $200.
 Anywhere else it would read like a range, and is refused. A rule can only name rules above it.
+
+**A taper goes on below zero, unseen,** and a later `adds` has to make that up first. With `pays 50`,
+`withdraws 100% above 100` and `adds 50% above 300`, the benefit is $0 from $150 to $600. To have it
+build again from $300, end the taper with `withdraws 0% above 150`.
 
 **`up to` never limits earnings.** To end a benefit at $420 of income, write `stops above 420`. One
 side of `up to` has to name a fact, so `pays 50 up to 420` is refused. But `pays 25 * children up to

@@ -24,6 +24,13 @@ test "a credit can build up, level off and taper" {
     == [1_00, 40_00, 40_00, 20_00, 0]
 }
 
+test "a benefit's rates are all summed before it's kept from going below zero" {
+  aid = "benefit Aid\npays 50\nwithdraws 100% above 100\nadds 50% above 300\nrounds down to 0.01"
+  expect [400_00, 600_00, 602_00].map(wage => scheme_of(aid).income_at(wage).parts[1])
+    == [0, 0, 1_00]
+  expect scheme_of(aid.replace("adds", "withdraws 0% above 150\nadds")).total_at(400_00) == 450_00
+}
+
 test "every condition has to hold" {
   fee = "tax Fee\ncharges 5\nonly if children > 2\nonly if rent"
   expect scheme_of(fee).income_at(0).total == 0
