@@ -39,9 +39,9 @@ missed. Within the range, every cent is looked at.
 | ▽ slope | The rules take more than all of each extra dollar, or their rounding takes $5.00 or more. |
 | · dip | A loss under $5.00 that's no larger than the rules' rounding. |
 
-`n`, the shading and the accounts of shifts pass over dips, and a dip can lose as much as $4.99. Under
-that limit, a steep taper's loss can still be called a dip, if any rule at work there rounds by as
-much. `N` finds them all.
+`n`, the shading and the accounts of shifts pass over dips, and a dip can lose as much as $4.99.
+Under that limit, a steep taper's loss can still be called a dip, if any rule at work there rounds
+by as much. `N` finds them all.
 
 | Key | Action |
 |-|-|
@@ -93,8 +93,8 @@ number has at most two decimal places, so `9.000` is refused, here and after `g`
 
 The household's file has to give `earnings`, and may give `name`, `hourly_pay` and `shift_hours`,
 which is from 0.25 to 24, or else 1. Any other line is a *fact* for the rules to use: a number, or
-`yes` (1) or `no` (0). A fact needn't be used, but the full working, `w`, then begins "Not used by any
-rule: …", which shows up a misspelled `hourly_pay`.
+`yes` (1) or `no` (0). A fact needn't be used, but the full working, `w`, then begins "Not used by
+any rule: …", which shows up a misspelled `hourly_pay`.
 
     earnings = 400
     children = 2
@@ -133,9 +133,9 @@ below zero. A percentage has to be of something, so `100 + 10%` is refused. Afte
 or `stops above`, `A up to B` is the smaller of the two, so `70% of rent up to 200` is at most $200.
 Anywhere else it would read like a range, and is refused. A rule can only name rules above it.
 
-**A taper goes on below zero, unseen,** and a later `adds` has to make that up first. With `pays 50`,
-`withdraws 100% above 100` and `adds 50% above 300`, the benefit is $0 from $150 to $600. To have it
-build again from $300, end the taper with `withdraws 0% above 150`.
+**A taper goes on below zero, unseen,** and a later `adds` has to make that up first. With
+`pays 50`, `withdraws 100% above 100` and `adds 50% above 300`, the benefit is $0 from $150 to $600.
+To have it build again from $300, end the taper with `withdraws 0% above 150`.
 
 **`up to` never limits earnings.** To end a benefit at $420 of income, write `stops above 420`. One
 side of `up to` has to name a fact, so `pays 50 up to 420` is refused. But `pays 25 * children up to
@@ -143,16 +143,16 @@ side of `up to` has to name a fact, so `pays 50 up to 420` is refused. But `pays
 
 **A hyphen always subtracts.** For an age from 18 to 64, write `only if age >= 18` and
 `only if age <= 64`. An amount that names no fact and comes to less than zero, such as `18-64`, is
-refused, even as one side of a comparison or of `up to`. No other range is caught: `64-18` is 46, and
-`18-pension_age` is a subtraction too.
+refused, even as one side of a comparison or of `up to`. No other range is caught: `64-18` is 46,
+and `18-pension_age` is a subtraction too.
 
 **A rule's rates rise in order of where they start,** and two can't have the same start. Starts are
-the same if they differ only in spacing, `$` signs, `of` for `*`, how a number is written, or the order
-of terms and factors. So are two that name no fact and come to the same amount. Any others that meet
-are accepted, and the later rate then replaces the earlier with no warning. That goes for
+the same if they differ only in spacing, `$` signs, `of` for `*`, how a number is written, or the
+order of terms and factors. So are two that name no fact and come to the same amount. Any others
+that meet are accepted, and the later rate then replaces the earlier with no warning. That goes for
 `150 * children` and `300` with two children, and even for `150 * children` and `3 * 50 * children`.
-If a rule's `only if` fails, a rate can start below the one before it, so long as either start names a
-fact.
+If a rule's `only if` fails, a rate can start below the one before it, so long as either start names
+a fact.
 
 ## What's proved
 
@@ -180,9 +180,9 @@ These are proved:
   loss, as in "$78.00 lost", is only tested.
 - **Their kinds.** A cliff is exactly a cent that lowers the total while some rule starts or stops
   with money in it, and none is hidden inside another drop. Any other drop is a dip if it loses
-  under $5.00 and no more than an allowance for rounding, and otherwise a slope. So a drop that loses
-  $5.00 or more is never a dip. The size of that allowance, and how far a slope is followed through
-  small rises, are only tested.
+  under $5.00 and no more than an allowance for rounding, and otherwise a slope. So a drop that
+  loses $5.00 or more is never a dip. The size of that allowance, and how far a slope is followed
+  through small rises, are only tested.
 - **The marks.** At any zoom and width, each cent in view that lowers the total has a mark in its
   column. A column is only marked where there's a drop. A cliff's mark comes before a slope's, and a
   slope's before a dip's.
@@ -238,7 +238,9 @@ order of the reasons, the hours, the better or worse off line, which key does wh
 Most of that is compared with a separate, plain model, in src/model.tests, on generated files of up
 to four rules with amounts of a few dollars:
 
-- Each part at every cent, and each drop with its kind, main cause, changes and reasons.
+- Each part at every cent, and each drop with its kind, main cause, changes and reasons. The drops
+  and reasons are also compared with rounding of up to $6.25.
+- Each drop's recovery line, with its "until" or without.
 - The screen after generated keys, from 60 by 18 to 160 by 50: the range and what it opens on, where
   each key leads, the marks that are and aren't there, each stack's height, every figure and
   sentence about the income or the drop, by the week and the month, and the full working.
@@ -247,7 +249,8 @@ to four rules with amounts of a few dollars:
 
 Apart from the model, generated cases check that:
 
-- Rounding to a dollar makes no slope out of gentle rates, and a rule that's doing nothing changes no drop.
+- Rounding to a dollar makes no slope out of gentle rates, and a rule that's doing nothing changes
+  no drop.
 - A rule that changes at a cliff, and applies on both sides, names all that starts or stops in its
   counted income.
 - The amount by which you're better or worse off, a week or a month, is whole in windows from 60 by
@@ -259,6 +262,7 @@ Apart from the model, generated cases check that:
 
 Formulas are compared with their generated terms. Generated lines check that `up to`, percentages
 and rates that share a start are either honored or refused, and that a cap or crossed limits are
-refused just when they name no fact. Other mistakes in the files, colors, which layer a cell shows,
+refused just when they name no fact. They also check just which amounts below zero, repeated starts
+and rates out of order are refused. Other mistakes in the files, colors, which layer a cell shows,
 which columns of shifts go in a narrow window, a loss that's never recovered, and that `m` twice
 gives back the same screen have only examples.
