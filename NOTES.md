@@ -1,8 +1,5 @@
 # Notes
 
-## Open questions about the spec
-- "Until" only knows the cliffs and slopes in the range. A tax that rounds to more than $5 can make slopes at every wage, so a recovery at the very end of the range can be told as lasting when the next slope, off the graph, would take it away. Should it look beyond the range?
-
 ## Rules that must always hold
 1. The parts of my income add up to my total, to the cent, by the week and by the month.
 2. Each tax and benefit is what its rule says, rounded the way that rule says.
@@ -23,7 +20,7 @@
 17. `m` changes no weekly figure, and pressing it twice gives back the same screen.
 18. By the month I'm better off, worse off or no better off exactly when I am by the week.
 19. A drop that loses $5.00 or more is never called a dip.
-20. I'm told "until" exactly when a later cliff or slope takes my recovery away.
+20. I'm told "until" exactly when a later cliff or slope takes my recovery away. "Until" looks no further than the graph's range.
 
 ## Other rules that a user would notice
 - A cent lost to rounding is a drop. Such a *dip* gets a fainter mark than a cliff, and keys of its own.
