@@ -67,7 +67,7 @@ test "a tax that deducts a new one is named in turn, in the order of the `deduct
   file = "tax Fee; charges 4; starts at 10.01; tax Flat; takes 10%; {cent};"
     + "tax Net; deducts Fee; takes 25%; {cent};"
     + "benefit Aid; pays 9; deducts Net, Flat, Fee; withdraws 50%; {cent}"
-  rules = scheme_of(file.replace(";", "\n"))
+  rules = scheme_of(file)
   expect explain(rules, Drop { from: 10_00, to: 10_01, kind: :cliff }) == [
     "Fee",
     "-$4.00 Fee starts at $10.01",
@@ -92,7 +92,7 @@ test "a dip names the rounding" {
 
 // The reason that's given for the last rule's change over the first slope.
 fn last_reason(file: Str) -> Text {
-  rules = scheme_of(file.replace(";", "\n"))
+  rules = scheme_of(file)
   slope = drops.find(Curve.new(rules, 50_00)).first_where(drop => drop.kind is :slope)
   reason(rules, slope else panic("there's a slope"), rules.rules.size)
 }

@@ -1,13 +1,9 @@
-import ./curve { Curve }
-import ./graph { Graph }
 import ./household { Household }
 import ./model { money_text }
-import ./samples { scheme_of }
+import ./samples { graph_of }
 import ./screens { income_labels }
 
-fn viewing(rules: Str) -> Viewer {
-  Viewer.of(Household {}, Graph.new(Curve.new(scheme_of(rules), 99_99)))
-}
+fn viewing(rules: Str) -> Viewer { Viewer.of(Household {}, graph_of(rules, 99_99)) }
 
 fn drawn(state: Viewer, size: (Int, Int) = (30 + margin, 10)) -> Text {
   var frame = Frame.new(size)
@@ -98,8 +94,7 @@ test "each income label is whole, and is only left out from $100,000" (zoom: Zoo
   for power in 3..=10 {
     level = Int(10).pow(power) / 100
     for rules in ["benefit A\npays {level - 1}", "tax A\ncharges {level + 1}"] {
-      var state =
-        Viewer.of(Household { earnings: 1_00 }, Graph.new(Curve.new(scheme_of(rules), 10_00)))
+      var state = Viewer.of(Household { earnings: 1_00 }, graph_of(rules, 10_00))
       for _ in 0..zoom { state.zoom_in() }
 
       labels = Map.of_pairs(income_labels(drawn(state, (30, rows + 4))))

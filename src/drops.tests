@@ -1,7 +1,7 @@
 import ./money { Direction }
-import ./samples { riverton, scheme_of }
+import ./samples { curve_of, riverton }
 
-fn drops_in(rules: Str) -> List<Drop> { find(Curve.new(scheme_of(rules), 50_00)) }
+fn drops_in(rules: Str) -> List<Drop> { find(curve_of(rules, 50_00)) }
 
 const steep_taper = "benefit A\npays 15\nwithdraws 150% above 10\nrounds down to 0.01"
 

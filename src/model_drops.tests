@@ -3,11 +3,11 @@ import ./causes
 import ./curve { Curve }
 import ./drops
 import ./model { Bend, Model, Sketch, Sketches, name_of }
-import ./samples { scheme_of }
+import ./samples { curve_of, scheme_of }
 
 test "the parts, the totals and the drops are the model's" (sketches: Sketches) {
   plain = Model.new(sketches)
-  (found, totals) = (Curve.new(scheme_of(plain.file()), 5_00), plain.totals(5_00))
+  (found, totals) = (curve_of(plain.file(), 5_00), plain.totals(5_00))
   expect found.totals == totals
   for wage in 0..totals.size {
     expect found.scheme.income_at(wage).parts == plain.parts(wage)
@@ -44,7 +44,7 @@ test "rules that round to dollars have the model's drops and reasons" (sketches:
 
   for all in [copy sketches[..], sketches + [steep]] {
     plain = Model.new(all, grain: 25)
-    expect drops.find(Curve.new(scheme_of(plain.file()), 5_00)) == plain.drops(plain.totals(5_00))
+    expect drops.find(curve_of(plain.file(), 5_00)) == plain.drops(plain.totals(5_00))
     expect_explanations(plain)
   }
 }
@@ -111,8 +111,8 @@ test "a rule that's doing nothing changes no drop, however it rounds" (sketches:
   // The last rule makes slopes common, with a short rise between two of them.
   steep = "withdraws 200% above 1\nwithdraws 0% above 2\nwithdraws 200% above 2.50"
   file = "{Model.new(sketches).file()}\nbenefit Steep\npays 4\n{steep}\nrounds down to 0.01"
-  without = drops.find(Curve.new(scheme_of(file), 5_00))
+  without = drops.find(curve_of(file, 5_00))
   for idle in idle_rules {
-    expect drops.find(Curve.new(scheme_of("{file}\n{idle}\nrounds down to 10"), 5_00)) == without
+    expect drops.find(curve_of("{file}\n{idle}\nrounds down to 10", 5_00)) == without
   }
 }

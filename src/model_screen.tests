@@ -1,13 +1,11 @@
 // Presses generated keys, and compares what the screen then shows with the plain model.
 import extra/term_ui as ui
-import ./curve { Curve }
 import ./drops { Drop, Kind }
-import ./graph { Graph }
 import ./household { Household }
 import ./model {
   Amount, Bend, Model, Sketch, Sketches, money_text, monthly, monthly_parts, name_of,
 }
-import ./samples { okafors, scheme_of }
+import ./samples { graph_of, okafors, scheme_of }
 import ./screens { Fill, Screen, cut_to, dialog_lines }
 import ./story
 import ./view { App }
@@ -434,7 +432,7 @@ test "whatever keys are pressed, the screen agrees with the model" (
   visit: Visit,
 ) {
   world = World.new(Model.new(sketches), 5_00, hourly_pay)
-  graph = Graph.new(Curve.new(scheme_of(world.plain.file()), 5_00))
+  graph = graph_of(world.plain.file(), 5_00)
   expect_visit(Viewer.of(Household { ..okafors(), earnings, hourly_pay }, graph), world, visit)
 }
 
@@ -460,7 +458,7 @@ test "every drop's recovery has the model's `until`, or none" (
   taper = Bend { above: taper_from, percent: 150, builds_up: false }
   slope = Sketch { ..cliff, bends: [taper], stops_above: none }
   world = World.new(Model.new(sketches + [cliff, slope]), 5_00, none)
-  state = Viewer.of(Household {}, Graph.new(Curve.new(scheme_of(world.plain.file()), 5_00)))
+  state = Viewer.of(Household {}, graph_of(world.plain.file(), 5_00))
   for drop in world.drops { expect story.recovery(state, drop) == world.way_back(drop) }
 }
 

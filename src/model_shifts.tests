@@ -1,10 +1,8 @@
 // Compares the page of shifts with the plain model, for generated rules, pay and windows.
-import ./curve { Curve }
-import ./graph { Graph }
 import ./household { Household }
 import ./model { Amount, Model, Sketches, money_text, name_of }
 import ./model_screen { Height, Width, World, names_for, signed }
-import ./samples { okafors, scheme_of }
+import ./samples { graph_of, okafors }
 import ./screens { Screen, ShiftScreen }
 import ./sittings { Sitting, down, up }
 import ./view { App }
@@ -143,7 +141,7 @@ test "the page of shifts, and where Enter leads, agree with the model" (
   visit: Visit,
 ) {
   world = World.new(Model.new(sketches), 5_00, hourly_pay)
-  graph = Graph.new(Curve.new(scheme_of(world.plain.file()), 5_00))
+  graph = graph_of(world.plain.file(), 5_00)
   home = Household { ..okafors(), earnings: 0, hourly_pay, shift_hours }
   var sitting = Sitting.new(App { viewer: Viewer.of(home, graph) }, visit.size)
   _ = sitting.press("g{money_text(baseline)}\rc\x1b[H")

@@ -1,17 +1,12 @@
-import ./household
-import ./rules_file
-import ./samples { okafor_details, riverton_rules }
+import ./samples { household_of, okafor_details, riverton_rules, scheme_for }
 import ./screens { ShiftScreen }
 import ./sittings { Sitting, down, up }
 import ./view { App }
 
 // Opens two files, in which a semicolon stands for a new line.
 fn sitting_on(details: Str, rules: Str, size: (Int, Int) = (120, 36)) -> Sitting {
-  home = household.parse(details.replace(";", "\n"))
-  Sitting.new(
-    App { viewer: Viewer.new(home, rules_file.parse(rules.replace(";", "\n"), home)) },
-    size,
-  )
+  home = household_of(details)
+  Sitting.new(App { viewer: Viewer.new(home, scheme_for(home, rules)) }, size)
 }
 
 fn example(size: (Int, Int)) -> Sitting { sitting_on(okafor_details, riverton_rules, size) }

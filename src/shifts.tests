@@ -1,7 +1,7 @@
-import ./samples { riverton, scheme_of }
+import ./samples { curve_of, riverton }
 
 fn grant(pays: Str, limit: Str) -> Curve {
-  Curve.new(scheme_of("benefit Grant\npays {pays}\nstops above {limit}"), 2000_00)
+  curve_of("benefit Grant\npays {pays}\nstops above {limit}", 2000_00)
 }
 
 test "the pay for several shifts is rounded down once, each way" {

@@ -1,10 +1,7 @@
-import ./curve { Curve }
-import ./graph { Graph }
-import ./samples { scheme_of }
+import ./samples { graph_of }
 
 fn at_cliff(home: Household) -> Viewer {
-  rules = scheme_of("benefit Grant\npays 5\nstops above 10")
-  Viewer.of(home, Graph.new(Curve.new(rules, 20_00)))
+  Viewer.of(home, graph_of("benefit Grant\npays 5\nstops above 10", 20_00))
 }
 
 test "a drop is told with its cause and its recovery" {
@@ -45,8 +42,8 @@ test "with less room, the comparison drops `of pay`, then the hours, then the ch
 }
 
 test "a recovery that doesn't last leaves out its total just when it wouldn't fit" {
-  rules = scheme_of("benefit A\npays 5\nstops above 10\nbenefit B\npays 4\nstops above 16")
-  state = Viewer.of(Household {}, Graph.new(Curve.new(rules, 20_00)))
+  rules = "benefit A\npays 5\nstops above 10\nbenefit B\npays 4\nstops above 16"
+  state = Viewer.of(Household {}, graph_of(rules, 20_00))
   expect [70, 69].map(room => recovery(state, state.graph.drops[0], room)) == [
     "Back to $19.00 at $15.00, until $16.00: $5.00 more pay than at $10.00.",
     "Back at $15.00, until $16.00: $5.00 more pay than at $10.00.",

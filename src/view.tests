@@ -1,10 +1,10 @@
 // A Session runs the view with no terminal.
-import ./curve { Curve }
-import ./graph { Graph }
 import ./household { Household, HourlyPay }
 import ./model { money_text, monthly }
 import ./rules_file
-import ./samples { okafors, riverton, scheme_of, visitor }
+import ./samples {
+  file_of, graph_of, household_of, okafors, riverton, scheme_for, scheme_of, visitor,
+}
 import ./screens { Screen, amounts_in, cents_in, dialog_lines, income_labels }
 import ./sittings { Sitting, down }
 
@@ -116,7 +116,7 @@ test "keys don't reach the graph through a dialog" {
 // A semicolon in `rules` stands for a new line.
 fn wide_screen(rules: Str) -> Text {
   home = Household { earnings: 100_00 }
-  viewer = Viewer.new(home, scheme_of(rules.replace(";", "\n")))
+  viewer = Viewer.new(home, scheme_of(rules))
   screen_of(App { viewer }, "", (120, 40))
 }
 
@@ -186,8 +186,8 @@ test "a cliff only names the rate on its own cent" {
 
 // Opens two files, in which a semicolon stands for a new line. The household earns $100.
 fn opened_on(details: Str, rules: Str) -> App {
-  home = household.parse("earnings = 100; {details}".replace(";", "\n"))
-  App { viewer: Viewer.new(home, rules_file.parse(rules.replace(";", "\n"), home)) }
+  home = household_of("earnings = 100; {details}")
+  App { viewer: Viewer.new(home, scheme_for(home, rules)) }
 }
 
 test "a cap or a late start is accepted if it names a fact, and so is a rule for one wage" {
@@ -269,8 +269,7 @@ test "in any window, the verdict is whole, however long the figures" (
 
   // The second rule makes up the loss, so that the curve is short.
   rules = "benefit A\npays {amount}\nstops above {limit}\nbenefit B\npays {amount}\nstarts at 1101"
-  var viewer =
-    Viewer.of(Household { earnings, hourly_pay }, Graph.new(Curve.new(scheme_of(rules), 1100_00)))
+  var viewer = Viewer.of(Household { earnings, hourly_pay }, graph_of(rules, 1100_00))
   viewer.go_to(wage, 20)
 
   had = earnings + if earnings < wage { grant.cents() } else { 0 }
@@ -322,7 +321,7 @@ test "a fact is listed as unused just when the rules can be read without it" (pi
   unused = facts.filter(fact => {
     var home = copy app.viewer.home
     _ = home.facts.swap_remove(fact)
-    _ = rules_file.parse(rules.replace(";", "\n"), home) catch _ { return false }
+    _ = rules_file.parse(file_of(rules), home) catch _ { return false }
     true
   })
 
@@ -560,7 +559,7 @@ const usual = (110, 30)
 
 // A semicolon in `rules` stands for a new line.
 fn opened_for(home: Household, rules: Str) -> App {
-  App { viewer: Viewer.new(home, rules_file.parse(rules.replace(";", "\n"), home)) }
+  App { viewer: Viewer.new(home, scheme_for(home, rules)) }
 }
 
 fn visitor_screen(rules: Str, keys: Str = "") -> Text {

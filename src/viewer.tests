@@ -1,10 +1,8 @@
-import ./samples { okafors, riverton, scheme_of }
+import ./samples { graph_of, okafors, riverton }
 
 fn example() -> Viewer { Viewer.new(okafors(), riverton()) }
 
-fn small(rules: Str) -> Viewer {
-  Viewer.of(Household {}, Graph.new(Curve.new(scheme_of(rules), 50_00)))
-}
+fn small(rules: Str) -> Viewer { Viewer.of(Household {}, graph_of(rules, 50_00)) }
 
 test "it opens on the household's earnings, with the next cliff selected" {
   opened = example()
