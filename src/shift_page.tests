@@ -1,18 +1,9 @@
-import ./samples { household_of, okafor_details, riverton_rules, scheme_for }
+import ./samples { okafor_details, riverton_rules }
 import ./screens { ShiftScreen }
-import ./sittings { Sitting, down, up }
-import ./view { App }
+import ./sittings { Sitting, down, example, opened, smallest, standard, up, wide }
 
-// Opens two files, in which a semicolon stands for a new line.
-fn sitting_on(details: Str, rules: Str, size: (Int, Int) = (120, 36)) -> Sitting {
-  home = household_of(details)
-  Sitting.new(App { viewer: Viewer.new(home, scheme_for(home, rules)) }, size)
-}
-
-fn example(size: (Int, Int)) -> Sitting { sitting_on(okafor_details, riverton_rules, size) }
-
-fn four_hour_shifts(size: (Int, Int) = (120, 36)) -> Sitting {
-  sitting_on("{okafor_details}; shift_hours = 4", riverton_rules, size)
+fn four_hour_shifts(size: (Int, Int) = wide) -> Sitting {
+  Sitting.new(opened("{okafor_details}; shift_hours = 4", riverton_rules), size)
 }
 
 fn Sitting.page_after(edit self, keys: Str) -> ShiftScreen { ShiftScreen.new(@press(keys)) }
@@ -67,7 +58,7 @@ test "the account of a row has its changes, largest loss first, and then its dro
 }
 
 test "where room is short, changes are gathered and drops are counted" {
-  var sitting = four_hour_shifts((60, 18))
+  var sitting = four_hour_shifts(smallest)
   expect sitting.page_after("s{down.repeat(7)}").below == [
     "What changes from $400.00 to $912.00:",
     "-$168.50 Rent aid",
@@ -90,10 +81,11 @@ test "the rows count from the wage that's compared with" {
 }
 
 test "a row that ends at a limit keeps the benefit" {
-  var sitting = sitting_on(
+  app = opened(
     "earnings = 100; hourly_pay = 12.21; shift_hours = 7.5",
     "benefit Grant; pays 50; stops above 283.15",
   )
+  var sitting = Sitting.new(app, wide)
   page = sitting.page_after("s")
   expect page.summary == "No extra shifts listed leave you worse off."
   expect page.rows == [
@@ -112,10 +104,11 @@ test "a row that ends at a limit keeps the benefit" {
 }
 
 test "gaining nothing isn't worse off, and a tie isn't less" {
-  var sitting = sitting_on(
+  app = opened(
     "earnings = 350; hourly_pay = 10; shift_hours = 5",
     "benefit Grant; pays 100; stops above 400",
   )
+  var sitting = Sitting.new(app, wide)
   page = sitting.page_after("s")
   expect page.summary == "No extra shifts listed leave you worse off."
   expect page.rows[0].starts_with("-7 -35 $0.00 ")
@@ -130,7 +123,8 @@ const grant = "benefit Grant; pays 50; stops above 400"
 const beyond = "More shifts would pass $2,000.00, where the graph ends."
 
 test "the rows stop where the graph does, and the page says so" {
-  var sitting = sitting_on("earnings = 800; hourly_pay = 60; shift_hours = 10", grant)
+  var sitting =
+    Sitting.new(opened("earnings = 800; hourly_pay = 60; shift_hours = 10", grant), wide)
   page = sitting.page_after("s")
   expect ends_of(page) == "-1 to +2" and page.rows[3].starts_with("+2 +20 $2,000.00 ")
   expect page.below[0] == beyond
@@ -141,14 +135,14 @@ test "the rows stop where the graph does, and the page says so" {
 }
 
 test "without hourly pay, s only gives a notice" {
-  var sitting = sitting_on("earnings = 800; shift_hours = 10", grant)
+  var sitting = Sitting.new(opened("earnings = 800; shift_hours = 10", grant), wide)
   (before, after) = (sitting.press(""), sitting.press("s"))
   expect after.lines()[..35] == before.lines()[..35]
   expect after.lines()[35] == "Shifts need hourly_pay in the household's file."
 }
 
 test "in the smallest window, the arrows reach every row" {
-  var sitting = example((60, 18))
+  var sitting = Sitting.new(example(), smallest)
   expect sitting.page_after("s{up.repeat(30)}").summary == "Worse off with +2 to +7, +32 to +36."
 
   var visited = List<Text>()
@@ -165,14 +159,14 @@ test "in the smallest window, the arrows reach every row" {
 }
 
 test "Esc, s and q close the page, and no key gets through it" {
-  var sitting = example((60, 18))
+  var sitting = Sitting.new(example(), smallest)
   before = sitting.press("")
   expect sitting.press("s{down}{up}{up}n+cvw?g{each("\x1b", "s", "q")}") == before
   expect not sitting.has_quit()
 }
 
 test "the main screen and the help list s" {
-  var sitting = example((60, 18))
+  var sitting = Sitting.new(example(), smallest)
   expect sitting.press("").contains("s shifts") and sitting.press("?").contains("│ s ")
 }
 
@@ -183,21 +177,21 @@ test "in a narrow window the hours go, then the share, and then the take-home" {
     ("pays 50000", 60, "Count Earnings Take-home Gain Note"),
     ("pays 400000000", 60, "Count Earnings Gain Note"),
   )
-  var sitting = sitting_on(
+  app = opened(
     "earnings = 300; hourly_pay = 16",
     "benefit Grant; {rules}; stops above 400; benefit Later; {rules}; starts at 1500",
-    (width, 18),
   )
+  var sitting = Sitting.new(app, (width, 18))
   expect sitting.page_after("s").titles == titles
 }
 
 test "the longest summary is whole in the smallest window, with a row and its account" {
   // Each shift pays $1, and two in every three lose money.
-  var sitting = sitting_on(
+  app = opened(
     "earnings = 0; hourly_pay = 4; shift_hours = 0.25",
     "benefit Aid; pays 300; withdraws 100%; rounds down to 3",
-    (60, 18),
   )
+  var sitting = Sitting.new(app, smallest)
   page = sitting.page_after("s")
   spans = List.filled_by(53, at => "+{3 * at + 1} to +{3 * at + 2}")
   expect page.summary == "Worse off with {spans.join(", ")}, +160."
@@ -218,16 +212,17 @@ test "Enter goes to a row's earnings, and selects the largest loss on the way" {
 
 test "of equal losses Enter selects the lowest, in either direction" {
   (earnings, keys) = each((100, "s\r"), (500, "s{up}{up}\r"))
-  var sitting = sitting_on(
+  app = opened(
     "earnings = {earnings}; hourly_pay = 40; shift_hours = 10",
     "benefit A; pays 50; stops above 200; {grant}",
   )
+  var sitting = Sitting.new(app, wide)
   expect sitting.press(keys).contains("Cliff: $49.99 lost at $200.01")
 }
 
 test "with no drop on the way, Enter acts like g" {
   // The cliff at $420.01 isn't on the way to $416.00, but it's in the same column.
-  var by_row = example((80, 24)), by_wage = example((80, 24))
+  var by_row = Sitting.new(example(), standard), by_wage = Sitting.new(example(), standard)
   screen = by_row.press("nnns\r")
   expect screen == by_wage.press("nnng416\r") and screen.contains(first_cliff)
 }

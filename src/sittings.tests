@@ -1,10 +1,29 @@
-// Keeps the program open while a test presses one key after another.
+// Opens the program with no terminal, and presses its keys.
 import extra/term_ui as ui
+import ./samples { household_of, okafor_details, riverton_rules, scheme_for }
 import ./view { App }
+import ./viewer { Viewer }
 
 pub const up = "\x1b[A"
 pub const down = "\x1b[B"
+pub const right = "\x1b[C"
+pub const end = "\x1b[F"
 
+// Sizes of window, in columns and rows.
+pub const smallest = (60, 18)
+pub const standard = (80, 24)
+pub const medium = (110, 30)
+pub const wide = (120, 36)
+
+// The program as it opens on these two files.
+pub fn opened(details: Str, rules: Str) -> App {
+  home = household_of(details)
+  App { viewer: Viewer.new(home, scheme_for(home, rules)) }
+}
+
+pub fn example() -> App { opened(okafor_details, riverton_rules) }
+
+// Keeps the program open while a test presses one key after another.
 pub type Sitting { pub app: App, session: ui.Session }
 
 pub fn Sitting.new(take app: App, size: (Int, Int)) -> Sitting {
@@ -18,3 +37,9 @@ pub fn Sitting.press(edit self, keys: Str) -> Text {
 }
 
 pub fn Sitting.has_quit(self) -> Bool { @session.has_quit() }
+
+// The same for a test that only looks at the screen once.
+pub fn screen_of(take app: App, keys: Str, size: (Int, Int) = standard) -> Text {
+  var sitting = Sitting.new(app, size)
+  sitting.press(keys)
+}

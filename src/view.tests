@@ -1,19 +1,9 @@
-// A Session runs the view with no terminal.
 import ./household { Household, HourlyPay }
 import ./model { money_text, monthly }
 import ./rules_file
-import ./samples {
-  file_of, graph_of, household_of, okafors, riverton, scheme_for, scheme_of, visitor,
-}
+import ./samples { file_of, graph_of, okafor_details, visitor_details }
 import ./screens { Screen, amounts_in, cents_in, dialog_lines, income_labels }
-import ./sittings { Sitting, down }
-
-fn example() -> App { App { viewer: Viewer.new(okafors(), riverton()) } }
-
-fn screen_of(take opened: App, keys: Str, size: (Int, Int) = (80, 24)) -> Text {
-  var sitting = Sitting.new(opened, size)
-  sitting.press(keys)
-}
+import ./sittings { Sitting, down, end, example, medium, opened, right, screen_of, smallest, wide }
 
 // Returns the text on the screen after these keys are typed.
 fn screen_after(keys: Str) -> Text { screen_of(example(), keys) }
@@ -28,9 +18,6 @@ test "n and p go from drop to drop, and say when there are no more" {
   expect screen_after("p").contains("There's no cliff or slope at lower earnings.")
 }
 
-const right = "\x1b[C"
-const end = "\x1b[F"
-
 test "the parts at the cursor are listed with their total" {
   screen = screen_after("n")
   expect screen.contains("A week at $420.01") and screen.contains("Take-home         $762.96")
@@ -40,7 +27,7 @@ test "the parts at the cursor are listed with their total" {
 
 test "with more parts than rows, those that are listed still add up to the total" {
   fees = List.filled_by(14, at => "tax Fee {at}\ncharges {at % 5}.0{at % 5}").join("\n")
-  app = App { viewer: Viewer.new(okafors(), scheme_of(fees)) }
+  app = opened(okafor_details, fees)
   (keys, total) = each(("", 373_74), ("m", 1619_54))
   for height in 18..=32 {
     rows = Screen.new(screen_of(app, keys, (60, height)), 60).parts()
@@ -64,8 +51,7 @@ const generous = "benefit Basic\npays 900\nbenefit Grant\npays 50\nstops above 4
 
 test "v fits the income axis to the totals, or starts it at $0" {
   bottoms = ["", "v", "\r", "\rv"].map(keys => {
-    screen =
-      Screen.new(screen_of(App { viewer: Viewer.new(okafors(), scheme_of(generous)) }, keys), 80)
+    screen = Screen.new(screen_of(opened(okafor_details, generous), keys), 80)
     screen.income_below(screen.axis - 1)
   })
 
@@ -85,16 +71,18 @@ test "a notice lasts until the next key" {
   expect not screen_after("p{right}").contains("There's no")
 }
 
-test "N finds a dip" { expect screen_after("{end}P").contains("Dip: $0.01 lost at") }
+test "N and P find a dip" {
+  expect screen_after(each("N", "{end}P")).contains("Dip: $0.01 lost at")
+}
 
 test "it says so if nothing drops" {
-  calm = App { viewer: Viewer.new(okafors(), scheme_of("tax Fee\ncharges 1")) }
+  calm = opened(okafor_details, "tax Fee\ncharges 1")
   expect screen_of(calm, "\rrn").contains("No drops: up to $2,000.00 a week")
 }
 
 test "a window that's too small says so" {
   expect screen_of(example(), "", each((59, 24), (80, 17))).contains("The graph needs a window")
-  expect screen_of(example(), "", (60, 18)).contains("Take-home")
+  expect screen_of(example(), "", smallest).contains("Take-home")
 }
 
 test "g goes to an exact wage, and refuses one that's off the graph" {
@@ -112,13 +100,8 @@ test "keys don't reach the graph through a dialog" {
   expect screen_after(each("wn+w", "?n+?", "wq", "gn+\x1b")) == screen_after("")
 }
 
-// The screen for a household that earns $100, which opens on the first cliff or slope above that.
-// A semicolon in `rules` stands for a new line.
-fn wide_screen(rules: Str) -> Text {
-  home = Household { earnings: 100_00 }
-  viewer = Viewer.new(home, scheme_of(rules))
-  screen_of(App { viewer }, "", (120, 40))
-}
+// The screen for the first cliff or slope above $100, with room for all of its reasons.
+fn first_drop(rules: Str) -> Text { screen_of(opened("earnings = 100", rules), "", (120, 40)) }
 
 // Whether a row ends with this amount and this reason. The list has a swatch between the two.
 fn lists(screen: Str, amount: Str, reason: Str) -> Bool {
@@ -139,12 +122,12 @@ test "a rate that ends where a slope starts isn't named" {
 test "the rate that makes a slope is named, and so is one that only takes its last cent" {
   rules = "tax Income tax; takes 30%; rounds half up to 0.01; benefit Rent aid; pays 300;"
     + "withdraws 10% above 100; withdraws 80% above 200; withdraws 20% above 400; rounds down to 1"
-  expect wide_screen(rules)
+  expect first_drop(rules)
     .contains("Slope: $20.99 lost from $200.00 to $400.01. Rent aid tapers at 80%, then 20%.")
 }
 
 test "a rate that starts after the benefit is gone isn't named" {
-  screen = wide_screen(
+  screen = first_drop(
     "tax Tax; takes 120% above 100; takes 20% above 400; rounds half up to 0.01; benefit Aid;"
       + "pays 20; withdraws 20% above 100; withdraws 50% above 300; rounds down to 0.01"
   )
@@ -153,7 +136,7 @@ test "a rate that starts after the benefit is gone isn't named" {
 }
 
 test "a rate in the middle of a slope is named" {
-  screen = wide_screen(
+  screen = first_drop(
     "tax Tax; takes 10%; takes 20% above 150; takes 30% above 200; rounds half up to 0.01;"
       + "benefit Aid; pays 200; withdraws 100% above 100; rounds down to 0.01"
   )
@@ -163,31 +146,25 @@ test "a rate in the middle of a slope is named" {
 
 test "a benefit that has finished building is only said to taper" {
   rules = "benefit Credit; pays 0; adds 40%; withdraws 120% above 200; rounds down to 0.01"
-  expect wide_screen(rules)
+  expect first_drop(rules)
     .contains("Slope: $13.34 lost from $200.00 to $266.66. Credit tapers at 120%.")
 }
 
 test "a rate that comes back is named again" {
   rules = "benefit Aid; pays 500; withdraws 110% above 100; withdraws 200% above 200;"
     + "withdraws 110% above 300; rounds down to 0.01"
-  expect wide_screen(rules).contains(
+  expect first_drop(rules).contains(
     "Slope: $127.28 lost from $100.00 to $472.71. Aid tapers at 110%, then 200%, then 110%."
   )
 }
 
 test "a cliff only names the rate on its own cent" {
-  screen = wide_screen(
+  screen = first_drop(
     "tax Tax; takes 10%; takes 100% above 300; takes 10% above 310; rounds up to 0.01;"
       + "benefit Grant; pays 50; stops above 300"
   )
   expect screen.contains("Cliff: $50.00 lost at $300.01. Grant stops above $300.00.")
   expect lists(screen, "-$0.01", "Tax takes 100%")
-}
-
-// Opens two files, in which a semicolon stands for a new line. The household earns $100.
-fn opened_on(details: Str, rules: Str) -> App {
-  home = household_of("earnings = 100; {details}")
-  App { viewer: Viewer.new(home, scheme_for(home, rules)) }
 }
 
 test "a cap or a late start is accepted if it names a fact, and so is a rule for one wage" {
@@ -196,13 +173,15 @@ test "a cap or a late start is accepted if it names a fact, and so is a rule for
     ("", "pays 50; starts at 400", "Cliff: $49.99 lost at $400.01"),
     ("adults = 2", "pays 50; starts at 250 * adults", "No drops"),
   )
-  expect screen_of(opened_on(details, "benefit Grant; {lines}; stops above 400"), "")
-    .contains(shown)
+  expect screen_of(
+    opened("earnings = 100; {details}", "benefit Grant; {lines}; stops above 400"),
+    "",
+  ).contains(shown)
 }
 
 test "a benefit that rises because a tax starts is said to deduct it" {
-  app = opened_on(
-    "",
+  app = opened(
+    "earnings = 100",
     "tax Health fee; charges 50; starts at 300; benefit Rent aid; pays 200; deducts Health fee;"
       + "withdraws 65% above 100; rounds down to 0.01",
   )
@@ -214,7 +193,7 @@ test "a benefit that rises because a tax starts is said to deduct it" {
 
 // The screen for a grant that stops, a tax with these lines, and a benefit that depends on both.
 fn screen_with_tax(lines: Str) -> Text {
-  wide_screen(
+  first_drop(
     "benefit Grant; pays 100; stops above 300; tax Tax; {lines}; benefit Rent aid; pays 200;"
       + "counts earnings, Grant; deducts Tax; withdraws 50% above 100; rounds half up to 0.01"
   )
@@ -238,7 +217,7 @@ test "at 60 columns, the comparison leaves out words to keep its verdict" {
     (1200, "From $400.00, +$800.00 of pay (50.0 h): $157.30 better off"),
     (1400, "From $400.00, +$1,000.00 (62.5 h): $294.00 better off"),
   )
-  expect screen_of(example(), "g{wage}\r", (60, 18)).lines().has("● {line}")
+  expect screen_of(example(), "g{wage}\r", smallest).lines().has("● {line}")
 }
 
 test "the full working keeps the whole comparison, over two lines if need be" {
@@ -285,7 +264,7 @@ test "in any window, the verdict is whole, however long the figures" (
       ": {money_text(gain.abs())} {way} off{ending}"
     }
 
-    for (width, height) in [(60, 18), (60 + Int(extra.0), 18 + Int(extra.1))] {
+    for (width, height) in [smallest, (60 + Int(extra.0), 18 + Int(extra.1))] {
       rows = screen_of(App { viewer }, keys, (width, height))
       expect rows.lines().any(row => row.starts_with("● From ") and row.ends_with(verdict))
     }
@@ -293,12 +272,12 @@ test "in any window, the verdict is whole, however long the figures" (
 }
 
 test "the full working begins with the facts that no rule uses, if there are any" {
-  app = opened_on(
-    "partner_pay = 300; children = 0; hourly_rate = 16; rent = 200",
+  app = opened(
+    "earnings = 100; partner_pay = 300; children = 0; hourly_rate = 16; rent = 200",
     "benefit Grant; only if children; pays 50% of rent",
   )
   expect dialog_lines(screen_of(app, "w"))[0] == "Not used by any rule: partner_pay, hourly_rate."
-  expect dialog_lines(screen_of(example(), "w", usual))[0] == "A week at $400.00"
+  expect dialog_lines(screen_of(example(), "w", medium))[0] == "A week at $400.00"
 }
 
 // These include parts of each other, a rule's name, and words of the rules file.
@@ -317,7 +296,7 @@ test "a fact is listed as unused just when the rules can be read without it" (pi
   }
 
   details = facts.map(fact => "{fact} = 1").join(";")
-  app = opened_on(details, rules)
+  app = opened("earnings = 100; {details}", rules)
   unused = facts.filter(fact => {
     var home = copy app.viewer.home
     _ = home.facts.swap_remove(fact)
@@ -334,14 +313,14 @@ test "a fact is listed as unused just when the rules can be read without it" (pi
 }
 
 test "close-up income labels are whole above $10,000" {
-  app = opened_on("", "benefit Grant; pays 50; stops above 12000")
+  app = opened("earnings = 100", "benefit Grant; pays 50; stops above 12000")
   labels = income_labels(screen_of(app, "g12100\r{"+".repeat(20)}")).map(((_, label)) => label)
   expect labels == ["$12,100.12", "$12,100.04", "$12,099.96", "$12,099.88", "$12,099.80"]
 }
 
 test "at any width, each amount in the words is whole, even in a name or below zero" {
-  app = opened_on(
-    "name = The family whose rent is $1,234.50 a week; hourly_pay = 16",
+  app = opened(
+    "earnings = 100; name = The family whose rent is $1,234.50 a week; hourly_pay = 16",
     "tax Fee of $2000.00; charges 2000; benefit Grant for the first of two children; pays 50;"
       + "deducts Fee of $2000.00; stops above 1234.56",
   )
@@ -361,18 +340,18 @@ test "at 60 columns, the recovery leaves out the amount that doesn't fit" {
     ("", "Back at $545.18, until $900.00: $125.18 more pay than at …"),
     ("nnn", "Back to $876.86 at $1,049.49: $149.49 more pay than at …"),
   )
-  expect screen_of(example(), keys, (60, 18)).lines().has("◆ {line}")
+  expect screen_of(example(), keys, smallest).lines().has("◆ {line}")
 }
 
 test "the box for g cuts no amount, in it or behind it" {
-  app = opened_on("", "benefit Grant; pays 50; stops above 12000")
-  (before, after) = (screen_of(app, "", (60, 18)), screen_of(app, "g", (60, 18)))
+  app = opened("earnings = 100", "benefit Grant; pays 50; stops above 12000")
+  (before, after) = (screen_of(app, "", smallest), screen_of(app, "g", smallest))
   expect after.contains("such as 512.50.")
   expect after.lines().all(row => before.lines().has(row) or not row.has('$'))
 }
 
 test "the full working has the cursor's account, under its better or worse off line" {
-  lines = dialog_lines(screen_of(example(), "g464\rw", (120, 36)))
+  lines = dialog_lines(screen_of(example(), "g464\rw", wide))
   total_at = lines.find("$790.37 Take-home") else panic("the working has the total")
   expect lines[total_at + 1..][..10] == [
     "From $400.00, +$64.00 of pay (4.0 h): $38.13 WORSE off",
@@ -389,7 +368,7 @@ test "the full working has the cursor's account, under its better or worse off l
 }
 
 test "in the smallest window, ↓ reaches every line of the full working" {
-  var seen = Set<Text>(), sitting = Sitting.new(example(), (60, 18))
+  var seen = Set<Text>(), sitting = Sitting.new(example(), smallest)
   for count in 0..60 {
     lines = dialog_lines(sitting.press(if count == 0 { "g1000\rw" } else { down }))
     for line in lines { seen.extend(line.words().map(word => "{word}")) }
@@ -400,7 +379,7 @@ test "in the smallest window, ↓ reaches every line of the full working" {
 }
 
 test "the example's earnings axis is marked from each cliff or slope to its recovery" {
-  screen = Screen.new(screen_of(example(), "", (120, 36)), 120)
+  screen = Screen.new(screen_of(example(), "", wide), 120)
   axis = screen.graph_row(screen.axis)
   for column, char in axis {
     wage = ((column + 1) * 1200_01 - 1) / axis.size
@@ -415,7 +394,7 @@ test "the example's earnings axis is marked from each cliff or slope to its reco
 }
 
 test "while the income axis starts above $0, it says that v shows every layer" {
-  var sitting = Sitting.new(example(), each((120, 36), (60, 18)))
+  var sitting = Sitting.new(example(), each(wide, smallest))
 
   // The p only gives a notice.
   for (keys, is_said) in [("", false), ("n\r", true), ("p", true), ("v", false)] {
@@ -425,15 +404,12 @@ test "while the income axis starts above $0, it says that v shows every layer" {
   }
 }
 
-const wide = (120, 36)
-const smallest = (60, 18)
-
-fn parts_after(take opened: App, keys: Str, size: (Int, Int) = wide) -> List<Text> {
-  Screen.new(screen_of(opened, keys, size), size.0).parts()
+fn parts_after(take app: App, keys: Str, size: (Int, Int) = wide) -> List<Text> {
+  Screen.new(screen_of(app, keys, size), size.0).parts()
 }
 
-fn comparison_after(take opened: App, keys: Str, size: (Int, Int) = wide) -> Text {
-  screen = Screen.new(screen_of(opened, keys, size), size.0)
+fn comparison_after(take app: App, keys: Str, size: (Int, Int) = wide) -> Text {
+  screen = Screen.new(screen_of(app, keys, size), size.0)
   screen.row(screen.axis + 3).trim_prefix("● ")
 }
 
@@ -502,13 +478,10 @@ test "m doesn't switch from the box for g, or in a window that's too small" {
   expect sitting.app.period is :week
 }
 
-fn with_grant(earnings: Int) -> App {
-  rules = scheme_of("benefit Grant\npays 60\nstops above 300")
-  App { viewer: Viewer.new(Household { earnings }, rules) }
-}
+const grant_to_300 = "benefit Grant; pays 60; stops above 300"
 
 test "by the month, the same take-home is no better off, and a cent less is worse" {
-  app = with_grant(300_00)
+  app = opened("earnings = 300", grant_to_300)
   expect parts_after(app, "m")[1..]
     == ["Earnings $1,300.00", "Grant $260.00", "Take-home $1,560.00"]
   expect parts_after(app, "mg360\r").last() == "Take-home $1,560.00"
@@ -519,7 +492,7 @@ test "by the month, the same take-home is no better off, and a cent less is wors
 }
 
 test "a month's parts add up to its take-home, where their nearest cents wouldn't" {
-  app = opened_on("", "benefit Grant; pays 10; benefit Meals; pays 3")
+  app = opened("earnings = 100", "benefit Grant; pays 10; benefit Meals; pays 3")
   expect parts_after(app, "m")[1..]
     == ["Earnings $433.33", "Grant $43.34", "Meals $13.00", "Take-home $489.67"]
 }
@@ -532,7 +505,7 @@ test "in the smallest window, a month's parts are gathered and its line is short
 }
 
 test "in the smallest window, a month's heading is whole at the highest wages" {
-  var sitting = Sitting.new(with_grant(90_000_00), smallest)
+  var sitting = Sitting.new(opened("earnings = 90000", grant_to_300), smallest)
   for (keys, wage, total) in [
     ("m", "$90,000.00", "$390,000.00"),
     (end, "$100,000.00", "$433,333.33"),
@@ -555,22 +528,15 @@ test "m is listed in the help, and on the main screen if it cuts no other key" {
   expect screen_of(example(), keys, (width, 24)).trim_end().ends_with(ending)
 }
 
-const usual = (110, 30)
-
-// A semicolon in `rules` stands for a new line.
-fn opened_for(home: Household, rules: Str) -> App {
-  App { viewer: Viewer.new(home, scheme_for(home, rules)) }
-}
-
 fn visitor_screen(rules: Str, keys: Str = "") -> Text {
-  screen_of(opened_for(visitor(), rules), keys, usual)
+  screen_of(opened(visitor_details, rules), keys, medium)
 }
 
 test "a subtraction is accepted if it names a fact, or doesn't go below zero" {
   ages = "only if age >= 18; only if age <= 64"
   expect visitor_screen("benefit Grant; {ages}; pays 60; stops above 400 - 100")
     .contains("Cliff: $59.99 lost at $300.01")
-  expect parts_after(opened_for(visitor(), "benefit Grant; pays 50 - 30 * children"), "", usual)
+  expect parts_after(opened(visitor_details, "benefit Grant; pays 50 - 30 * children"), "", medium)
     .has("Grant $0.00")
 }
 
@@ -609,7 +575,7 @@ test "a recovery that a later cliff or slope takes away says how long it lasts" 
 
 test "the example's first two recoveries end at $900.00, and leave out their figure to fit" {
   whole = "Back to $840.96 at $545.18, until $900.00: $125.18 more pay than at $420.00 (7.9 h)."
-  expect screen_of(example(), "", usual).lines().has("◆ {whole}")
+  expect screen_of(example(), "", medium).lines().has("◆ {whole}")
   expect dialog_lines(screen_of(example(), "w", (60, 50))).join(" ").ends_with(whole)
 
   (keys, line) = each(
@@ -631,7 +597,7 @@ test "a rule for smaller families doesn't stop a large one's graph" {
   aid = "pays 100; withdraws 10% above 50 * children; {rates}"
   large = "benefit Large aid; only if children > 4; pays 100; withdraws 10% above 200; {rates}"
   lines = each("{only_if}; {aid}", "{aid}; {only_if}")
-  app = opened_for(household.parse("earnings = 400\nchildren = 7"), "benefit Aid; {lines}; {large}")
-  expect parts_after(app, "", usual)[2..] == ["Aid $0.00", "Large aid $45.00", "Take-home $445.00"]
-  expect dialog_lines(screen_of(app, "w", usual)).has("$0.00 Aid: Only if children <= 4.")
+  app = opened("earnings = 400; children = 7", "benefit Aid; {lines}; {large}")
+  expect parts_after(app, "", medium)[2..] == ["Aid $0.00", "Large aid $45.00", "Take-home $445.00"]
+  expect dialog_lines(screen_of(app, "w", medium)).has("$0.00 Aid: Only if children <= 4.")
 }
