@@ -1,6 +1,7 @@
 // Opens the program with no terminal, and presses its keys.
 import extra/term_ui as ui
-import ./samples { household_of, okafor_details, riverton_rules, scheme_for }
+import ./samples { household_of, okafor_details, riverton_rules, scheme_for, visitor_details }
+import ./screens { Screen }
 import ./view { App }
 import ./viewer { Viewer }
 
@@ -42,4 +43,17 @@ pub fn Sitting.has_quit(self) -> Bool { @session.has_quit() }
 pub fn screen_of(take app: App, keys: Str, size: (Int, Int) = standard) -> Text {
   var sitting = Sitting.new(app, size)
   sitting.press(keys)
+}
+
+// The example's screen after these keys.
+pub fn screen_after(keys: Str) -> Text { screen_of(example(), keys) }
+
+// The visitor's screen under these rules.
+pub fn visitor_screen(rules: Str, keys: Str = "") -> Text {
+  screen_of(opened(visitor_details, rules), keys, medium)
+}
+
+// The list beside the graph after these keys.
+pub fn parts_after(take app: App, keys: Str, size: (Int, Int) = wide) -> List<Text> {
+  Screen.new(screen_of(app, keys, size), size.0).parts()
 }

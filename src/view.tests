@@ -1,15 +1,11 @@
-import ./household { Household, HourlyPay }
+import ./household { HourlyPay, Household }
 import ./model { money_text, monthly }
 import ./rules_file
 import ./samples { file_of, graph_of, okafor_details, visitor_details }
 import ./screens { Screen, amounts_in, cents_in, dialog_lines, income_labels }
-import ./sittings { Sitting, down, end, example, medium, opened, right, screen_of, smallest, wide }
-
-// Returns the text on the screen after these keys are typed.
-fn screen_after(keys: Str) -> Text { screen_of(example(), keys) }
-
-test "it opens on the next cliff" {
-  expect screen_after("").contains("Cliff: $78.00 lost at $420.01")
+import ./sittings {
+  Sitting, down, end, example, medium, opened, parts_after, right, screen_after, screen_of,
+  smallest, visitor_screen, wide,
 }
 
 test "n and p go from drop to drop, and say when there are no more" {
@@ -75,11 +71,6 @@ test "N and P find a dip" {
   expect screen_after(each("N", "{end}P")).contains("Dip: $0.01 lost at")
 }
 
-test "it says so if nothing drops" {
-  calm = opened(okafor_details, "tax Fee\ncharges 1")
-  expect screen_of(calm, "\rrn").contains("No drops: up to $2,000.00 a week")
-}
-
 test "a window that's too small says so" {
   expect screen_of(example(), "", each((59, 24), (80, 17))).contains("The graph needs a window")
   expect screen_of(example(), "", smallest).contains("Take-home")
@@ -100,73 +91,6 @@ test "keys don't reach the graph through a dialog" {
   expect screen_after(each("wn+w", "?n+?", "wq", "gn+\x1b")) == screen_after("")
 }
 
-// The screen for the first cliff or slope above $100, with room for all of its reasons.
-fn first_drop(rules: Str) -> Text { screen_of(opened("earnings = 100", rules), "", (120, 40)) }
-
-// Whether a row ends with this amount and this reason. The list has a swatch between the two.
-fn lists(screen: Str, amount: Str, reason: Str) -> Bool {
-  screen.lines().any(row => {
-    row.contains("{amount} ") and row.trim_suffix("│").trim().ends_with(" {reason}")
-  })
-}
-
-test "a rate that ends where a slope starts isn't named" {
-  screen = screen_after("nn")
-  expect screen.contains("Slope: $28.36 lost from $605.35 to $773.29. Rent aid tapers at 65%.")
-  for shown in [screen, screen_of(example(), "nnw", (120, 40))] {
-    expect lists(shown, "-$87.72", "Rent aid tapers at 65%")
-    expect lists(shown, "-$75.58", "Food aid tapers at 45%")
-  }
-}
-
-test "the rate that makes a slope is named, and so is one that only takes its last cent" {
-  rules = "tax Income tax; takes 30%; rounds half up to 0.01; benefit Rent aid; pays 300;"
-    + "withdraws 10% above 100; withdraws 80% above 200; withdraws 20% above 400; rounds down to 1"
-  expect first_drop(rules)
-    .contains("Slope: $20.99 lost from $200.00 to $400.01. Rent aid tapers at 80%, then 20%.")
-}
-
-test "a rate that starts after the benefit is gone isn't named" {
-  screen = first_drop(
-    "tax Tax; takes 120% above 100; takes 20% above 400; rounds half up to 0.01; benefit Aid;"
-      + "pays 20; withdraws 20% above 100; withdraws 50% above 300; rounds down to 0.01"
-  )
-  expect screen.contains("lost from $100.00 to $399.98.")
-  expect lists(screen, "-$20.00", "Aid tapers at 20%")
-}
-
-test "a rate in the middle of a slope is named" {
-  screen = first_drop(
-    "tax Tax; takes 10%; takes 20% above 150; takes 30% above 200; rounds half up to 0.01;"
-      + "benefit Aid; pays 200; withdraws 100% above 100; rounds down to 0.01"
-  )
-  expect screen.contains("lost from $100.04 to $299.99.")
-  expect lists(screen, "-$45.00", "Tax takes 10%, then 20%, then 30%")
-}
-
-test "a benefit that has finished building is only said to taper" {
-  rules = "benefit Credit; pays 0; adds 40%; withdraws 120% above 200; rounds down to 0.01"
-  expect first_drop(rules)
-    .contains("Slope: $13.34 lost from $200.00 to $266.66. Credit tapers at 120%.")
-}
-
-test "a rate that comes back is named again" {
-  rules = "benefit Aid; pays 500; withdraws 110% above 100; withdraws 200% above 200;"
-    + "withdraws 110% above 300; rounds down to 0.01"
-  expect first_drop(rules).contains(
-    "Slope: $127.28 lost from $100.00 to $472.71. Aid tapers at 110%, then 200%, then 110%."
-  )
-}
-
-test "a cliff only names the rate on its own cent" {
-  screen = first_drop(
-    "tax Tax; takes 10%; takes 100% above 300; takes 10% above 310; rounds up to 0.01;"
-      + "benefit Grant; pays 50; stops above 300"
-  )
-  expect screen.contains("Cliff: $50.00 lost at $300.01. Grant stops above $300.00.")
-  expect lists(screen, "-$0.01", "Tax takes 100%")
-}
-
 test "a cap or a late start is accepted if it names a fact, and so is a rule for one wage" {
   (details, lines, shown) = each(
     ("rent = 40", "pays 50 up to rent", "Cliff: $39.99 lost at $400.01"),
@@ -177,39 +101,6 @@ test "a cap or a late start is accepted if it names a fact, and so is a rule for
     opened("earnings = 100; {details}", "benefit Grant; {lines}; stops above 400"),
     "",
   ).contains(shown)
-}
-
-test "a benefit that rises because a tax starts is said to deduct it" {
-  app = opened(
-    "earnings = 100",
-    "tax Health fee; charges 50; starts at 300; benefit Rent aid; pays 200; deducts Health fee;"
-      + "withdraws 65% above 100; rounds down to 0.01",
-  )
-  expect screen_of(app, "").contains("Cliff: $17.49 lost at $300.00. Health fee starts at $300.00.")
-  for keys in ["", "w"] {
-    expect lists(screen_of(app, keys), "+$32.50", "Rent aid deducts Health fee")
-  }
-}
-
-// The screen for a grant that stops, a tax with these lines, and a benefit that depends on both.
-fn screen_with_tax(lines: Str) -> Text {
-  first_drop(
-    "benefit Grant; pays 100; stops above 300; tax Tax; {lines}; benefit Rent aid; pays 200;"
-      + "counts earnings, Grant; deducts Tax; withdraws 50% above 100; rounds half up to 0.01"
-  )
-}
-
-test "a cliff names both the benefit that's counted and the tax that's deducted" {
-  screen = screen_with_tax("counts earnings, Grant; takes 20%; rounds half up to 0.01")
-  expect screen.contains("Cliff: $39.99 lost at $300.01.")
-  expect lists(screen, "+$20.00", "Tax counts Grant as income")
-  expect lists(screen, "+$40.00", "Rent aid counts Grant as income, and deducts Tax")
-}
-
-test "a deducted tax isn't named if it only moves by its rate" {
-  screen = screen_with_tax("takes 20%; rounds up to 0.01")
-  expect lists(screen, "-$0.01", "Tax takes 20%")
-  expect lists(screen, "+$50.00", "Rent aid counts Grant as income")
 }
 
 test "at 60 columns, the comparison leaves out words to keep its verdict" {
@@ -404,10 +295,6 @@ test "while the income axis starts above $0, it says that v shows every layer" {
   }
 }
 
-fn parts_after(take app: App, keys: Str, size: (Int, Int) = wide) -> List<Text> {
-  Screen.new(screen_of(app, keys, size), size.0).parts()
-}
-
 fn comparison_after(take app: App, keys: Str, size: (Int, Int) = wide) -> Text {
   screen = Screen.new(screen_of(app, keys, size), size.0)
   screen.row(screen.axis + 3).trim_prefix("● ")
@@ -528,62 +415,12 @@ test "m is listed in the help, and on the main screen if it cuts no other key" {
   expect screen_of(example(), keys, (width, 24)).trim_end().ends_with(ending)
 }
 
-fn visitor_screen(rules: Str, keys: Str = "") -> Text {
-  screen_of(opened(visitor_details, rules), keys, medium)
-}
-
 test "a subtraction is accepted if it names a fact, or doesn't go below zero" {
   ages = "only if age >= 18; only if age <= 64"
   expect visitor_screen("benefit Grant; {ages}; pays 60; stops above 400 - 100")
     .contains("Cliff: $59.99 lost at $300.01")
   expect parts_after(opened(visitor_details, "benefit Grant; pays 50 - 30 * children"), "", medium)
     .has("Grant $0.00")
-}
-
-const coarse_grant = "benefit Grant; pays 100; withdraws 20% above 300; rounds down to"
-
-test "a step of rounding that loses $5.00 or more is a slope" {
-  told = "Slope: $24.99 lost at $300.01. Grant tapers at 20%, rounded down to $25.00."
-  expect visitor_screen("{coarse_grant} 25", each("", "s{down}")).contains(told)
-  expect visitor_screen("{coarse_grant} 25", "n").contains("A week at $300.01")
-  expect visitor_screen("{coarse_grant} 5.01").contains("Slope: $5.00 lost at $324.06")
-  expect visitor_screen("{coarse_grant} 5").contains("only 20 small dips")
-}
-
-test "a steep taper isn't put down to another rule's coarse rounding" {
-  screen = visitor_screen(
-    "benefit Grant; pays 100; withdraws 1% above 100; rounds up to 10;"
-      + "benefit Aid; pays 54; withdraws 120% above 300; rounds down to 0.01"
-  )
-  expect screen.contains("Slope: $9.00 lost from $300.00 to $344.96. Aid tapers at 120%.")
-}
-
-const grant_and_meals = "benefit Grant; pays 60; stops above 300; benefit Meals; pays 200"
-
-test "a recovery that a later cliff or slope takes away says how long it lasts" {
-  (ending, until) = each(
-    ("stops above 360.50", ", until $360.50"),
-    ("stops above 360", ", until $360.00"),
-    ("stops above 559.98", ", until $559.98"),
-    ("stops above 559.99", ""),
-    ("withdraws 200% above 400; rounds down to 0.01", ", until $440.00"),
-  )
-  expect visitor_screen("{grant_and_meals}; {ending}")
-    .lines()
-    .has("◆ Back to $560.00 at $360.00{until}: $60.00 more pay than at $300.00 (3.8 h).")
-}
-
-test "the example's first two recoveries end at $900.00, and leave out their figure to fit" {
-  whole = "Back to $840.96 at $545.18, until $900.00: $125.18 more pay than at $420.00 (7.9 h)."
-  expect screen_of(example(), "", medium).lines().has("◆ {whole}")
-  expect dialog_lines(screen_of(example(), "w", (60, 50))).join(" ").ends_with(whole)
-
-  (keys, line) = each(
-    ("", "Back at $545.18, until $900.00: $125.18 more pay than at $420.00 (7.9 h)."),
-    ("nn", "Back at $874.15, until $900.00: $268.80 more pay than at $605.35 (16.8 h)."),
-    ("nnn", "Back to $876.86 at $1,049.49: $149.49 more pay than at $900.00 (9.4 h)."),
-  )
-  expect screen_after(keys).lines().has("◆ {line}")
 }
 
 test "where different formulas meet, the later rate applies" {
