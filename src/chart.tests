@@ -1,7 +1,8 @@
 import ./household { Household }
 import ./model { money_text }
-import ./samples { graph_of }
-import ./screens { income_labels }
+import ./samples { graph_of, okafor_details }
+import ./screens { Screen, income_labels }
+import ./sittings { Sitting, example, opened, screen_of, smallest, wide }
 
 fn viewing(rules: Str) -> Viewer { Viewer.of(Household {}, graph_of(rules, 99_99)) }
 
@@ -127,4 +128,47 @@ test "long labels move the whole graph over" {
   ]
 
   expect lit(state, 0) == [7]
+}
+
+const generous = "benefit Basic\npays 900\nbenefit Grant\npays 50\nstops above 420"
+
+test "v fits the income axis to the totals, or starts it at $0" {
+  bottoms = ["", "v", "\r", "\rv"].map(keys => {
+    screen = Screen.new(screen_of(opened(okafor_details, generous), keys), 80)
+    screen.income_below(screen.axis - 1)
+  })
+
+  expect bottoms.map(bottom => bottom > 0) == [false, true, true, false]
+}
+
+test "while the income axis starts above $0, it says that v shows every layer" {
+  var sitting = Sitting.new(example(), each(wide, smallest))
+
+  // The p only gives a notice.
+  for (keys, is_said) in [("", false), ("n\r", true), ("p", true), ("v", false)] {
+    screen = sitting.press(keys)
+    expect screen.contains(" v shows every layer ") == is_said
+    expect screen.words().has("v") == is_said
+  }
+}
+
+test "close-up income labels are whole above $10,000" {
+  app = opened("earnings = 100", "benefit Grant; pays 50; stops above 12000")
+  labels = income_labels(screen_of(app, "g12100\r{"+".repeat(20)}")).map(((_, label)) => label)
+  expect labels == ["$12,100.12", "$12,100.04", "$12,099.96", "$12,099.88", "$12,099.80"]
+}
+
+test "the example's earnings axis is marked from each cliff or slope to its recovery" {
+  screen = Screen.new(screen_of(example(), "", wide), 120)
+  axis = screen.graph_row(screen.axis)
+  for column, char in axis {
+    wage = ((column + 1) * 1200_01 - 1) / axis.size
+    is_worse_off = 420_00 < wage < 545_18 or 605_35 < wage < 874_15 or 900_00 < wage < 1049_49
+    if char is not '▲' | '◆' | '┬' {
+      expect char == if is_worse_off { '░' } else { '─' }
+    }
+  }
+
+  expect axis.has('▲') and axis.has('◆')
+  expect screen.wage_labels().all(((column, _)) => axis[column] is '┬' | '▲')
 }

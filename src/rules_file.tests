@@ -1,4 +1,6 @@
-import ./samples { okafors, riverton, riverton_rules, scheme_of, visitor }
+import ./samples { okafors, riverton, riverton_rules, scheme_of, visitor, visitor_details }
+import ./screens { dialog_lines }
+import ./sittings { medium, opened, parts_after, screen_of, visitor_screen }
 
 fn mistake_in(file: Str) -> Text { mistake_for(okafors(), file) }
 
@@ -195,6 +197,18 @@ test "a rule that's written to stop before it starts is refused at the later lin
   expect mistake_in("benefit Grant\npays 50\n{lines}").starts_with("4: ")
 }
 
+test "a cap or a late start is accepted if it names a fact, and so is a rule for one wage" {
+  (details, lines, shown) = each(
+    ("rent = 40", "pays 50 up to rent", "Cliff: $39.99 lost at $400.01"),
+    ("", "pays 50; starts at 400", "Cliff: $49.99 lost at $400.01"),
+    ("adults = 2", "pays 50; starts at 250 * adults", "No drops"),
+  )
+  expect screen_of(
+    opened("earnings = 100; {details}", "benefit Grant; {lines}; stops above 400"),
+    "",
+  ).contains(shown)
+}
+
 type Form = number | sum | share | with_fact
 
 // A formula that comes to this many dollars.
@@ -250,6 +264,14 @@ test "a range that's written with a hyphen is refused" {
   )
   mistake = mistake_for(visitor(), "benefit Grant\n{lines}\nstops above 300\nrounds down to 1")
   expect mistake.starts_with("2: ") and mistake.contains("range")
+}
+
+test "a subtraction is accepted if it names a fact, or doesn't go below zero" {
+  ages = "only if age >= 18; only if age <= 64"
+  expect visitor_screen("benefit Grant; {ages}; pays 60; stops above 400 - 100")
+    .contains("Cliff: $59.99 lost at $300.01")
+  expect parts_after(opened(visitor_details, "benefit Grant; pays 50 - 30 * children"), "", medium)
+    .has("Grant $0.00")
 }
 
 // Each ? is a place where an amount can stand.
@@ -315,6 +337,12 @@ test "a start that's repeated in another spelling is refused" {
 test "a start that's repeated is refused even with another rate that meets it in between" {
   expect mistake_in(two_rates("150 * children", "300\nwithdraws 30% above 150 * children"))
     .starts_with("5: this rate starts where")
+}
+
+test "where different formulas meet, the later rate applies" {
+  start = each("300", "100 + 100 * children", "3 * 50 * children")
+  rates = "withdraws 150% above 150 * children; withdraws 20% above {start}"
+  expect visitor_screen("benefit Aid; pays 100; {rates}; rounds down to 0.01").contains("No drops")
 }
 
 // There's one adult and one child at school, so different formulas of these often meet.
@@ -403,6 +431,16 @@ test "rates that are out of order are refused if the rule applies, or neither na
 
   plain = aid.replace("50 * children", "350").replace("Aid", "Aid\nonly if children <= 4")
   expect mistake_for(large, plain) == "5: this rate starts below the one before it"
+}
+
+test "a rule for smaller families doesn't stop a large one's graph" {
+  (only_if, rates) = ("only if children <= 4", "withdraws 45% above 300; rounds down to 0.01")
+  aid = "pays 100; withdraws 10% above 50 * children; {rates}"
+  large = "benefit Large aid; only if children > 4; pays 100; withdraws 10% above 200; {rates}"
+  lines = each("{only_if}; {aid}", "{aid}; {only_if}")
+  app = opened("earnings = 400; children = 7", "benefit Aid; {lines}; {large}")
+  expect parts_after(app, "", medium)[2..] == ["Aid $0.00", "Large aid $45.00", "Take-home $445.00"]
+  expect dialog_lines(screen_of(app, "w", medium)).has("$0.00 Aid: Only if children <= 4.")
 }
 
 type Place = Int where 0 <= it <= 4
