@@ -18,6 +18,12 @@ test "g goes to an exact wage, and refuses one that's off the graph" {
   expect refused.contains("Go to weekly earnings") and refused.contains("A week at $400.00")
 }
 
+test "g takes a dollar sign and one decimal place, but no comma" {
+  expect screen_of(example(), "g$512.5\r", medium).contains("A week at $512.50")
+  refused = screen_of(example(), "g1,000\r", medium)
+  expect refused.contains("Go to weekly earnings") and refused.contains("A week at $400.00")
+}
+
 test "the box for g cuts no amount, in it or behind it" {
   app = opened("earnings = 100", "benefit Grant; pays 50; stops above 12000")
   (before, after) = (screen_of(app, "", smallest), screen_of(app, "g", smallest))

@@ -1,11 +1,13 @@
-import ./samples { okafors, riverton, riverton_rules, scheme_of, visitor, visitor_details }
+import ./samples {
+  file_of, household_of, okafors, riverton, riverton_rules, scheme_of, visitor, visitor_details,
+}
 import ./screens { dialog_lines }
 import ./sittings { medium, opened, parts_after, screen_of, visitor_screen }
 
 fn mistake_in(file: Str) -> Text { mistake_for(okafors(), file) }
 
 fn mistake_for(home: Household, file: Str) -> Text {
-  _ = parse(file, home) catch found { return "{found.line}: {found.message}" }
+  _ = parse(file_of(file), home) catch found { return "{found.line}: {found.message}" }
   "no mistake"
 }
 
@@ -482,7 +484,44 @@ test "a rule for other households is only let off the order of rates that name a
   expect mistake_in(file.replace("rounds down to 0.01", "")).contains("its rounding")
 }
 
+test "a rule isn't let off for needing one that's for other households" {
+  file = "benefit Aid; only if children <= 4; pays 10; benefit Extra; only with Aid; pays 100;"
+    + "withdraws 10% above 50 * children; withdraws 45% above 300; rounds down to 0.01"
+  expect mistake_for(household_of("earnings = 400; children = 7"), file)
+    == "8: this rate starts below the one before it"
+}
+
 test "the first mistake is the one that's reported, even before a wrong `only if`" {
   later = each("only if pets", "gives 5", "only if adults")
   expect mistake_in("{two_rates("rent", "1")}\n{later}").starts_with("4: ")
+}
+
+test "an `only if` that fails lets the rates off even from below another mistake" {
+  expect mistake_in("{two_rates("rent", "1")}; gives 5; only if adults > 1")
+    .starts_with("6: expected one of these")
+}
+
+// The mistake in a file that has this as its second line.
+fn mistake_at(line: Str) -> Text {
+  mistake_for(visitor(), "benefit Grant; {line}; rounds down to 1")
+}
+
+test "of two mistakes on one line, the leftmost is told, unless `up to` can't be there" {
+  hyphen = "`40-60` is less than zero: a range can't be written with a hyphen"
+  for (line, told) in [
+    ("pays pets up to 40-60", "the household's file doesn't give `pets`"),
+    ("pays 40-60 up to pets", hyphen),
+    ("pays 50 up to 40-60", hyphen),
+    ("pays 5% + pets", "`5%` has to be a percentage of something, as in `5% of rent`"),
+    ("starts at pets up to 300", "`up to` can't end a range: use `stops above`"),
+  ] {
+    expect mistake_at(line) == "2: {told}"
+  }
+}
+
+test "a formula can't have a second `up to`, a second sign or the hourly pay" {
+  expect mistake_at("pays 5 * children up to 9 up to 7")
+    .starts_with("2: `9 up to 7` isn't an amount")
+  expect mistake_at("only if 18 <= age <= 64").starts_with("2: `age <= 64` isn't an amount")
+  expect mistake_at("pays 5 * hourly_pay") == "2: a formula can't use `hourly_pay`"
 }

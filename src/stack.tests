@@ -1,4 +1,5 @@
-import ./samples { riverton }
+import ./samples { riverton, visitor_details }
+import ./sittings { medium, opened, parts_after }
 
 const scale = Scale { bottom: 0, step: 80 }
 const two_layers = [Layer { top: 100, ink: pay_ink }, Layer { top: 210, ink: benefit_inks[0] }]
@@ -29,6 +30,19 @@ test "each layer is drawn in the ink that the list gives its part, and no two ar
   expect inks.all(
     ink => inks.count(other => other.pattern == ink.pattern or other.color == ink.color) == 1
   )
+}
+
+test "the benefits' colors repeat from the ninth, and a tax doesn't use one up" {
+  benefits = List.filled_by(9, at => "benefit B{at + 1}; pays {10 * (at + 1)}")
+  app = opened(visitor_details, "tax Fee; charges 1; {benefits.join(";")}")
+  expect parts_after(app, "", medium).last() == "Take-home $729.00"
+
+  colors = List.filled_by(9, at => {
+    (ink_of(app.viewer.graph.curve.scheme, at + 2) else panic("it's a benefit")).color
+  })
+
+  expect colors[8] == colors[0]
+  expect colors[1..].all(color => colors[1..].count(other => other == color) == 1)
 }
 
 test "a scale takes in its range" (low: i32, height: u32, extra_rows: u8) {

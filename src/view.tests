@@ -1,5 +1,5 @@
 // Where the keys of the main screen lead. The other view_*.tests are about what it shows.
-import ./sittings { end, right, screen_after }
+import ./sittings { down, end, example, medium, right, screen_after, screen_of, up }
 
 test "n and p go from drop to drop, and say when there are no more" {
   expect screen_after("nnn").contains("Childcare aid stops above $900.00")
@@ -16,6 +16,12 @@ test "r goes to the recovery, which c can compare from" {
 test "Enter zooms in on a drop, and 0 zooms out again" {
   expect screen_after("\r").contains("$450") and not screen_after("\r").contains("$1,000")
   expect screen_after("\r0") == screen_after("n")
+}
+
+test "= and ↑ do what + does, ↓ what - does, and Esc what 0 does" {
+  (keys, same) = each(("=", "+"), (up, "+"), (down, "-"), ("\r\x1b", "\r0"))
+  expect screen_of(example(), keys, medium) == screen_of(example(), same, medium)
+  expect screen_of(example(), keys, medium) != screen_of(example(), "", medium)
 }
 
 test "g selects a drop only if it's in the cursor's column" {

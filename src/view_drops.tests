@@ -1,7 +1,9 @@
 // What the screen calls a drop, and what it says of the recovery.
-import ./samples { okafor_details }
+import ./samples { okafor_details, visitor_details }
 import ./screens { dialog_lines }
-import ./sittings { down, example, medium, opened, screen_after, screen_of, visitor_screen }
+import ./sittings {
+  Sitting, down, example, medium, opened, screen_after, screen_of, visitor_screen,
+}
 
 const coarse_grant = "benefit Grant; pays 100; withdraws 20% above 300; rounds down to"
 const grant_and_meals = "benefit Grant; pays 60; stops above 300; benefit Meals; pays 200"
@@ -55,4 +57,17 @@ test "the example's first two recoveries end at $900.00, and leave out their fig
     ("nnn", "Back to $876.86 at $1,049.49: $149.49 more pay than at $900.00 (9.4 h)."),
   )
   expect screen_after(keys).lines().has("◆ {line}")
+}
+
+test "a loss that's never recovered says so, and r stays where it is" {
+  set_time_limit(120s)
+  app = opened(visitor_details, "tax Levy; takes 110% above 500; rounds down to 0.01")
+  var sitting = Sitting.new(app, medium)
+  first = sitting.press("")
+  expect first.contains("Slope: $9,950.00 lost from $500.09 to $100,000.00. Levy takes 110%.")
+  expect first.contains("No wage up to $100,000.00 restores $500.00.")
+
+  second = sitting.press("r")
+  expect second.contains("A week at $280.00")
+  expect second.contains("There's no recovery point to go to.")
 }

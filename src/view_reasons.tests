@@ -1,5 +1,5 @@
 // The reasons that the screen gives for a drop.
-import ./sittings { example, opened, screen_after, screen_of }
+import ./sittings { example, opened, screen_after, screen_of, visitor_screen }
 
 // The screen for the first cliff or slope above $100, with room for all of its reasons.
 fn first_drop(rules: Str) -> Text { screen_of(opened("earnings = 100", rules), "", (120, 40)) }
@@ -99,4 +99,16 @@ test "a deducted tax isn't named if it only moves by its rate" {
   screen = screen_with_tax("takes 20%; rounds up to 0.01")
   expect lists(screen, "-$0.01", "Tax takes 20%")
   expect lists(screen, "+$50.00", "Rent aid counts Grant as income")
+}
+
+test "a cliff is blamed on the rule that loses most, even if it only stops because another does" {
+  screen = visitor_screen(
+    "benefit Grant; pays 60; stops above 300;"
+      + "benefit Childcare; pays 100; counts earnings, Grant; starts at 340"
+  )
+  rows = screen.lines()
+  expect rows.has(
+    "▼ Cliff: $159.99 lost at $300.01. Childcare stops below $340.00 of counted income."
+  )
+  expect rows.has("◆ Back to $460.00 at $360.00: $60.00 more pay than at $300.00 (3.8 h).")
 }

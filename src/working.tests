@@ -1,7 +1,7 @@
 import ./rules_file
 import ./samples { file_of, riverton, scheme_of }
 import ./screens { dialog_lines }
-import ./sittings { opened, screen_of }
+import ./sittings { opened, screen_of, visitor_screen }
 
 fn explained(rules: Scheme, wage: scheme.Wage, part: Size) -> Text {
   explain(rules, rules.income_at(wage).parts, part)
@@ -21,6 +21,11 @@ test "it says why a rule doesn't apply" {
   expect explained(riverton(), 0, 5) == "Counts $0.00 (Earnings), and starts at $160.00."
   expect explained(scheme_of("benefit A\npays 1\nonly if adults > 1"), 0, 1)
     == "Only if adults > 1."
+}
+
+test "of several conditions that fail, it names the last" {
+  screen = visitor_screen("benefit Aid; only if age > 60; only if children > 3; pays 10", "w")
+  expect dialog_lines(screen).has("$0.00 Aid: Only if children > 3.")
 }
 
 // These include parts of each other, a rule's name, and words of the rules file.
