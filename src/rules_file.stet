@@ -1,26 +1,25 @@
 // Reads a file of tax and benefit rules, for one household. README.md describes the format.
-import ./formula
+import ./formula { Condition, Formula, Threshold }
 import ./household { Household }
 import ./lines { Line, Mistake, Problem, at_line, meaningful_lines }
 import ./money { Cents, Direction, Rounding, Step, million, read_cents, read_rate }
 import ./rule { Band, Kind, Rule, earnings_part }
 import ./scheme { Scheme }
 
-// The lines that can follow a rule's heading. `is_formula` is whether all the rest of a line is an
-// amount or a condition, and `only_in` is the kind of rule that it's for.
-table Clause  | words: Str    | repeats: Bool | is_formula: Bool | only_in: Kind? {
-  pays        | "pays"        | false         | true             | :benefit
-  withdraws   | "withdraws"   | true          | false            | :benefit
-  adds        | "adds"        | true          | false            | :benefit
-  charges     | "charges"     | false         | true             | :tax
-  takes       | "takes"       | true          | false            | :tax
-  counts      | "counts"      | false         | false            | none
-  deducts     | "deducts"     | false         | false            | none
-  starts_at   | "starts at"   | false         | true             | none
-  stops_above | "stops above" | false         | true             | none
-  only_if     | "only if"     | true          | true             | none
-  only_with   | "only with"   | false         | false            | none
-  rounds      | "rounds"      | false         | false            | none
+// The lines that can follow a rule's heading. `only_in` is the kind of rule that one is for.
+table Clause  | words: Str    | repeats: Bool | only_in: Kind? {
+  pays        | "pays"        | false         | :benefit
+  withdraws   | "withdraws"   | true          | :benefit
+  adds        | "adds"        | true          | :benefit
+  charges     | "charges"     | false         | :tax
+  takes       | "takes"       | true          | :tax
+  counts      | "counts"      | false         | none
+  deducts     | "deducts"     | false         | none
+  starts_at   | "starts at"   | false         | none
+  stops_above | "stops above" | false         | none
+  only_if     | "only if"     | true          | none
+  only_with   | "only with"   | false         | none
+  rounds      | "rounds"      | false         | none
 }
 
 type Draft {
@@ -28,8 +27,9 @@ type Draft {
   is_for_others: Bool,  // whether an `only if` fails, even one that's yet to be read
   deducted: List<Size> = [],
   seen: List<Clause> = [],
-  last_starts: List<Text> = [],   // the latest rate's start as written, after any that meet it
-  has_plain_limits: Bool = true,  // whether `starts at` and `stops above` name no fact
+  last_starts: List<Threshold> = [],  // the latest rate's start, after any that meet it
+  starts_at: Threshold? = none,
+  stops_above: Threshold? = none,
 }
 
 pub fn parse(file: Str, home: Household) -> Scheme {
@@ -81,7 +81,7 @@ fn add_rule(edit earlier: Scheme, section: [Line], home: Household) {
 // Whether this line is an `only if` that fails. A mistake in it is reported when its turn comes.
 fn rules_out(line: Line, home: Household) -> Bool {
   condition = line.text.strip_prefix("{Clause.only_if.words} ") else return false
-  holds = formula.holds(condition, home) catch Problem(_) { return false }
+  holds = Condition.read(condition).holds(home) catch Problem(_) { return false }
   not holds
 }
 
@@ -116,27 +116,39 @@ fn Draft.read_line(edit self, text: Str, earlier: Scheme, home: Household) {
   @seen.push(clause)
   rest = text[clause.words.size + 1..]
   match clause {
-    :pays | :charges => @rule.base = formula.evaluate(rest, home)
+    :pays | :charges => @rule.base = @read_formula(rest).amount(home)
     :withdraws => @add_band(rest, -1, home)
     :adds | :takes => @add_band(rest, 1, home)
     :counts => @rule.counted = read_parts(rest, earlier, are_taxes: false)
     :deducts => @deducted = read_parts(rest, earlier, are_taxes: true)
-    :starts_at => @rule.starts_at = formula.start(rest, home, to_end_it: "`stops above`")
-    :stops_above => @rule.stops_above = formula.threshold(rest, home)
-    :only_if => if not formula.holds(rest, home) { @rule.unmet_condition = rest }
+    :starts_at => @starts_at = @read_formula(rest).start(home, to_end_it: "`stops above`")
+    :stops_above => @stops_above = @read_formula(rest).threshold(home)
+    :only_if => @read_condition(rest, home)
     :only_with => @rule.needs = named_part(rest, earlier)
     :rounds => @rule.rounding = read_rounding(rest)
   }
 
-  if clause.is_formula { @rule.facts += formula.facts_in(rest) }
-  if clause is :starts_at | :stops_above { @check_limits(rest) }
+  if clause is :starts_at | :stops_above { @check_limits() }
+}
+
+// This also notes the facts that it names.
+fn Draft.read_formula(edit self, text: Str) -> Formula {
+  found = Formula.read(text)
+  @rule.facts += found.facts()
+  found
+}
+
+fn Draft.read_condition(edit self, text: Str, home: Household) {
+  condition = Condition.read(text)
+  @rule.facts += condition.facts()
+  if not condition.holds(home) { @rule.unmet_condition = text }
 }
 
 // Limits that name a fact can cross for one household with no mistake in the file.
-fn Draft.check_limits(edit self, latest: Str) {
-  if not formula.is_plain(latest) { @has_plain_limits = false }
-  (some(least), some(most)) = (@rule.starts_at, @rule.stops_above) else return
-  if @has_plain_limits and least > most {
+fn Draft.check_limits(self) {
+  least = @starts_at else return
+  most = @stops_above else return
+  if least.cents > most.cents and least.is_plain() and most.is_plain() {
     fail Problem { message: "`starts at` is above `stops above`, so this rule would never apply" }
   }
 }
@@ -150,18 +162,19 @@ fn Draft.add_band(edit self, text: Str, sign: Int, home: Household) {
     message: "expected a rate from 0% to 1000% and where it starts, as in `30% above 150`",
   }
 
-  start = after else "0"
-  from = formula.start(start, home, to_end_it: "another rate, such as 0%, above its end")
+  start =
+    @read_formula(after else "0").start(home, to_end_it: "another rate, such as 0%, above its end")
+  from = start.cents
   if edit @rule.bands.last() is some(before) {
     // Facts may put the rates out of order for a household that the rule isn't meant for. Such a
     // rule never applies, so its bands are never worked out.
-    are_plain = formula.is_plain(start) and formula.is_plain(@last_starts[@last_starts.size - 1])
+    are_plain = start.is_plain() and @last_starts[@last_starts.size - 1].is_plain()
     if from < before.from and (are_plain or not @is_for_others) {
       fail Problem { message: "this rate starts below the one before it" }
     }
 
     if from != before.from { @last_starts.clear() }
-    if @last_starts.any(met => is_repeat(start, met)) {
+    if @last_starts.any(met => start.is_same(met)) {
       fail Problem {
         message: "this rate starts where the one before it does, and would replace it",
       }
@@ -171,14 +184,7 @@ fn Draft.add_band(edit self, text: Str, sign: Int, home: Household) {
   }
 
   @rule.bands.push(Band { from, rate: sign * rate })
-  @rule.facts += formula.facts_in(start)
   @last_starts.push(start)
-}
-
-// Whether two starts that meet are the same plain amount or the same formula. Different formulas
-// can meet for one household with no mistake in the file, as `0` and `50 * children` do.
-fn is_repeat(start: Str, met: Str) -> Bool {
-  (formula.is_plain(start) and formula.is_plain(met)) or formula.is_same(start, met)
 }
 
 fn read_parts(names: Str, earlier: Scheme, are_taxes: Bool) -> List<Size> {
@@ -219,5 +225,10 @@ fn Draft.finish(self) -> Rule {
     fail Problem { message: "`{@rule.name}` has to state its rounding: `rounds down to 0.01`, say" }
   }
 
-  Rule { ..@rule, counted: @rule.counted + @deducted }
+  Rule {
+    ..@rule,
+    counted: @rule.counted + @deducted,
+    starts_at: @starts_at?.cents,
+    stops_above: @stops_above?.cents,
+  }
 }
