@@ -2,7 +2,7 @@
 import ./formula { Condition, Formula, Threshold }
 import ./household { Household }
 import ./lines { Line, Mistake, Problem, at_line, meaningful_lines }
-import ./money { Cents, Direction, Rounding, Step, million, read_cents, read_rate }
+import ./money { Direction, Rate, Rounding, Step, million, read_cents, read_rate }
 import ./rule { Band, Kind, Rule, earnings_part }
 import ./scheme { Scheme }
 
@@ -22,12 +22,15 @@ table Clause  | words: Str    | repeats: Bool | only_in: Kind? {
   rounds      | "rounds"      | false         | none
 }
 
+// A line such as `withdraws 30% above 150`.
+type RateLine { line: Int, rate: Rate, start: Threshold }
+
+// A rule while its lines are being read. `finish` puts the other fields into `rule`.
 type Draft {
   rule: Rule,
-  is_for_others: Bool,  // whether an `only if` fails, even one that's yet to be read
-  deducted: List<Size> = [],
   seen: List<Clause> = [],
-  last_starts: List<Threshold> = [],  // the latest rate's start, after any that meet it
+  deducted: List<Size> = [],
+  rates: List<RateLine> = [],
   starts_at: Threshold? = none,
   stops_above: Threshold? = none,
 }
@@ -65,24 +68,13 @@ fn add_rule(edit earlier: Scheme, section: [Line], home: Household) {
   }
 
   at_line(first, () => check_name(blank.name, earlier))
-  var draft = Draft { rule: blank, is_for_others: section.any(line => rules_out(line, home)) }
-  for line in section[1..] {
-    at_line(line, () => draft.read_line(line.text, earlier, home))
-  }
-
+  draft = Draft.read(blank, section[1..], earlier, home)
   at_line(first, () => {
     // allow(slow-guard): it runs once for each rule in the file.
     earlier.add(draft.finish()) catch scheme.TooLarge(_) {
       fail Problem { message: "with this rule, the parts could come to more than a billion" }
     }
   })
-}
-
-// Whether this line is an `only if` that fails. A mistake in it is reported when its turn comes.
-fn rules_out(line: Line, home: Household) -> Bool {
-  condition = line.text.strip_prefix("{Clause.only_if.words} ") else return false
-  holds = Condition.read(condition).holds(home) catch Problem(_) { return false }
-  not holds
 }
 
 fn check_name(name: Str, earlier: Scheme) {
@@ -99,8 +91,21 @@ fn named_part(name: Str, earlier: Scheme) -> Size {
   find_part(name, earlier) else fail Problem { message: "no rule above this one is named `{name}`" }
 }
 
-fn Draft.read_line(edit self, text: Str, earlier: Scheme, home: Household) {
-  clause = Clause.all.first_where(known => text.starts_with("{known.words} ")) else {
+// Whether the rates can be out of order depends on every `only if`, even one below a mistake. So
+// all the lines are read, and then the first mistake in the file is the one that's told.
+fn Draft.read(take blank: Rule, body: [Line], earlier: Scheme, home: Household) -> Draft {
+  var draft = Draft { rule: blank }, mistakes = List<Mistake>()
+  for line in body {
+    at_line(line, () => draft.read_line(line, earlier, home)) catch found { mistakes.push(found) }
+  }
+
+  if draft.misplaced_rate() is some(found) { mistakes.push(found) }
+  if mistakes.min_by(found => found.line) is some(first) { fail first }
+  draft
+}
+
+fn Draft.read_line(edit self, line: Line, earlier: Scheme, home: Household) {
+  clause = Clause.all.first_where(known => line.text.starts_with("{known.words} ")) else {
     choices = Clause.all.filter(known => @allows(known)).map(known => known.words).join(", ")
     fail Problem { message: "expected one of these, and then its details: {choices}" }
   }
@@ -114,11 +119,11 @@ fn Draft.read_line(edit self, text: Str, earlier: Scheme, home: Household) {
   }
 
   @seen.push(clause)
-  rest = text[clause.words.size + 1..]
+  rest = line.text[clause.words.size + 1..]
   match clause {
     :pays | :charges => @rule.base = @read_formula(rest).amount(home)
-    :withdraws => @add_band(rest, -1, home)
-    :adds | :takes => @add_band(rest, 1, home)
+    :withdraws => @add_rate(line.number, rest, -1, home)
+    :adds | :takes => @add_rate(line.number, rest, 1, home)
     :counts => @rule.counted = read_parts(rest, earlier, are_taxes: false)
     :deducts => @deducted = read_parts(rest, earlier, are_taxes: true)
     :starts_at => @starts_at = @read_formula(rest).start(home, to_end_it: "`stops above`")
@@ -155,36 +160,60 @@ fn Draft.check_limits(self) {
 
 fn Draft.allows(self, clause: Clause) -> Bool { (clause.only_in else @rule.kind) == @rule.kind }
 
-// Reads `30% above 150`. That band ends the one before it.
-fn Draft.add_band(edit self, text: Str, sign: Int, home: Household) {
+// Reads `30% above 150`.
+fn Draft.add_rate(edit self, line: Int, text: Str, sign: Int, home: Household) {
   (percentage, after) = text.cut_text(" above ")
   rate = read_rate(percentage) else fail Problem {
     message: "expected a rate from 0% to 1000% and where it starts, as in `30% above 150`",
   }
 
-  start =
-    @read_formula(after else "0").start(home, to_end_it: "another rate, such as 0%, above its end")
-  from = start.cents
-  if edit @rule.bands.last() is some(before) {
-    // Facts may put the rates out of order for a household that the rule isn't meant for. Such a
-    // rule never applies, so its bands are never worked out.
-    are_plain = start.is_plain() and @last_starts[@last_starts.size - 1].is_plain()
-    if from < before.from and (are_plain or not @is_for_others) {
-      fail Problem { message: "this rate starts below the one before it" }
+  to_end_it = "another rate, such as 0%, above its end"
+  start = @read_formula(after else "0").start(home, to_end_it)
+  @rates.push(RateLine { line, rate: sign * rate, start })
+}
+
+// The first rate that can't follow those above it. This needs every `only if` to have been read.
+fn Draft.misplaced_rate(self) -> Mistake? {
+  for at in 1..@rates.size {
+    (earlier, next) = (@rates[..at], @rates[at])
+    if @is_out_of_order(earlier[at - 1].start, next.start) {
+      return Mistake { line: next.line, message: "this rate starts below the one before it" }
     }
 
-    if from != before.from { @last_starts.clear() }
-    if @last_starts.any(met => start.is_same(met)) {
-      fail Problem {
-        message: "this rate starts where the one before it does, and would replace it",
-      }
+    if is_repeat(earlier, next.start) {
+      message = "this rate starts where the one before it does, and would replace it"
+      return Mistake { line: next.line, message }
     }
-
-    before.to = from
   }
 
-  @rule.bands.push(Band { from, rate: sign * rate })
-  @last_starts.push(start)
+  none
+}
+
+// Facts may put the rates out of order for a household that the rule isn't meant for. Such a rule
+// never applies, so its bands are never worked out.
+fn Draft.is_out_of_order(self, before: Threshold, next: Threshold) -> Bool {
+  next.cents < before.cents
+    and (@rule.unmet_condition is none or (before.is_plain() and next.is_plain()))
+}
+
+// Whether it's the same as the last start, or as an earlier one with only starts that meet it
+// in between.
+fn is_repeat(earlier: [RateLine], start: Threshold) -> Bool {
+  for other in reverse earlier {
+    if other.start.cents != start.cents { return false }
+    if other.start.is_same(start) { return true }
+  }
+
+  false
+}
+
+// Each band ends where the next one starts.
+fn Draft.bands(self) -> List<Band> {
+  List.filled_by(@rates.size, at => Band {
+    from: @rates[at].start.cents,
+    to: @rates.get(at + 1)?.start.cents,
+    rate: @rates[at].rate,
+  })
 }
 
 fn read_parts(names: Str, earlier: Scheme, are_taxes: Bool) -> List<Size> {
@@ -216,7 +245,7 @@ fn read_rounding(text: Str) -> Rounding {
 }
 
 fn Draft.finish(self) -> Rule {
-  has_rates = not @rule.bands.is_empty()
+  has_rates = not @rates.is_empty()
   if not @seen.any(clause => clause is :pays | :charges | :adds | :takes) {
     fail Problem { message: "`{@rule.name}` doesn't say what it pays or takes" }
   }
@@ -230,5 +259,6 @@ fn Draft.finish(self) -> Rule {
     counted: @rule.counted + @deducted,
     starts_at: @starts_at?.cents,
     stops_above: @stops_above?.cents,
+    bands: @bands(),
   }
 }
