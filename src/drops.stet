@@ -16,6 +16,9 @@ pub type Kind =
 // The total is at its earlier level at `from`, and at its lowest at `to`.
 pub data Drop { from: Wage, to: Wage, kind: Kind }
 
+// Whether it's a cliff or a slope. Dips are marked too, but most else passes over them.
+pub fn Drop.is_serious(self) -> Bool { @kind != :dip }
+
 pub fn Drop.loss(self, curve: Curve) -> Int { curve.totals[@from] - curve.totals[@to] }
 
 // Whether the last cent of `wage` leaves the household with less.

@@ -46,7 +46,7 @@ test "rounding to a dollar makes a dip at each step" {
 }
 
 test "the example has two cliffs and a slope" {
-  found = find(Curve.new(riverton(), 2000_00)).filter(drop => drop.kind != :dip)
+  found = find(Curve.new(riverton(), 2000_00)).filter(drop => drop.is_serious())
   expect found.map(drop => (drop.kind, drop.from / 100))
     == [(:cliff, 420), (:slope, 605), (:cliff, 900)]
 }

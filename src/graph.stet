@@ -19,11 +19,11 @@ pub type Graph { pub readonly curve: Curve, pub readonly drops: List<Drop> }
     drop.kind != :dip or @curve.totals[drop.from] - @curve.totals[drop.to] < 5_00
   }
 
-pub fn Graph.new(take totals: Curve) -> Graph {
-  claim identical(result.curve, old totals) and result.drops == drops.find(old totals)
+pub fn Graph.new(take curve: Curve) -> Graph {
+  claim identical(result.curve, old curve) and result.drops == drops.find(old curve)
 
-  found = drops.find(totals)
-  Graph { curve: totals, drops: found }
+  found = drops.find(curve)
+  Graph { curve, drops: found }
 }
 
 // For each column, the most important kind of drop that's in it. The marks come from the list of
@@ -141,7 +141,7 @@ fn last_recovery_with(totals: [Int], found: [Drop], at: Size, so_far: Int) -> In
   // One that starts before another is recovered starts from less, so it's recovered no later.
   // Skipping it means that no cent is looked at twice.
   drop = found[at]
-  if drop.kind is :dip or drop.from < so_far { return so_far }
+  if not drop.is_serious() or drop.from < so_far { return so_far }
 
   var end = drop.from + 2
   while end < totals.size and totals[end] < totals[drop.from] { end += 1 }
@@ -192,7 +192,7 @@ pub fn Graph.on_the_way(self, one: Wage, other: Wage) -> List<Drop> {
 
   if one == other { return [] }
   (first, end) = @drops_between(min(one, other) + 1, max(one, other))
-  @drops[first..end].filter(drop => drop.kind != :dip)
+  @drops[first..end].filter(drop => drop.is_serious())
 }
 
 // Whether it's a cliff or a slope that shares a cent or more with the stretch between two wages.
@@ -214,7 +214,7 @@ pub fn Graph.lasts_until(self, figure: Int, recovery: Wage) -> Wage? {
 
   for drop in @drops {
     // A drop is lowest at its end.
-    if drop.kind is :dip or drop.to <= recovery or @curve.totals[drop.to] >= figure { continue }
+    if not drop.is_serious() or drop.to <= recovery or @curve.totals[drop.to] >= figure { continue }
     var last: Wage = max(drop.from, recovery)
     while @curve.totals[last + 1] >= figure { last += 1 }
     return last

@@ -19,18 +19,18 @@ fn Shift.wage_after(self, count: Int, baseline: Wage) -> Int {
   if count < 0 { baseline - pay } else { baseline + pay }
 }
 
-pub fn Shift.rows(self, totals: Curve, baseline: Wage) -> List<Row> {
-  require baseline < totals.totals.size
+pub fn Shift.rows(self, curve: Curve, baseline: Wage) -> List<Row> {
+  require baseline < curve.totals.size
   claim every row in result {
-    is_listed(self, row.count, baseline, totals.last_wage())
+    is_listed(self, row.count, baseline, curve.last_wage())
       and row.wage == stated_wage(self, row.count, baseline)
-      and row.total == totals.scheme.total_at(row.wage)
-      and row.gain == row.total - totals.scheme.total_at(baseline)
+      and row.total == curve.scheme.total_at(row.wage)
+      and row.gain == row.total - curve.scheme.total_at(baseline)
   }
 
   // None is missing. Even the shortest shift only fits 160 times.
   claim every count in -160..161 {
-    if is_listed(self, count, baseline, totals.last_wage()) {
+    if is_listed(self, count, baseline, curve.last_wage()) {
       any row in result { row.count == count }
     }
   }
@@ -41,17 +41,17 @@ pub fn Shift.rows(self, totals: Curve, baseline: Wage) -> List<Row> {
   var found = List<Row>()
   for count in -most..most + 1 {
     wage = @wage_after(count, baseline)
-    if not 0 <= wage <= totals.last_wage() { continue }
-    total = totals.totals[wage]
-    found.push(Row { count, wage, total, gain: total - totals.totals[baseline] })
+    if not 0 <= wage <= curve.last_wage() { continue }
+    total = curve.totals[wage]
+    found.push(Row { count, wage, total, gain: total - curve.totals[baseline] })
   }
 
   found
 }
 
 // Whether any rows are left out for being beyond the graph.
-pub fn Shift.passes_range(self, totals: Curve, baseline: Wage) -> Bool {
-  @wage_after(most_hours / @hours, baseline) > totals.last_wage()
+pub fn Shift.passes_range(self, curve: Curve, baseline: Wage) -> Bool {
+  @wage_after(most_hours / @hours, baseline) > curve.last_wage()
 }
 
 // The percentage of the extra pay that's kept, if there is any extra pay.

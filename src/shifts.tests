@@ -12,9 +12,9 @@ test "the pay for several shifts is rounded down once, each way" {
 }
 
 test "a row at the end of the graph is listed, and one a cent beyond it isn't" {
-  (shift, totals) = (Shift { hours: 20_00, hourly_pay: 30_00 }, grant("50", "400"))
-  expect shift.rows(totals, 800_00).last()?.count == 2 and not shift.passes_range(totals, 800_00)
-  expect shift.rows(totals, 800_01).last()?.count == 1 and shift.passes_range(totals, 800_01)
+  (shift, curve) = (Shift { hours: 20_00, hourly_pay: 30_00 }, grant("50", "400"))
+  expect shift.rows(curve, 800_00).last()?.count == 2 and not shift.passes_range(curve, 800_00)
+  expect shift.rows(curve, 800_01).last()?.count == 1 and shift.passes_range(curve, 800_01)
 }
 
 test "a shift whose pay rounds down to nothing has no share" {

@@ -35,10 +35,10 @@ fn cause(state: Viewer, drop: Drop) -> Text {
 // How much more pay than at the drop's start restores the total, and for how long. To fit in `room`
 // columns, a recovery that doesn't last leaves out the total.
 pub fn recovery(state: Viewer, drop: Drop, room: Int = Int.max_value()) -> Text {
-  totals = state.graph.curve
-  earlier = totals.totals[drop.from]
-  wage = totals.recovery(drop.from)
-    else return "No wage up to {dollars(totals.last_wage())} restores {dollars(earlier)}."
+  curve = state.graph.curve
+  earlier = curve.totals[drop.from]
+  wage = curve.recovery(drop.from)
+    else return "No wage up to {dollars(curve.last_wage())} restores {dollars(earlier)}."
 
   extra = wage - drop.from
   cost = "{dollars(extra)} more pay than at {dollars(drop.from)}{hours(state.home, extra)}."

@@ -45,7 +45,7 @@ pub fn Viewer.of(take home: Household, take whole: Graph) -> Viewer {
   require home.earnings <= whole.curve.last_wage()
 
   cursor = home.earnings
-  serious = whole.drops.filter(drop => drop.kind != :dip)
+  serious = whole.drops.filter(drop => drop.is_serious())
   selected: Drop? = serious.first_where(drop => drop.to > cursor) else serious.last()
   overview = opening_window(whole.curve, serious, cursor)
   Viewer {
@@ -61,18 +61,18 @@ pub fn Viewer.of(take home: Household, take whole: Graph) -> Viewer {
 
 // From nothing to a little past the last wage that's left worse off by a cliff or a slope. Of a
 // loss that's never recovered it shows just the start, or everything else would be squeezed.
-fn opening_window(totals: Curve, serious: [Drop], earnings: Wage) -> Window {
-  require earnings <= totals.last_wage()
-  claim result.has(earnings) and result.last <= totals.last_wage()
+fn opening_window(curve: Curve, serious: [Drop], earnings: Wage) -> Window {
+  require earnings <= curve.last_wage()
+  claim result.has(earnings) and result.last <= curve.last_wage()
 
-  last = serious.last() else return Window { first: 0, last: totals.last_wage() }
-  peak = serious.max_by(drop => totals.totals[drop.from]) else last
+  last = serious.last() else return Window { first: 0, last: curve.last_wage() }
+  peak = serious.max_by(drop => curve.totals[drop.from]) else last
   var end: Int = max(earnings, 1)
   for drop in [peak, last] {
-    end = max(end, totals.recovery(drop.from) else (2 * drop.from))
+    end = max(end, curve.recovery(drop.from) else (2 * drop.from))
   }
 
-  Window { first: 0, last: min((end + end / 8).round_up(100_00), totals.last_wage()) }
+  Window { first: 0, last: min((end + end / 8).round_up(100_00), curve.last_wage()) }
 }
 
 pub fn Viewer.last_wage(self) -> Wage { @graph.curve.last_wage() }
@@ -107,7 +107,7 @@ pub fn Viewer.go_to(edit self, wage: Wage, columns: Columns) {
   (first, end) = @graph.drops_between(low, high)
   here = @graph.drops[first..end]
   worst = here.max_by(drop => (Int(drop.kind), drop.loss(@graph.curve))) else return
-  if worst.kind != :dip or (here.size == 1 and not @is_inside_serious_loss()) { @selected = worst }
+  if worst.is_serious() or (here.size == 1 and not @is_inside_serious_loss()) { @selected = worst }
 }
 
 // Moves the cursor, and selects the largest loss on the way there from the baseline. If there's no
@@ -134,7 +134,7 @@ pub fn Viewer.visit_shift(edit self, wage: Wage, columns: Columns) {
 
 fn Viewer.is_inside_serious_loss(self) -> Bool {
   drop = @selected else return false
-  drop.kind != :dip and drop.from <= @cursor <= (@recovery() else @last_wage())
+  drop.is_serious() and drop.from <= @cursor <= (@recovery() else @last_wage())
 }
 
 fn Viewer.put_cursor(edit self, wage: Wage) {
@@ -162,9 +162,9 @@ pub fn Viewer.visit_drop(edit self, heading: Heading, with_dips: Bool) -> Bool {
 
   found: Drop? = match heading {
     :lower =>
-      @graph.drops.last_where(drop => drop.to < @cursor and (with_dips or drop.kind != :dip))
+      @graph.drops.last_where(drop => drop.to < @cursor and (with_dips or drop.is_serious()))
     :higher =>
-      @graph.drops.first_where(drop => drop.to > @cursor and (with_dips or drop.kind != :dip))
+      @graph.drops.first_where(drop => drop.to > @cursor and (with_dips or drop.is_serious()))
   }
 
   next = found else return false
