@@ -61,7 +61,7 @@ pub fn main_cause(rules: Scheme, drop: Drop) -> Size {
   found = changes(rules, drop.from, drop.to)
   crossed = found.first_where(change => {
     changed = rules.rule_of(change.part) else return false
-    (changed.bar(after) else changed.bar(before)) is some(:too_little | :too_much)
+    (changed.bar(after) else changed.bar(before)) is some(:too_little(_) | :too_much(_))
       and leads_to_loss(rules, before, after, change.part)
   })
 
@@ -213,7 +213,7 @@ fn named_at_cliff(rules: Scheme, before: [Int], after: [Int]) -> List<Bool> {
 
   var is_named = List.filled(rules.rules.size + 1, false)
   for at, rule in rules.rules {
-    has_switched = rule.bar(before) != rule.bar(after)
+    has_switched = rule.switches(before, after)
     names_another = rule.counted.any(other => is_named[other])
     is_named[at + 1] =
       before[at + 1] != after[at + 1] and (rule.kind is :benefit or has_switched or names_another)
@@ -224,29 +224,25 @@ fn named_at_cliff(rules: Scheme, before: [Int], after: [Int]) -> List<Bool> {
 
 fn why_it_stops(rules: Scheme, changed: Rule, bar: Bar) -> Text {
   match bar {
-    :too_much => "stops above {threshold(changed, changed.stops_above)}"
-    :too_little => "stops below {threshold(changed, changed.starts_at)}"
-    :needed_part => "stops with {needed_name(rules, changed)}"
-    :household => panic("a rule that isn't for this household never changes")
+    :too_much(most) => "stops above {threshold(changed, most)}"
+    :too_little(least) => "stops below {threshold(changed, least)}"
+    :needed_part(needed) => "stops with {rules.name_of(needed)}"
+    :household(_) => panic("a rule that isn't for this household never changes")
   }
 }
 
 fn why_it_starts(rules: Scheme, changed: Rule, bar: Bar) -> Text {
   match bar {
-    :too_much => "is back within {threshold(changed, changed.stops_above)}"
-    :too_little => "starts at {threshold(changed, changed.starts_at)}"
-    :needed_part => "starts with {needed_name(rules, changed)}"
-    :household => panic("a rule that isn't for this household never changes")
+    :too_much(most) => "is back within {threshold(changed, most)}"
+    :too_little(least) => "starts at {threshold(changed, least)}"
+    :needed_part(needed) => "starts with {rules.name_of(needed)}"
+    :household(_) => panic("a rule that isn't for this household never changes")
   }
 }
 
-fn threshold(changed: Rule, cents: Int?) -> Text {
-  amount = dollars(cents else panic("a rule is only barred by a threshold that it has"))
+fn threshold(changed: Rule, cents: Int) -> Text {
+  amount = dollars(cents)
   if changed.counted == [earnings_part] { amount } else { "{amount} of counted income" }
-}
-
-fn needed_name(rules: Scheme, changed: Rule) -> Text {
-  rules.name_of(changed.needs else panic("a rule is only barred by a part that it needs"))
 }
 
 fn names(rules: Scheme, parts: [Size]) -> Text { parts.map(part => rules.name_of(part)).join(", ") }

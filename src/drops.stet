@@ -137,8 +137,8 @@ fn is_cliff(curve: Curve, wage: Wage) -> Bool {
   if curve.totals[wage] >= curve.totals[wage - 1] { return false }
   (before, after) = (curve.scheme.income_at(wage - 1), curve.scheme.income_at(wage))
   for at, rule in curve.scheme.rules {
-    has_switched = rule.bar(before.parts) != rule.bar(after.parts)
-    if has_switched and before.parts[at + 1] != after.parts[at + 1] { return true }
+    has_changed = before.parts[at + 1] != after.parts[at + 1]
+    if has_changed and rule.switches(before.parts, after.parts) { return true }
   }
 
   false

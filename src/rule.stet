@@ -26,8 +26,8 @@ pub data Rule {
   facts: List<Text> = [],  // those of the household's that its lines name
 }
 
-// Why a rule doesn't apply.
-pub type Bar = household | needed_part | too_little | too_much
+// Why a rule doesn't apply, with the condition, the part or the threshold that bars it.
+pub type Bar = household(Str) | needed_part(Size) | too_little(Cents) | too_much(Cents)
 
 pub fn Rule.counted_income(self, parts: [Int]) -> Int { @counted.sum(at => parts[at]) }
 
@@ -39,18 +39,25 @@ pub fn Rule.bar(self, parts: [Int]) -> Bar? {
   // The reason that's given is true.
   claim match result {
     none => true
-    some(:household) => @unmet_condition is not none
-    some(:needed_part) => @needs is some(at) and (parts.get(at) else 0) == 0
-    some(:too_little) => @starts_at is some(least) and stated_income(self, parts) < least
-    some(:too_much) => @stops_above is some(most) and stated_income(self, parts) > most
+    some(:household(condition)) => @unmet_condition is some(unmet) and unmet == condition
+    some(:needed_part(at)) => @needs == at and (parts.get(at) else 0) == 0
+    some(:too_little(least)) => @starts_at == least and stated_income(self, parts) < least
+    some(:too_much(most)) => @stops_above == most and stated_income(self, parts) > most
   }
 
   income = @counted_income(parts)
-  if @unmet_condition is not none { return :household }
-  if @needs is some(at) and parts[at] == 0 { return :needed_part }
-  if @starts_at is some(least) and income < least { return :too_little }
-  if @stops_above is some(most) and income > most { return :too_much }
+  if @unmet_condition is some(condition) { return :household(condition) }
+  if @needs is some(at) and parts[at] == 0 { return :needed_part(at) }
+  if @starts_at is some(least) and income < least { return :too_little(least) }
+  if @stops_above is some(most) and income > most { return :too_much(most) }
   none
+}
+
+// Whether it starts or stops between two incomes.
+pub fn Rule.switches(self, before: [Int], after: [Int]) -> Bool {
+  claim result == (applies(self, before) != applies(self, after))
+
+  (@bar(before) is none) != (@bar(after) is none)
 }
 
 // The position of the band that the last cent of counted income falls in.

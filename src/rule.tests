@@ -3,7 +3,8 @@ const grant = Rule { name: "Grant", kind: :benefit, base: 100_00 * million }
 test "a threshold includes its own cent" {
   limited = Rule { ..grant, starts_at: 50_00, stops_above: 600_00 }
   expect [49_99, 50_00, 600_00, 600_01].map(wage => limited.part([wage])) == [0, 100_00, 100_00, 0]
-  expect limited.bar([49_99]) == :too_little and limited.bar([600_01]) == :too_much
+  expect limited.bar([49_99]) == :too_little(50_00)
+  expect limited.bar([600_01]) == :too_much(600_00)
 }
 
 test "a taper withdraws a benefit until nothing is left" {

@@ -24,16 +24,10 @@ pub fn explain(rules: Scheme, parts: [Int], part: Size) -> Text {
 
 fn why_barred(rules: Scheme, shown: Rule, parts: [Int], bar: Bar) -> Text {
   match bar {
-    :household => "Only if {shown.unmet_condition else panic("that's what bars it")}."
-    :needed_part => "Only with {rules.name_of(shown.needs else panic("that's what bars it"))}."
-    :too_little => {
-      least = shown.starts_at else panic("that's what bars it")
-      "{counting(rules, shown, parts)}, and starts at {dollars(least)}."
-    }
-    :too_much => {
-      most = shown.stops_above else panic("that's what bars it")
-      "{counting(rules, shown, parts)}, and stops above {dollars(most)}."
-    }
+    :household(condition) => "Only if {condition}."
+    :needed_part(needed) => "Only with {rules.name_of(needed)}."
+    :too_little(least) => "{counting(rules, shown, parts)}, and starts at {dollars(least)}."
+    :too_much(most) => "{counting(rules, shown, parts)}, and stops above {dollars(most)}."
   }
 }
 
