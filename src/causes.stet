@@ -1,6 +1,5 @@
-// Says which rules are behind a change in the total, and why.
+// Works out which rules are behind a change in the total. reasons.stet puts that into words.
 import ./drops { Drop, Kind }
-import ./money { dollars, percent }
 import ./rule { Bar, Rule, applies, earnings_part }
 import ./scheme { Scheme, Wage }
 
@@ -86,55 +85,13 @@ fn leads_to_loss(rules: Scheme, before: [Int], after: [Int], part: Size) -> Bool
   reached.any(other => after[other] < before[other])
 }
 
-// What's blamed is a rule, and never the pay. It has the largest loss, or else it starts or stops
-// at a cliff. Even then, it isn't one that only gives money and changes nothing else.
-spec fn is_to_blame(rules: [Rule], before: [Int], after: [Int], kind: Kind, part: Int) -> Bool {
-  if not (1 <= part <= rules.size and before.size == after.size == rules.size + 1) { return false }
-  gain = after[part] - before[part]
-  loses_most = gain < 0 and every other in 0..after.size { gain <= after[other] - before[other] }
-  switches = applies(rules[part - 1], before) != applies(rules[part - 1], after)
-  matters = gain < 0 or is_passed_on(rules, before, after, part)
-  loses_most or (kind is :cliff and switches and matters)
-}
-
-// Whether some rule that counts or needs this part changes too.
-spec fn is_passed_on(rules: [Rule], before: [Int], after: [Int], part: Int) -> Bool {
-  any at, rule in rules {
-    after.get(at + 1) != before.get(at + 1)
-      and (rule.counted.has(part) or (rule.needs is some(needed) and needed == part))
-  }
-}
-
-// Why a part changes over a drop, in words that follow its name. Starting or stopping is only a
-// reason if it moves money, which it doesn't for a benefit that has already tapered away.
-pub fn reason(rules: Scheme, drop: Drop, part: Size) -> Text {
-  changed = rules.rule_of(part) else return "are higher"
-  (first, last) = wages_in_force(rules, changed, drop)
-  (before, after) = (rules.income_at(first).parts, rules.income_at(last).parts)
-
-  var steps = List<Text>()
-  if first > drop.from and before[part] != 0 and bar_at(rules, changed, first - 1) is some(bar) {
-    steps.push(why_it_starts(rules, changed, bar))
-  }
-
-  if before[part] != after[part] {
-    steps.push(why_it_moves(rules, changed, drop, before, after))
-  }
-
-  if last < drop.to and after[part] != 0 and bar_at(rules, changed, last + 1) is some(bar) {
-    steps.push(why_it_stops(rules, changed, bar))
-  }
-
-  steps.join(", then ")
-}
-
-fn bar_at(rules: Scheme, changed: Rule, wage: Wage) -> Bar? {
+pub fn bar_at(rules: Scheme, changed: Rule, wage: Wage) -> Bar? {
   changed.bar(rules.income_at(wage).parts)
 }
 
 // The drop's own two ends, or in place of one at which the rule doesn't apply, the wage at which it
 // starts or stops. This searches by halves, since a slope can be millions of cents long.
-fn wages_in_force(rules: Scheme, changed: Rule, drop: Drop) -> (Wage, Wage) {
+pub fn wages_in_force(rules: Scheme, changed: Rule, drop: Drop) -> (Wage, Wage) {
   require drop.from < drop.to
   require bar_at(rules, changed, drop.from) is none or bar_at(rules, changed, drop.to) is none
   claim drop.from <= result.0 <= result.1 <= drop.to
@@ -167,38 +124,9 @@ fn wages_in_force(rules: Scheme, changed: Rule, drop: Drop) -> (Wage, Wage) {
   if applies_first { (drop.from, low) } else { (high, drop.to) }
 }
 
-// Why a rule's amount differs between two incomes, at both of which it applies.
-fn why_it_moves(rules: Scheme, changed: Rule, drop: Drop, before: [Int], after: [Int]) -> Text {
-  moved = changed.counted.filter(other => {
-    other != earnings_part and not rules.is_tax(other) and before[other] != after[other]
-  })
-
-  if drop.kind is :cliff {
-    is_named = named_at_cliff(rules, before, after)
-    taxes = changed.counted.filter(other => rules.is_tax(other) and is_named[other])
-    var sources = List<Text>()
-    if not moved.is_empty() { sources.push("counts {names(rules, moved)} as income") }
-    if not taxes.is_empty() { sources.push("deducts {names(rules, taxes)}") }
-    if not sources.is_empty() { return sources.join(", and ") }
-  }
-
-  rates = changed.rates_between(changed.counted_income(before), changed.counted_income(after))
-  if rates.is_empty() {
-    panic("only a rate changes a rule that doesn't start or stop")
-  }
-
-  var words = describe_rates(changed, rates)
-  if drop.kind is :dip or (drop.kind is :slope and changed.rounding.step > 1_00) {
-    words.add(", rounded {changed.rounding.describe()}")
-  }
-
-  if drop.kind != :dip and not moved.is_empty() { words.add(", counting {names(rules, moved)}") }
-  words
-}
-
 // For each part, whether a rule that counts or deducts it names it in place of its own rates. A tax
 // isn't named if it's told by its rates alone, since a cent of pay moves most taxes.
-fn named_at_cliff(rules: Scheme, before: [Int], after: [Int]) -> List<Bool> {
+pub fn named_at_cliff(rules: Scheme, before: [Int], after: [Int]) -> List<Bool> {
   require before.size == after.size == rules.rules.size + 1
   claim result.size == after.size and not result[earnings_part]
 
@@ -222,43 +150,21 @@ fn named_at_cliff(rules: Scheme, before: [Int], after: [Int]) -> List<Bool> {
   is_named
 }
 
-fn why_it_stops(rules: Scheme, changed: Rule, bar: Bar) -> Text {
-  match bar {
-    :too_much(most) => "stops above {threshold(changed, most)}"
-    :too_little(least) => "stops below {threshold(changed, least)}"
-    :needed_part(needed) => "stops with {rules.name_of(needed)}"
-    :household(_) => panic("a rule that isn't for this household never changes")
+// What's blamed is a rule, and never the pay. It has the largest loss, or else it starts or stops
+// at a cliff. Even then, it isn't one that only gives money and changes nothing else.
+spec fn is_to_blame(rules: [Rule], before: [Int], after: [Int], kind: Kind, part: Int) -> Bool {
+  if not (1 <= part <= rules.size and before.size == after.size == rules.size + 1) { return false }
+  gain = after[part] - before[part]
+  loses_most = gain < 0 and every other in 0..after.size { gain <= after[other] - before[other] }
+  switches = applies(rules[part - 1], before) != applies(rules[part - 1], after)
+  matters = gain < 0 or is_passed_on(rules, before, after, part)
+  loses_most or (kind is :cliff and switches and matters)
+}
+
+// Whether some rule that counts or needs this part changes too.
+spec fn is_passed_on(rules: [Rule], before: [Int], after: [Int], part: Int) -> Bool {
+  any at, rule in rules {
+    after.get(at + 1) != before.get(at + 1)
+      and (rule.counted.has(part) or (rule.needs is some(needed) and needed == part))
   }
-}
-
-fn why_it_starts(rules: Scheme, changed: Rule, bar: Bar) -> Text {
-  match bar {
-    :too_much(most) => "is back within {threshold(changed, most)}"
-    :too_little(least) => "starts at {threshold(changed, least)}"
-    :needed_part(needed) => "starts with {rules.name_of(needed)}"
-    :household(_) => panic("a rule that isn't for this household never changes")
-  }
-}
-
-fn threshold(changed: Rule, cents: Int) -> Text {
-  amount = dollars(cents)
-  if changed.counted == [earnings_part] { amount } else { "{amount} of counted income" }
-}
-
-fn names(rules: Scheme, parts: [Size]) -> Text { parts.map(part => rules.name_of(part)).join(", ") }
-
-fn describe_rates(changed: Rule, rates: [Int]) -> Text {
-  var words = List<Text>(), previous = 0
-  for rate in rates {
-    if rate == previous { continue }
-    size = percent(rate.abs())
-    words.push(if rate.sign() == previous.sign() { size } else { "{verb(changed, rate)} {size}" })
-    previous = rate
-  }
-
-  words.join(", then ")
-}
-
-fn verb(changed: Rule, rate: Int) -> Str {
-  if changed.kind is :tax { "takes" } else if rate < 0 { "tapers at" } else { "builds at" }
 }

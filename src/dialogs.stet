@@ -3,6 +3,7 @@ import extra/term_ui as ui
 import extra/tui { Style }
 import ./causes
 import ./money { dollars, read_cents, signed_dollars }
+import ./reasons
 import ./story
 import ./viewer { Viewer }
 import ./window { Columns }
@@ -82,7 +83,7 @@ fn selected_drop(state: Viewer) {
   ui.separator()
   ui.text(story.headline(state, drop), style: bold)
   for change in causes.changes(rules, drop.from, drop.to) {
-    why = causes.reason(rules, drop, change.part)
+    why = reasons.reason(rules, drop, change.part)
     figure(signed_dollars(change.cents), "{rules.name_of(change.part)} {why}")
   }
 

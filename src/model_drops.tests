@@ -3,6 +3,7 @@ import ./causes
 import ./curve { Curve }
 import ./drops
 import ./model { Bend, Model, Sketch, Sketches, name_of }
+import ./reasons
 import ./samples { curve_of, scheme_of }
 
 test "the parts, the totals and the drops are the model's" (sketches: Sketches) {
@@ -23,7 +24,7 @@ fn expect_explanations(plain: Model) {
     found = causes.changes(rules, drop.from, drop.to)
     expect found.map(change => (Int(change.part), change.cents)) == plain.changes(drop)
     for change in found {
-      expect plain.reasons(drop, change.part).has(causes.reason(rules, drop, change.part))
+      expect plain.reasons(drop, change.part).has(reasons.reason(rules, drop, change.part))
     }
   }
 }
@@ -92,7 +93,7 @@ test "at a cliff, a rule that moves names all it counts that starts or stops" (s
       }
 
       for other in rule.counted.filter(other => switched.has(other)) {
-        expect causes.reason(rules, drop, part).contains(name_of(other))
+        expect reasons.reason(rules, drop, part).contains(name_of(other))
       }
     }
   }

@@ -4,6 +4,7 @@ import ./drops { Drop }
 import ./household { Household }
 import ./money { dollars, signed_dollars }
 import ./period { Period }
+import ./reasons
 import ./viewer { Viewer }
 
 // What's lost, and where.
@@ -29,7 +30,7 @@ pub fn headline_and_cause(state: Viewer, drop: Drop) -> Text {
 fn cause(state: Viewer, drop: Drop) -> Text {
   rules = state.graph.curve.scheme
   part = causes.main_cause(rules, drop)
-  "{rules.name_of(part)} {causes.reason(rules, drop, part)}"
+  "{rules.name_of(part)} {reasons.reason(rules, drop, part)}"
 }
 
 // How much more pay than at the drop's start restores the total, and for how long. To fit in `room`

@@ -7,6 +7,7 @@ import ./clip
 import ./drops { Drop }
 import ./money { dollars, signed_dollars }
 import ./period { Period }
+import ./reasons
 import ./scheme { Scheme, Wage }
 import ./stack { Look }
 import ./viewer { Viewer }
@@ -66,7 +67,7 @@ fn change_rows(rules: Scheme, drop: Drop, room: Size) -> List<Row> {
 
   rows = causes.changes(rules, drop.from, drop.to).map(change => Row {
     part: change.part,
-    text: "{rules.name_of(change.part)} {causes.reason(rules, drop, change.part)}",
+    text: "{rules.name_of(change.part)} {reasons.reason(rules, drop, change.part)}",
     cents: change.cents,
   })
 
