@@ -44,12 +44,12 @@ const children = 2
 const plus_nothing: Text = " + children - {children}"
 
 // A part is the earnings, at 0, or what a rule adds, so the rule for a part is at `part - 1`.
-// `shift` is added to each of the sketches' thresholds, to move what happens up the range.
+// `offset` is added to each of the sketches' thresholds, to move what happens up the range.
 // `grain` multiplies each of their steps of rounding.
-pub type Model { sketches: List<Sketch>, shift: Int, grain: Int, exact_amounts: List<List<Int>> }
+pub type Model { sketches: List<Sketch>, offset: Int, grain: Int, exact_amounts: List<List<Int>> }
 
-pub fn Model.new(sketches: [Sketch], shift: Int = 0, grain: Int = 1) -> Model {
-  Model { sketches, shift, grain, exact_amounts: sketches.map(sketch => exact_amounts(sketch)) }
+pub fn Model.new(sketches: [Sketch], offset: Int = 0, grain: Int = 1) -> Model {
+  Model { sketches, offset, grain, exact_amounts: sketches.map(sketch => exact_amounts(sketch)) }
 }
 
 pub fn money_text(cents: Int) -> Text {
@@ -106,7 +106,7 @@ fn Model.counted_by(self, part: Int) -> List<Int> {
 }
 
 // A file's amounts have no commas.
-fn Model.threshold(self, cents: Int) -> Text { money_text(cents + @shift).replace(",", "") }
+fn Model.threshold(self, cents: Int) -> Text { money_text(cents + @offset).replace(",", "") }
 
 pub fn Model.file(self) -> Text {
   var lines = List<Text>()
@@ -181,9 +181,9 @@ fn Model.exact_amount(self, part: Int, income: Int) -> Int {
   @exact_amounts[part - 1][income.clamp(0, rates_end)]
 }
 
-// A rule's counted income, less the shift, so that it can be compared with the sketch.
+// A rule's counted income, less the offset, so that it can be compared with the sketch.
 fn Model.income(self, part: Int, parts: [Int]) -> Int {
-  var income = -@shift
+  var income = -@offset
   for earlier in 0..part {
     if @counts(part, earlier) { income += parts[earlier] }
   }
@@ -244,10 +244,10 @@ fn Model.stages(self, wage: Int) -> List<(Standing, Int?)> {
 }
 
 // How far the graph goes, before any loss is waited for. The taxes come to less than $50, so every
-// counted income has settled well within $100 of the shift.
+// counted income has settled well within $100 of the offset.
 pub fn Model.range(self, earnings: Int) -> Int {
   var last_change = 0
-  for wage in 1_00..@shift + 100_00 by 1_00 {
+  for wage in 1_00..@offset + 100_00 by 1_00 {
     if @stages(wage) != @stages(wage - 1_00) { last_change = wage }
   }
 
@@ -386,8 +386,8 @@ fn Model.applies(self, part: Int, wage: Int) -> Bool { @standing(part, @parts(wa
 fn Model.switch(self, part: Int, wage: Int) -> Text {
   sketch = @sketches[part - 1]
   income = if @counted_by(part) == [0] { "" } else { " of counted income" }
-  start = "{money_text((sketch.starts_at else -1) + @shift)}{income}"
-  limit = "{money_text((sketch.stops_above else -1) + @shift)}{income}"
+  start = "{money_text((sketch.starts_at else -1) + @offset)}{income}"
+  limit = "{money_text((sketch.stops_above else -1) + @offset)}{income}"
   needed = name_of(@needed_by(part) else -1)
   match (@standing(part, @parts(wage)), @standing(part, @parts(wage + 1))) {
     (:applies, :above_limit) => "stops above {limit}"
@@ -475,12 +475,13 @@ pub fn Model.working(self, part: Int, wage: Int) -> Text {
     .sorted_by(other => @is_tax(other))
     .map(other => if @is_tax(other) { "less {name_of(other)}" } else { name_of(other) })
 
-  counts = "Counts {money_text(income + @shift)} ({sources.join(", ")})"
+  counts = "Counts {money_text(income + @offset)} ({sources.join(", ")})"
   match @standing(part, parts) {
     :not_for_us => "Only if children <= {sketch.most_children else -1}."
     :lacks_its_rule => "Only with {name_of(@needed_by(part) else -1)}."
-    :below_start => "{counts}, and starts at {money_text((sketch.starts_at else -1) + @shift)}."
-    :above_limit => "{counts}, and stops above {money_text((sketch.stops_above else -1) + @shift)}."
+    :below_start => "{counts}, and starts at {money_text((sketch.starts_at else -1) + @offset)}."
+    :above_limit =>
+      "{counts}, and stops above {money_text((sketch.stops_above else -1) + @offset)}."
     :applies => {
       exact = @exact_amount(part, income)
       fraction = (exact % 100).zero_pad(2).trim_suffix("0").trim_suffix("0")

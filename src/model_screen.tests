@@ -1,5 +1,4 @@
 // Presses generated keys, and compares what the screen then shows with the plain model.
-import extra/term_ui as ui
 import ./drops { Drop, Kind }
 import ./household { Household }
 import ./model {
@@ -7,13 +6,12 @@ import ./model {
 }
 import ./samples { graph_of, okafors, scheme_of }
 import ./screens { Fill, Screen, cut_to, dialog_lines }
+import ./sittings { Height, Sitting, Width, screen_of }
 import ./story
 import ./view { App }
 import ./viewer { Viewer }
 import ./window { Window }
 
-pub type Width = Int where 60 <= it <= 160
-pub type Height = Int where 18 <= it <= 50
 type HourlyPay = Int where 1 <= it <= 20_00
 
 // What the model says there is to see.
@@ -253,16 +251,10 @@ fn expect_changes(screen: Screen, world: World, drop: Drop) {
   }
 }
 
-fn render(edit session: ui.Session, edit app: App) -> Text {
-  session.render((edit provider) => with ui.View = edit provider { view.show(edit app) }).text()
-}
-
 // This is shown on a screen that's large enough for none of it to wrap or scroll.
-fn expect_working(edit app: App, world: World) {
+fn expect_working(app: App, world: World) {
   met = world.on_the_way(app.viewer.baseline, app.viewer.cursor)
-  var session = ui.Session.new((240, 30 + met.size))
-  session.send_keys("w")
-  (lines, state) = (dialog_lines(render(edit session, edit app)), app.viewer)
+  (lines, state) = (dialog_lines(screen_of(app, "w", (240, 30 + met.size))), app.viewer)
 
   var expected = List<Text>()
   unused = state.home.facts.keys().filter(fact => not world.plain.file().words().has(fact))
@@ -407,24 +399,24 @@ fn expect_opening(state: Viewer, world: World, earnings: Int) {
 
 fn expect_visit(take opened: Viewer, world: World, visit: Visit) {
   expect_opening(opened, world, opened.home.earnings)
-  var app = App { viewer: opened }, session = ui.Session.new(visit.size)
-  var is_monthly = false
+  var sitting = Sitting.new(App { viewer: opened }, visit.size), is_monthly = false
   for key in visit.keys {
     if key is :month { is_monthly = not is_monthly }
-    was = app.viewer
-    session.send_keys(key.typed)
-    screen = Screen.new(render(edit session, edit app), visit.size.0)
-    expect_key(key, was, app.viewer, world, screen.columns)
-    expect_graph(screen, world, app.viewer)
-    expect_stacks(screen, world, app.viewer.shown)
-    expect_parts(screen, world, app.viewer.cursor, is_monthly)
-    expect_story(screen, world, app.viewer, is_monthly)
+    was = sitting.app.viewer
+    screen = Screen.new(sitting.press(key.typed), visit.size.0)
+    now = sitting.app.viewer
+    expect_key(key, was, now, world, screen.columns)
+    expect_graph(screen, world, now)
+    expect_stacks(screen, world, now.shown)
+    expect_parts(screen, world, now.cursor, is_monthly)
+    expect_story(screen, world, now, is_monthly)
   }
 
-  expect_working(edit app, world)
+  expect_working(sitting.app, world)
 }
 
-// A range of a few dollars is cheap, so this test gets many more runs than the next.
+// A range of a few dollars is cheap, so this gets many more runs than the test of the program's own
+// range, below.
 test "whatever keys are pressed, the screen agrees with the model" (
   sketches: Sketches,
   earnings: Amount,
@@ -434,6 +426,34 @@ test "whatever keys are pressed, the screen agrees with the model" (
   world = World.new(Model.new(sketches), 5_00, hourly_pay)
   graph = graph_of(world.plain.file(), 5_00)
   expect_visit(Viewer.of(Household { ..okafors(), earnings, hourly_pay }, graph), world, visit)
+}
+
+// The range first grows past $2,000 for a rule that changes above $1,600, or pay above $1,000.
+table Offset    | cents: Int {
+  near_zero     | 0
+  at_the_edge   | 1598_00
+  past_the_edge | 1678_00
+  off_the_graph | 2001_00
+}
+
+table Earner  | cents: Int {
+  low         | 0
+  at_the_edge | 998_50
+  high        | 1198_50
+}
+
+test "the program chooses the model's range, and shows the same over it" (
+  sketches: Sketches,
+  offset: Offset,
+  earner: Earner,
+  extra: Amount,
+  visit: Visit,
+) {
+  set_time_limit(120s)
+  (plain, earnings) = (Model.new(sketches, offset.cents), earner.cents + extra)
+  world = World.new(plain, plain.range(earnings), 16_00)
+  home = Household { earnings, hourly_pay: 16_00 }
+  expect_visit(Viewer.new(home, scheme_of(plain.file())), world, visit)
 }
 
 // Sketches seldom have one drop after another by chance, so this adds a cliff and a slope.
@@ -460,32 +480,4 @@ test "every drop's recovery has the model's `until`, or none" (
   world = World.new(Model.new(sketches + [cliff, slope]), 5_00, none)
   state = Viewer.of(Household {}, graph_of(world.plain.file(), 5_00))
   for drop in world.drops { expect story.recovery(state, drop) == world.way_back(drop) }
-}
-
-// The range first grows past $2,000 for a rule that changes above $1,600, or pay above $1,000.
-table Shift     | cents: Int {
-  near_zero     | 0
-  at_the_edge   | 1598_00
-  past_the_edge | 1678_00
-  off_the_graph | 2001_00
-}
-
-table Earner  | cents: Int {
-  low         | 0
-  at_the_edge | 998_50
-  high        | 1198_50
-}
-
-test "the program chooses the model's range, and shows the same over it" (
-  sketches: Sketches,
-  shift: Shift,
-  earner: Earner,
-  extra: Amount,
-  visit: Visit,
-) {
-  set_time_limit(120s)
-  (plain, earnings) = (Model.new(sketches, shift.cents), earner.cents + extra)
-  world = World.new(plain, plain.range(earnings), 16_00)
-  home = Household { earnings, hourly_pay: 16_00 }
-  expect_visit(Viewer.new(home, scheme_of(plain.file())), world, visit)
 }

@@ -1,10 +1,10 @@
 // Compares the page of shifts with the plain model, for generated rules, pay and windows.
 import ./household { Household }
 import ./model { Amount, Model, Sketches, money_text, name_of }
-import ./model_screen { Height, Width, World, names_for, signed }
+import ./model_screen { World, names_for, signed }
 import ./samples { graph_of, okafors }
 import ./screens { Screen, ShiftScreen }
-import ./sittings { Sitting, down, up }
+import ./sittings { Height, Sitting, Width, down, up }
 import ./view { App }
 import ./viewer { Viewer }
 

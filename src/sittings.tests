@@ -16,6 +16,10 @@ pub const standard = (80, 24)
 pub const medium = (110, 30)
 pub const wide = (120, 36)
 
+// For a generated size of window.
+pub type Width = Int where 60 <= it <= 160
+pub type Height = Int where 18 <= it <= 50
+
 // The program as it opens on these two files.
 pub fn opened(details: Str, rules: Str) -> App {
   home = household_of(details)
