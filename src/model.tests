@@ -1,5 +1,6 @@
-// A slow, plain model of the whole program, written from README.md and NOTES.md. Generated rules
-// are written out as a file for the program to read, and the model works from the sketches.
+// A slow, plain model of the rules, their drops and their reasons, written from README.md and
+// NOTES.md. world.tests goes on to what the screen shows. Generated rules are written out as a file
+// for the program to read, and the model works from the sketches.
 //
 // It calls none of the program's code, so that one slip can't change both.
 import ./drops { Drop }

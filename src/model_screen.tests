@@ -1,9 +1,7 @@
 // Presses generated keys, and compares what the screen then shows with the plain model.
-import ./drops { Drop, Kind }
+import ./drops { Drop }
 import ./household { Household }
-import ./model {
-  Amount, Bend, Model, Sketch, Sketches, money_text, monthly, monthly_parts, name_of,
-}
+import ./model { Amount, Bend, Model, Sketch, Sketches, money_text, name_of }
 import ./samples { graph_of, okafors, scheme_of }
 import ./screens { Fill, Screen, cut_to, dialog_lines }
 import ./sittings { Height, Sitting, Width, screen_of }
@@ -11,132 +9,9 @@ import ./story
 import ./view { App }
 import ./viewer { Viewer }
 import ./window { Window }
+import ./world { World, column_of, names_for, signed }
 
 type HourlyPay = Int where 1 <= it <= 20_00
-
-// What the model says there is to see.
-pub data World { plain: Model, totals: List<Int>, drops: List<Drop>, hourly_pay: Int? }
-
-pub fn World.new(take plain: Model, range: Int, hourly_pay: Int?) -> World {
-  totals = plain.totals(range)
-  found = plain.drops(totals)
-  World { plain, totals, drops: found, hourly_pay }
-}
-
-pub fn World.loss(self, drop: Drop) -> Int { @totals[drop.from] - @totals[drop.to] }
-
-fn World.recovery(self, drop: Drop) -> Int {
-  var wage = drop.from + 1
-  while @totals[wage] < @totals[drop.from] { wage += 1 }
-  wage
-}
-
-fn World.hours(self, pay: Int) -> Text {
-  rate = @hourly_pay else return ""
-  var tenths = 10 * pay / rate
-  while tenths * rate < 10 * pay { tenths += 1 }
-  " ({tenths / 10}.{tenths % 10} h)"
-}
-
-pub fn signed(cents: Int) -> Text {
-  if cents > 0 { "+{money_text(cents)}" } else { money_text(cents) }
-}
-
-fn World.comparison(
-  self,
-  baseline: Int,
-  cursor: Int,
-  is_monthly: Bool = false,
-  room: Int = Int.max_value(),
-) -> Text {
-  if cursor == baseline {
-    return "Earning {money_text(cursor)} now. Move the cursor to compare."
-  }
-
-  (had, has) = (@totals[baseline], @totals[cursor])
-  gap = money_text((if is_monthly { monthly(has) - monthly(had) } else { has - had }).abs())
-  ending = if is_monthly { "off a month" } else { "off" }
-  verdict = if has > had {
-    "{gap} better {ending}"
-  } else if has < had {
-    "{gap} WORSE {ending}"
-  } else {
-    "no better off"
-  }
-
-  pay = cursor - baseline
-  var line = "From {money_text(baseline)}, {signed(pay)} of pay{@hours(pay.abs())}: {verdict}"
-  extras: List<Text> = [" of pay", @hours(pay.abs()), ", {signed(pay)}"]
-  for extra in extras {
-    if line.size > room and extra != "" { line = line.replace(extra, "") }
-  }
-
-  line
-}
-
-pub table names_for(kind: Kind) -> (Char, Str) {
-  :cliff => ('▼', "Cliff")
-  :slope => ('▽', "Slope")
-  :dip   => ('·', "Dip")
-}
-
-fn World.headline(self, drop: Drop) -> Text {
-  (from, to) = (money_text(drop.from), money_text(drop.to))
-  place = if drop.to - drop.from == 1 { "at {to}" } else { "from {from} to {to}" }
-  "{names_for(drop.kind).1}: {money_text(@loss(drop))} lost {place}"
-}
-
-// There's only more than one right answer if the rule starts or stops more than once.
-pub fn World.headlines_with_cause(self, drop: Drop) -> List<Text> {
-  cause = @plain.main_cause(drop)
-  @plain.reasons(drop, cause).map(why => "{@headline(drop)}. {name_of(cause)} {why}.")
-}
-
-// The cliffs and slopes that have one of the cents between two wages.
-pub fn World.on_the_way(self, one: Int, other: Int) -> List<Drop> {
-  @drops.filter(drop => {
-    drop.kind != :dip and any cent in drop.from + 1..drop.to + 1 { (cent > one) != (cent > other) }
-  })
-}
-
-fn World.way_back(self, drop: Drop, room: Int = Int.max_value()) -> Text {
-  (wage, figure) = (@recovery(drop), @totals[drop.from])
-  restored = "to {money_text(figure)} at {money_text(wage)}"
-  cost = "{money_text(wage - drop.from)} more pay than at {money_text(drop.from)}"
-    + "{@hours(wage - drop.from)}."
-
-  for later in wage + 1..@totals.size {
-    if @totals[later] >= figure or @on_the_way(later - 1, later).is_empty() { continue }
-    line = "Back {restored}, until {money_text(later - 1)}: {cost}"
-    return if line.size <= room { line } else { line.replace("to {money_text(figure)} ", "") }
-  }
-
-  "Back {restored}: {cost}"
-}
-
-fn column_of(wage: Int, shown: Window, columns: Int) -> Int {
-  (wage - shown.first) * columns / (shown.last - shown.first + 1)
-}
-
-// The highest wage that isn't in a later column.
-fn wage_in(column: Int, shown: Window, columns: Int) -> Int {
-  shown.first + ((column + 1) * (shown.last - shown.first + 1) - 1) / columns
-}
-
-fn World.marks(self, shown: Window, columns: Int) -> List<Char> {
-  var row = List.filled(columns, ' ')
-  for kind in [Kind.dip, :slope, :cliff] {
-    for drop in @drops {
-      (low, high) = (max(drop.from + 1, shown.first), min(drop.to, shown.last))
-      if drop.kind != kind or low > high { continue }
-      for column in column_of(low, shown, columns)..=column_of(high, shown, columns) {
-        row[column] = names_for(kind).0
-      }
-    }
-  }
-
-  row
-}
 
 fn expect_graph(screen: Screen, world: World, state: Viewer) {
   (shown, columns) = (state.shown, screen.columns)
@@ -145,14 +20,7 @@ fn expect_graph(screen: Screen, world: World, state: Viewer) {
   expect screen.graph_row(screen.axis + 2) == world.marks(whole, columns)
   for (column, wage) in screen.wage_labels() { expect column == column_of(wage, shown, columns) }
 
-  var axis = List.filled(columns, '─')
-  for drop in world.drops.filter(drop => drop.kind != :dip) {
-    end = world.recovery(drop)
-    for column in 0..columns {
-      if drop.from < wage_in(column, shown, columns) < end { axis[column] = '░' }
-    }
-  }
-
+  var axis = world.shaded_axis(shown, columns)
   for (column, _) in screen.wage_labels() { axis[column] = '┬' }
   var pins = [(state.baseline, '●'), (state.cursor, '▲')].map(pin => (Int(pin.0), pin.1))
   if state.selected is some(drop) { pins.push((world.recovery(drop), '◆')) }
@@ -193,19 +61,6 @@ fn expect_stacks(screen: Screen, world: World, shown: Window) {
       expect screen.fill(column, y) == expected
     }
   }
-}
-
-fn expect_parts(screen: Screen, world: World, cursor: Int, is_monthly: Bool) {
-  var heading = "A week at {money_text(cursor)}"
-  var parts = world.plain.parts(cursor), total = world.totals[cursor]
-  if is_monthly {
-    heading = "A month at {money_text(cursor)}/wk"
-    (parts, total) = (monthly_parts(parts), monthly(total))
-  }
-
-  var rows: List<Text> = [heading]
-  for part, cents in parts { rows.push("{name_of(part)} {money_text(cents)}") }
-  expect screen.parts() == rows + ["Take-home {money_text(total)}"]
 }
 
 fn expect_story(screen: Screen, world: World, state: Viewer, is_monthly: Bool) {
@@ -314,33 +169,18 @@ table Key         | typed: Str {
 }
 
 // The drop that a key such as `n` goes to.
-fn World.visited(self, key: Key, cursor: Int) -> Drop? {
-  stops = @drops.filter(drop => drop.kind != :dip or key is :next_or_dip | :previous_or_dip)
+fn visited(world: World, key: Key, cursor: Int) -> Drop? {
+  stops: List<Drop> = if key is :next_or_dip | :previous_or_dip {
+    world.drops
+  } else {
+    world.serious()
+  }
+
   match key {
     :next | :next_or_dip => stops.filter(drop => drop.to > cursor).first()
     :previous | :previous_or_dip => stops.filter(drop => drop.to < cursor).last()
     else => none
   }
-}
-
-// What's selected once the cursor has been moved to where it now is.
-pub fn World.met(self, selected: Drop?, now: Viewer, columns: Int) -> Drop? {
-  column = column_of(now.cursor, now.shown, columns)
-  here = @drops.filter(drop => {
-    any wage in max(drop.from + 1, now.shown.first)..min(drop.to, now.shown.last) + 1 {
-      column_of(wage, now.shown, columns) == column
-    }
-  })
-
-  for kind in [Kind.cliff, :slope] {
-    if here.filter(drop => drop.kind == kind).max_by(drop => @loss(drop)) is some(worst) {
-      return worst
-    }
-  }
-
-  is_still_felt =
-    selected is some(drop) and drop.kind != :dip and drop.from <= now.cursor <= @recovery(drop)
-  if here.size == 1 and not is_still_felt { here[0] } else { selected }
 }
 
 fn expect_cursor(key: Key, was: Viewer, now: Viewer, world: World, columns: Int) {
@@ -357,7 +197,7 @@ fn expect_cursor(key: Key, was: Viewer, now: Viewer, world: World, columns: Int)
     :enter => expect now.cursor == (was.selected?.to else was.cursor)
     :recovery =>
       expect now.cursor == (was.selected.map(drop => world.recovery(drop)) else was.cursor)
-    else => expect now.cursor == (world.visited(key, was.cursor)?.to else was.cursor)
+    else => expect now.cursor == (visited(world, key, was.cursor)?.to else was.cursor)
   }
 }
 
@@ -379,9 +219,9 @@ fn expect_key(key: Key, was: Viewer, now: Viewer, world: World, columns: Int) {
   expect_zoom(key, was, now, world)
   expect now.baseline == if key is :compare { was.cursor } else { was.baseline }
   if key is :right | :left | :page_up | :page_down | :home | :end | :go_to {
-    expect now.selected == world.met(was.selected, now, columns)
+    expect now.selected == world.met(was.selected, now.cursor, now.shown, columns)
   } else {
-    expect now.selected == (world.visited(key, was.cursor) else was.selected)
+    expect now.selected == (visited(world, key, was.cursor) else was.selected)
   }
 }
 
@@ -391,7 +231,7 @@ fn expect_opening(state: Viewer, world: World, earnings: Int) {
   expect state.graph.curve.totals == world.totals and state.graph.drops == world.drops
   expect state.cursor == earnings and state.baseline == earnings and state.shown.first == 0
 
-  serious = world.drops.filter(drop => drop.kind != :dip)
+  serious = world.serious()
   ahead = serious.filter(drop => drop.to > earnings)
   expect state.selected == if ahead.is_empty() { serious.last() } else { ahead.first() }
   expect serious.all(drop => drop.to <= state.shown.last) and earnings <= state.shown.last
@@ -408,7 +248,7 @@ fn expect_visit(take opened: Viewer, world: World, visit: Visit) {
     expect_key(key, was, now, world, screen.columns)
     expect_graph(screen, world, now)
     expect_stacks(screen, world, now.shown)
-    expect_parts(screen, world, now.cursor, is_monthly)
+    expect screen.parts() == world.parts_list(now.cursor, is_monthly)
     expect_story(screen, world, now, is_monthly)
   }
 

@@ -1,88 +1,17 @@
 // Compares the page of shifts with the plain model, for generated rules, pay and windows.
 import ./household { Household }
 import ./model { Amount, Model, Sketches, money_text, name_of }
-import ./model_screen { World, names_for, signed }
 import ./samples { graph_of, okafors }
 import ./screens { Screen, ShiftScreen }
 import ./sittings { Height, Sitting, Width, down, up }
 import ./view { App }
 import ./viewer { Viewer }
+import ./world { Line, World, all_lines, names_for, signed }
 
 // The model's range is about $5, so at these rates 40 hours may or may not pass its end.
 type HourlyPay = Int where 1 <= it <= 30
 type Hundredths = Int where 25 <= it <= 24_00
 type Presses = Int where 0 <= it <= 12
-
-// `hours` is in hundredths.
-data Line { count: Int, hours: Int, wage: Int }
-
-// Every count that fits in 40 hours, even if it's off the graph.
-fn all_lines(baseline: Int, shift: Int, hourly_pay: Int) -> List<Line> {
-  var lines: List<Line> = [Line { count: 0, hours: 0, wage: baseline }], count = 1
-  while count * shift <= 40_00 {
-    hours = count * shift
-    pay = hours.mul_div(hourly_pay, 100, :floor) else panic("it's small")
-    lines.insert(0, Line { count: -count, hours: -hours, wage: baseline - pay })
-    lines.push(Line { count, hours, wage: baseline + pay })
-    count += 1
-  }
-
-  lines
-}
-
-fn named(count: Int) -> Text {
-  if count == 0 { "now" } else if count > 0 { "+{count}" } else { "{count}" }
-}
-
-fn hours_text(hours: Int) -> Text {
-  if hours == 0 { return "0" }
-  digits = "{hours.abs() / 100}.{(hours.abs() % 100).zero_pad(2)}"
-  "{if hours > 0 { "+" } else { "-" }}{digits.trim_suffix("0").trim_suffix(".0")}"
-}
-
-// A row as it reads under these titles.
-fn row_text(world: World, lines: [Line], at: Int, baseline: Int, titles: Str) -> Text {
-  line = lines[at]
-  (total, pay) = (world.totals[line.wage], line.wage - baseline)
-  gain = total - world.totals[baseline]
-
-  var note = "", best = total
-  for earlier in lines[..at] {
-    if world.totals[earlier.wage] > best {
-      (note, best) = ("less than {named(earlier.count)}", world.totals[earlier.wage])
-    }
-  }
-
-  var words: List<Text> = [named(line.count)]
-  if titles.contains("Hours") { words.push(hours_text(line.hours)) }
-  if titles.contains("Earnings") { words.push(money_text(line.wage)) }
-  if titles.contains("Take-home") { words.push(money_text(total)) }
-  words.push(signed(gain))
-  if titles.contains("Kept") and pay > 0 {
-    words.push("{gain.mul_div(100, pay, :floor) else panic("it's small")}%")
-  }
-
-  words.push(if gain < 0 { "WORSE off" } else { note })
-  words.join(" ").trim_end()
-}
-
-fn summary(world: World, lines: [Line], baseline: Int) -> Text {
-  losing = lines
-    .filter(line => line.count > 0 and world.totals[line.wage] < world.totals[baseline])
-    .map(line => line.count)
-  if losing.is_empty() { return "No extra shifts listed leave you worse off." }
-
-  var told = ""
-  for count in losing {
-    if not losing.has(count - 1) {
-      told.add(", +{count}")
-    } else if not losing.has(count + 1) {
-      told.add(" to +{count}")
-    }
-  }
-
-  "Worse off with {told.trim_prefix(", ")}."
-}
 
 // The lines may gather changes and count drops, unless `is_whole`.
 fn expect_account(lines: [Text], world: World, from: Int, to: Int, is_whole: Bool) {
@@ -115,12 +44,12 @@ fn expect_page(page: ShiftScreen, world: World, all: [Line], count: Int, is_whol
   baseline = all[all.size / 2].wage
   lines = all.filter(line => 0 <= line.wage < world.totals.size)
   at = count - lines[0].count
-  expect page.summary == summary(world, lines, baseline)
+  expect page.summary == world.shift_summary(lines, baseline)
 
   first = at - (page.rows.find(page.selected) else panic("it's one of them"))
   expect page.rows == List.filled_by(
     page.rows.size,
-    row => row_text(world, lines, first + row, baseline, page.titles),
+    row => world.shift_row(lines, first + row, baseline, page.titles),
   )
   expect page.rows.size == lines.size or not is_whole
 
@@ -162,5 +91,5 @@ test "the page of shifts, and where Enter leads, agree with the model" (
   now = sitting.app.viewer
   worst = met.sorted_by(drop => (-world.loss(drop), drop.from)).first()
   expect now.cursor == chosen.wage and now.baseline == baseline
-  expect now.selected == (worst else world.met(was.selected, now, columns))
+  expect now.selected == (worst else world.met(was.selected, now.cursor, now.shown, columns))
 }
