@@ -6,6 +6,7 @@ import ./money { short_dollars }
 import ./scheme { Wage }
 import ./stack { Cell, Look, Scale }
 import ./viewer { Viewer }
+import ./widgets { bold, faint }
 import ./window { Columns, Window, round_step }
 
 // The columns on the left, for the income axis.
@@ -16,11 +17,10 @@ pub const gutter = 10
 pub const margin = 2
 
 const rows_below = 3
-const faint = Style { dim: true }
 
 pub const recovery_mark = Cell { glyph: "◆", style: Style { color: :green, bold: true } }
 pub const baseline_mark = Cell { glyph: "●", style: Style { color: :cyan, bold: true } }
-pub const cursor_mark = Cell { glyph: "▲", style: Style { bold: true } }
+pub const cursor_mark = Cell { glyph: "▲", style: bold }
 
 pub table mark_of(kind: Kind) -> Cell {
   :cliff => Cell { glyph: "▼", style: Style { color: :red, bold: true } }

@@ -6,11 +6,9 @@ import ./money { dollars, read_cents, signed_dollars }
 import ./reasons
 import ./story
 import ./viewer { Viewer }
+import ./widgets { bold, faint }
 import ./window { Columns }
 import ./working
-
-const bold = Style { bold: true }
-const faint = Style { dim: true }
 
 const keys: List<(Text, Text)> = [
   ("← →", "Move the cursor. Page Up, Page Down, Home and End go further."),

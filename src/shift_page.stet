@@ -10,10 +10,14 @@ import ./shifts { Row, Shift }
 import ./story
 import ./tables
 import ./viewer { Viewer }
+import ./widgets { after_mark, bold, faint, mark_width }
 import ./window { Columns }
 
-const bold = Style { bold: true }
-const faint = Style { dim: true }
+const titles_height = 1  // for the columns' titles
+const least_table_height = 1
+
+// The headings of the rows and of the account, and the keys. They're shown or left out together.
+const headings_height = 3
 
 // A line for all the changes together, and one to count the drops.
 const least_account_height = 2
@@ -54,11 +58,12 @@ pub fn Page.show(
 fn Page.draw(self, state: Viewer, width: Size, height: Size) {
   told = summary(@rows)
   is_cut_short = @shift.passes_range(state.graph.curve, state.baseline)
+  notice_height = if is_cut_short { 1 } else { 0 }
 
-  // The columns' titles always have a line. The two headings and the keys give way to the summary.
-  spare = height - line_count(told, width) - 1 - if is_cut_short { 1 } else { 0 }
-  has_headings = spare - 3 >= 1 + least_account_height
-  room = if has_headings { spare - 3 } else { spare }
+  // The rows and the account share `room`. The headings give way to a long summary.
+  spare = height - line_count(told, width) - titles_height - notice_height
+  has_headings = spare - headings_height >= least_table_height + least_account_height
+  room = if has_headings { spare - headings_height } else { spare }
   table_height = min(@rows.size, room - @account_height(state, width, room))
 
   (from, wage) = (dollars(state.baseline), @rows[@selected].wage)
@@ -113,11 +118,8 @@ fn draw_account(state: Viewer, wage: Wage, width: Size, height: Size) {
   }
 
   for drop in met[..count] {
-    mark = chart.mark_of(drop.kind)
-    ui.row(gap: 1, () => {
-      ui.label(mark.glyph, style: mark.style, width: :fixed(1))
-      ui.text(story.headline_and_cause(state, drop), width: :fill)
-    })
+    told = story.headline_and_cause(state, drop)
+    after_mark(chart.mark_of(drop.kind), () => ui.text(told, width: :fill))
   }
 
   if count < met.size {
@@ -127,7 +129,8 @@ fn draw_account(state: Viewer, wage: Wage, width: Size, height: Size) {
 
 // How many lines each drop takes after its mark. No more than `room` of them could be shown.
 fn drop_heights(state: Viewer, met: [Drop], width: Size, room: Size) -> List<Size> {
-  met.first_items(room).map(drop => line_count(story.headline_and_cause(state, drop), width - 2))
+  met.first_items(room)
+    .map(drop => line_count(story.headline_and_cause(state, drop), width - mark_width))
 }
 
 fn line_count(text: Str, width: Size) -> Size { tui.wrap([Run { text }], width).size }

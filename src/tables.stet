@@ -11,6 +11,7 @@ import ./reasons
 import ./scheme { Scheme, Wage }
 import ./stack { Look }
 import ./viewer { Viewer }
+import ./widgets { bold, faint, one_cell }
 
 // `part` is none for a row that stands for several.
 data Row { part: Size?, text: Text, cents: Int }
@@ -102,7 +103,7 @@ pub fn parts(state: Viewer, period: Period, look: Look, height: Size, are_layers
     :month => "▲ A month at {dollars(state.cursor)}/wk"
   }
 
-  ui.label(heading, style: Style { bold: true })
+  ui.label(heading, style: bold)
   for row in part_rows(rules, period.parts(income.parts), height - 3) {
     ui.row(gap: 1, () => {
       swatch(rules, row, look)
@@ -113,15 +114,15 @@ pub fn parts(state: Viewer, period: Period, look: Look, height: Size, are_layers
 
   if are_layers_hidden { separator_saying("v shows every layer") } else { ui.separator() }
   ui.row(gap: 1, () => {
-    ui.label("  Take-home", style: Style { bold: true }, width: :fill)
-    amount(dollars(period.amount(income.total)), Style { bold: true })
+    ui.label("  Take-home", style: bold, width: :fill)
+    amount(dollars(period.amount(income.total)), bold)
   })
 }
 
 // This takes no row from the graph or the lists, and a notice doesn't hide it.
 fn separator_saying(hint: Str) {
   ui.canvas(height: :fixed(1), (edit frame) => {
-    frame.put(0, 0, "─".repeat(frame.columns), Style { dim: true })
+    frame.put(0, 0, "─".repeat(frame.columns), faint)
     frame.put(3, 0, " {hint} ", Style { color: :yellow, bold: true })
   })
 }
@@ -161,6 +162,5 @@ fn amount(text: Str, style: Style) { ui.label(text, style: style, width: :fixed(
 
 fn swatch(rules: Scheme, row: Row, look: Look) {
   ink = if row.part is some(part) { stack.ink_of(rules, part) } else { none }
-  cell = if ink is some(found) { found.solid(look) } else { stack.Cell { glyph: " " } }
-  ui.label(cell.glyph, style: cell.style, width: :fixed(1))
+  one_cell(if ink is some(found) { found.solid(look) } else { stack.Cell { glyph: " " } })
 }

@@ -11,6 +11,7 @@ import ./stack { Cell, Look }
 import ./story
 import ./tables
 import ./viewer { Heading, Viewer }
+import ./widgets { after_mark, bold, faint, mark_width }
 import ./window { Columns }
 
 const min_columns = 60
@@ -72,7 +73,7 @@ fn full_screen(edit app: App, columns: Size, rows: Size) {
     )
   })
 
-  room = columns - 2  // after a mark
+  room = columns - mark_width
   marked_line(chart.baseline_mark, story.comparison(app.viewer, app.period, room))
   ui.column(height: :fixed(change_rows + 2), () => selected_drop(app, room, change_rows))
   status_line(app, columns)
@@ -101,7 +102,7 @@ fn title(app: App) {
 
   legend.extend([run(stack.loss_ink.solid(app.look)), Run { text: " worse off" }])
   ui.row(gap: 2, () => {
-    clip.label(app.viewer.home.name, Style { bold: true })
+    clip.label(app.viewer.home.name, bold)
     ui.styled_text(legend, wraps: false, width: :fit)
   })
 }
@@ -110,16 +111,13 @@ fn selected_drop(app: App, room: Int, change_rows: Size) {
   state = app.viewer
   drop = state.selected else return ui.text(story.without_selection(state))
   headline = story.headline_and_cause(state, drop)
-  marked_line(chart.mark_of(drop.kind), headline, Style { bold: true })
+  marked_line(chart.mark_of(drop.kind), headline, bold)
   marked_line(chart.recovery_mark, story.recovery(state, drop, room))
   tables.changes(state, drop, app.look, change_rows)
 }
 
 fn marked_line(mark: Cell, text: Str, style: Style = Style {}) {
-  ui.row(gap: 1, () => {
-    ui.label(mark.glyph, style: mark.style, width: :fixed(1))
-    clip.label(text, style)
-  })
+  after_mark(mark, () => clip.label(text, style))
 }
 
 fn status_line(app: App, columns: Size) {
@@ -130,7 +128,7 @@ fn status_line(app: App, columns: Size) {
   keys = "q quit  ? help  s shifts  ←→ move  +- zoom  n p drops  Enter zoom in  0 overview"
   with_period = "{keys}  m {app.period.other()}"
   has_room = with_period.char_count() <= columns
-  ui.label(if has_room { with_period } else { keys }, style: Style { dim: true })
+  ui.label(if has_room { with_period } else { keys }, style: faint)
 }
 
 fn handle_keys(edit app: App, columns: Columns) {
