@@ -57,25 +57,7 @@ fn part_rows(rules: Scheme, parts: [Int], room: Size) -> List<Row> {
   fit(rows, room)
 }
 
-fn change_rows(rules: Scheme, drop: Drop, room: Size) -> List<Row> {
-  require room >= 1
-  claim result.sum(row => row.cents) == rules.total_at(drop.to) - rules.total_at(drop.from)
-  claim every row in result {
-    if row.part is some(part) {
-      row.cents == rules.income_at(drop.to).parts[part] - rules.income_at(drop.from).parts[part]
-    }
-  }
-
-  rows = causes.changes(rules, drop.from, drop.to).map(change => Row {
-    part: change.part,
-    text: "{rules.name_of(change.part)} {reasons.reason(rules, drop, change.part)}",
-    cents: change.cents,
-  })
-
-  fit(rows, room)
-}
-
-fn account_rows(rules: Scheme, from: Wage, to: Wage, room: Size) -> List<Row> {
+fn change_rows(rules: Scheme, from: Wage, to: Wage, room: Size) -> List<Row> {
   require room >= 1
   claim result.size <= room
   claim result.sum(row => row.cents) == rules.total_at(to) - rules.total_at(from)
@@ -90,6 +72,12 @@ fn account_rows(rules: Scheme, from: Wage, to: Wage, room: Size) -> List<Row> {
     .map(change => Row { part: change.part, text: rules.name_of(change.part), cents: change.cents })
 
   fit(rows, room)
+}
+
+// A row's name, and why its part changes over the drop.
+fn with_reason(rules: Scheme, drop: Drop, row: Row) -> Text {
+  part = row.part else return row.text
+  "{row.text} {reasons.reason(rules, drop, part)}"
 }
 
 // The parts and their total, in `height` rows. This is also the key to the graph's colors.
@@ -132,16 +120,19 @@ pub fn changes(state: Viewer, drop: Drop, look: Look, height: Size) {
   require height >= 1
 
   rules = state.graph.curve.scheme
-  list_changes(change_rows(rules, drop, height), row => swatch(rules, row, look))
+  list_changes(change_rows(rules, drop.from, drop.to, height), row => {
+    swatch(rules, row, look)
+    clip.label(with_reason(rules, drop, row))
+  })
 }
 
-// The same between the baseline and `wage`, with no key to the graph. Returns how many rows it
-// took.
+// The same between the baseline and `wage`, with no reasons and no key to the graph. Returns how
+// many rows it took.
 pub fn account(state: Viewer, wage: Wage, height: Size) -> Size {
   require height >= 1
 
-  rows = account_rows(state.graph.curve.scheme, state.baseline, wage, height)
-  list_changes(rows, _ => {})
+  rows = change_rows(state.graph.curve.scheme, state.baseline, wage, height)
+  list_changes(rows, row => clip.label(row.text))
   rows.size
 }
 
@@ -152,7 +143,6 @@ fn list_changes(rows: [Row], after_amount: fn(Row)) {
       color: tui.Color = if row.cents < 0 { :red } else { :green }
       amount(signed_dollars(row.cents).pad_start(width), Style { color })
       after_amount(row)
-      clip.label(row.text)
     })
   }
 }

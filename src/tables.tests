@@ -18,7 +18,9 @@ test "parts that don't fit are gathered, after those that are zero have gone" {
 }
 
 test "the largest losses are listed first" {
-  expect listed(change_rows(riverton(), Drop { from: 420_00, to: 420_01, kind: :cliff }, 2))
+  cliff = Drop { from: 420_00, to: 420_01, kind: :cliff }
+  rows = change_rows(riverton(), cliff.from, cliff.to, 2)
+  expect listed(rows.map(row => Row { ..row, text: with_reason(riverton(), cliff, row) }))
     == ["Family grant stops above $420.00 -$80.00", "4 others $2.00"]
 }
 
